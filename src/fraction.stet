@@ -1,0 +1,125 @@
+// Exact numbers for sides, weights and money.
+//
+// A volume over 139 has no last decimal place, and each percentage of a percentage has more of
+// them. A float or a fixed number of places would round where the tariff doesn't, so these are
+// fractions of any size.
+import big { Nat }
+
+// A number that's zero or more. It isn't kept in lowest terms, so compare two with `exceeds`.
+pub type Fraction { top: Nat, bottom: Nat } where not bottom.is_zero()
+
+// What a Fraction means, in the schoolbook arithmetic that claims are stated in.
+pub spec data Ratio { top: Int, bottom: Int }
+
+pub spec fn Fraction.value(self) -> Ratio {
+  claim result.top >= 0 and result.bottom > 0
+
+  Ratio { top: @top.value(), bottom: @bottom.value() }
+}
+
+pub spec fn Ratio.equals(self, other: Ratio) -> Bool { @top * other.bottom == other.top * @bottom }
+
+pub spec fn Ratio.at_most(self, other: Ratio) -> Bool { @top * other.bottom <= other.top * @bottom }
+
+pub spec fn Ratio.plus(self, other: Ratio) -> Ratio {
+  Ratio { top: @top * other.bottom + other.top * @bottom, bottom: @bottom * other.bottom }
+}
+
+pub spec fn Ratio.times(self, other: Ratio) -> Ratio {
+  Ratio { top: @top * other.top, bottom: @bottom * other.bottom }
+}
+
+pub spec fn Ratio.over(self, other: Ratio) -> Ratio {
+  Ratio { top: @top * other.bottom, bottom: @bottom * other.top }
+}
+
+pub type Positive = Fraction where not it.is_zero()
+
+pub fn Fraction.whole(number: u64) -> Fraction {
+  claim result.value() == Ratio { top: number, bottom: 1 }
+
+  Fraction { top: Nat.from_u64(number), bottom: Nat.from_u64(1) }
+}
+
+pub fn Fraction.is_zero(self) -> Bool {
+  claim result == (@value().top == 0)
+
+  @top.is_zero()
+}
+
+pub fn Fraction.exceeds(self, other: Fraction) -> Bool {
+  claim result == not @value().at_most(other.value())
+
+  @top.mul(other.bottom).compare(other.top.mul(@bottom)) > 0
+}
+
+pub fn Fraction.plus(self, other: Fraction) -> Fraction {
+  claim result.value().equals(@value().plus(other.value()))
+
+  // Of two decimals' denominators, one divides the other. Reusing the larger keeps a running total
+  // from doubling in length with each percentage that's added to it.
+  if exact_quotient(@bottom, other.bottom) is some(scale) {
+    return Fraction { top: @top.add(other.top.mul(scale)), bottom: @bottom }
+  }
+
+  if exact_quotient(other.bottom, @bottom) is some(scale) {
+    return Fraction { top: @top.mul(scale).add(other.top), bottom: other.bottom }
+  }
+
+  Fraction {
+    top: @top.mul(other.bottom).add(other.top.mul(@bottom)),
+    bottom: @bottom.mul(other.bottom),
+  }
+}
+
+pub fn Fraction.times(self, other: Fraction) -> Fraction {
+  claim result.value() == @value().times(other.value())
+
+  Fraction { top: @top.mul(other.top), bottom: @bottom.mul(other.bottom) }
+}
+
+pub fn Fraction.over(self, divisor: Positive) -> Fraction {
+  claim result.value() == @value().over(divisor.value())
+
+  Fraction { top: @top.mul(divisor.bottom), bottom: @bottom.mul(divisor.top) }
+}
+
+// Returns none if the division leaves a remainder.
+fn exact_quotient(dividend: Nat, divisor: Nat) -> Nat? {
+  claim if result is some(quotient) { quotient.value() * divisor.value() == dividend.value() }
+
+  division = try dividend.div_rem(divisor)
+  if division.remainder.is_zero() { division.quotient } else { none }
+}
+
+// Reads digits with an optional decimal point, as in 12, 12.5 or .5. It takes no sign, exponent or
+// comma, since 1,500 means different things in different countries.
+pub fn Fraction.read(text: Str) -> Fraction? {
+  (whole, after_point) = text.cut('.')
+  decimals = after_point else ""
+  digits = "{whole}{decimals}"
+  top = try Nat.parse_decimal(digits, max_digits: digits.size)
+  Fraction { top, bottom: power_of_ten(decimals.size) }
+}
+
+// How many places are shown of a number whose decimals never end.
+const places_before_dots = 4
+
+// Writes every digit, with zeros added up to `min_places`. If the decimals never end, they're cut
+// off, not rounded, and followed by "...".
+pub fn Fraction.text(self, min_places: Size = 0) -> Text {
+  // Decimals that end take a place for each factor of 2 or 5 in the denominator, at most.
+  places = max(@bottom.bit_length(), max(min_places, places_before_dots))
+  division = @top.mul(power_of_ten(places)).div_rem(@bottom) else panic("the bottom isn't zero")
+  digits = division.quotient.decimal().pad_start(places + 1, '0')
+  point = digits.size - places
+  if not division.remainder.is_zero() {
+    return "{digits[..point]}.{digits[point..point + places_before_dots]}..."
+  }
+
+  var end = digits.size
+  while end > point + min_places and digits[end - 1] == '0' { end -= 1 }
+  if end == point { digits[..point] } else { "{digits[..point]}.{digits[point..end]}" }
+}
+
+fn power_of_ten(exponent: Size) -> Nat { Nat.from_u64(10).pow(exponent) }
