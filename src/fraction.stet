@@ -33,6 +33,13 @@ pub spec fn Ratio.over(self, other: Ratio) -> Ratio {
   Ratio { top: @top * other.bottom, bottom: @bottom * other.top }
 }
 
+// The least whole number that isn't below this one.
+pub spec fn Ratio.ceiling(self) -> Ratio {
+  require @bottom > 0
+
+  Ratio { top: @top.ceil_div(@bottom), bottom: 1 }
+}
+
 pub type Positive = Fraction where not it.is_zero()
 
 pub fn Fraction.whole(number: u64) -> Fraction {
@@ -82,6 +89,15 @@ pub fn Fraction.over(self, divisor: Positive) -> Fraction {
   claim result.value() == @value().over(divisor.value())
 
   Fraction { top: @top.mul(divisor.bottom), bottom: @bottom.mul(divisor.top) }
+}
+
+pub fn Fraction.ceiling(self) -> Fraction {
+  claim result.value() == @value().ceiling()
+
+  one = Nat.from_u64(1)
+  division = @top.div_rem(@bottom) else panic("the bottom isn't zero")
+  top = if division.remainder.is_zero() { division.quotient } else { division.quotient.add(one) }
+  Fraction { top, bottom: one }
 }
 
 // Returns none if the division leaves a remainder.

@@ -1,0 +1,69 @@
+// Rounding up to a tariff's steps. Nothing else in the program changes a value by rounding it.
+import ./fraction { Fraction, Positive, Ratio }
+
+// Whether the value is a whole number of steps.
+spec fn is_on_step(value: Ratio, step: Positive) -> Bool {
+  steps = value.over(step.value())
+  steps.bottom > 0 and steps.top % steps.bottom == 0
+}
+
+pub spec fn rounded_up(value: Ratio, step: Positive) -> Ratio {
+  require value.bottom > 0
+  claim result.bottom > 0
+
+  value.over(step.value()).ceiling().times(step.value())
+}
+
+pub fn round_up(value: Fraction, step: Positive) -> Fraction {
+  claim result.value() == rounded_up(value.value(), step)
+
+  // The result is on a step, is never below the value, and is less than a whole step above it.
+  claim is_on_step(result.value(), step)
+  claim value.value().at_most(result.value())
+  claim not value.value().plus(step.value()).at_most(result.value())
+
+  // A value that's already on a step stays there.
+  claim if is_on_step(value.value(), step) { result.value().equals(value.value()) }
+
+  proof less_than_a_step_above(value.value(), step.value())
+  value.over(step).ceiling().times(step)
+}
+
+proof fn less_than_a_step_above(value: Ratio, step: Ratio) {
+  require value.bottom > 0, step.top > 0, step.bottom > 0
+  claim not value.plus(step).at_most(value.over(step).ceiling().times(step))
+
+  steps = value.over(step)
+  count = steps.ceiling().top
+  prove count * steps.bottom < steps.top + steps.bottom
+  prove count * steps.bottom * step.bottom < (steps.top + steps.bottom) * step.bottom
+}
+
+pub spec fn rounded_in_order(value: Ratio, steps: [Positive]) -> Ratio {
+  require value.bottom > 0
+  claim result.bottom > 0
+
+  last = steps.last() else return value
+  rounded_up(rounded_in_order(value, steps[..steps.size - 1]), last)
+}
+
+// A value from before and after its roundings, since the report shows both.
+pub data Rounded { before: Fraction, after: Fraction }
+
+// Rounds up to each step in turn. The order matters: 1.1 becomes 1.5 by 0.4 and then 0.5, but 1.6
+// by 0.5 and then 0.4.
+pub fn round_in_order(value: Fraction, steps: [Positive]) -> Rounded {
+  claim result.before == value
+  claim result.after.value() == rounded_in_order(value.value(), steps)
+  claim value.value().at_most(result.after.value())
+
+  var after = value
+  for at, step in steps {
+    invariant after.value() == rounded_in_order(value.value(), steps[..at])
+    invariant value.value().at_most(after.value())
+
+    after = round_up(after, step)
+  }
+
+  Rounded { before: value, after }
+}
