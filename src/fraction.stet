@@ -40,6 +40,24 @@ pub spec fn Ratio.ceiling(self) -> Ratio {
   Ratio { top: @top.ceil_div(@bottom), bottom: 1 }
 }
 
+// Equal values can stand in for each other in a sum, however they're written.
+pub proof fn equal_in_sum(sum: Ratio, a: Ratio, b: Ratio, same_as_b: Ratio) {
+  require a.bottom > 0, b.bottom > 0, same_as_b.bottom > 0
+  require sum.equals(a.plus(b)), b.equals(same_as_b)
+  claim sum.equals(a.plus(same_as_b))
+
+  prove a.plus(b).equals(a.plus(same_as_b))
+
+  equal_in_turn(sum, a.plus(b), a.plus(same_as_b))
+}
+
+proof fn equal_in_turn(a: Ratio, b: Ratio, c: Ratio) {
+  require b.bottom > 0, a.equals(b), b.equals(c)
+  claim a.equals(c)
+
+  prove a.top * c.bottom * b.bottom == c.top * a.bottom * b.bottom
+}
+
 pub type Positive = Fraction where not it.is_zero()
 
 pub fn Fraction.whole(number: u64) -> Fraction {
