@@ -1,0 +1,90 @@
+// Prices one parcel by a tariff, or says why it has no price.
+import ./fraction { Fraction, Ratio }
+import ./rounding { Rounded, round_in_order, rounded_in_order }
+import ./sides { Sides }
+import ./tariff { Band, SizeRule, Tariff, WeightRule }
+
+pub data Parcel { sides: Sides, weight: Fraction, zone: Text }
+
+// `sides` are as they were rounded for the size limit.
+pub data Measurement { sides: Sides, length_plus_girth: Fraction }
+
+// `sides` are as they were rounded for the volume.
+pub data Weights { sides: Sides, actual: Rounded, dimensional: Rounded, billable: Rounded }
+
+pub data Price { size: Measurement, weights: Weights, band: Band }
+
+pub type Refusal = too_big(Measurement) | unknown_zone | too_heavy(billable: Fraction)
+
+pub type Outcome = priced(Price) | refused(Refusal)
+
+fn measure(rule: SizeRule, typed: Sides) -> Measurement {
+  sides = typed.rounded(rule.side_steps)
+  Measurement { sides, length_plus_girth: sides.length_plus_girth() }
+}
+
+spec fn greater(a: Ratio, b: Ratio) -> Ratio {
+  if b.at_most(a) { a } else { b }
+}
+
+// The billable weight, in the spec's words: the greater of the actual weight and the volume over
+// the divisor, with each thing rounded as the tariff says.
+spec fn billable_weight(rule: WeightRule, parcel: Parcel) -> Ratio {
+  first = rounded_in_order(parcel.sides.first.value(), rule.side_steps)
+  second = rounded_in_order(parcel.sides.second.value(), rule.side_steps)
+  third = rounded_in_order(parcel.sides.third.value(), rule.side_steps)
+  volume = first.times(second).times(third)
+  actual = rounded_in_order(parcel.weight.value(), rule.actual_steps)
+  dimensional = rounded_in_order(volume.over(rule.divisor.value()), rule.dimensional_steps)
+  rounded_in_order(greater(actual, dimensional), rule.billable_steps)
+}
+
+fn weigh(rule: WeightRule, parcel: Parcel) -> Weights {
+  claim result.billable.after.value() == billable_weight(rule, parcel)
+
+  // No tariff bills a parcel for less than it weighs.
+  claim parcel.weight.value().at_most(result.billable.after.value())
+
+  sides = parcel.sides.rounded(rule.side_steps)
+  actual = round_in_order(parcel.weight, rule.actual_steps)
+  dimensional = round_in_order(sides.volume().over(rule.divisor), rule.dimensional_steps)
+  heavier = if dimensional.after.exceeds(actual.after) { dimensional.after } else { actual.after }
+  Weights { sides, actual, dimensional, billable: round_in_order(heavier, rule.billable_steps) }
+}
+
+pub fn rate(tariff: Tariff, parcel: Parcel) -> Outcome {
+  // A parcel is refused as too big exactly when it's over the limit.
+  claim (result is :refused(:too_big(_)))
+    == parcel.sides.rounded(tariff.size.side_steps).length_plus_girth().exceeds(tariff.size.limit)
+
+  // A price is for the billable weight, and comes from the parcel's own zone.
+  claim if result is :priced(price) {
+    price.weights.billable.after.value() == billable_weight(tariff.weight, parcel)
+  }
+
+  claim if result is :priced(price) {
+    any zone in tariff.zones {
+      zone.name == parcel.zone and zone.band_for(price.weights.billable.after) == some(price.band)
+    }
+  }
+
+  // The only other reasons to refuse are that the table has no such zone, or no such weight.
+  claim if result is :refused(:unknown_zone) {
+    every zone in tariff.zones { zone.name != parcel.zone }
+  }
+
+  claim if result is :refused(:too_heavy(billable)) {
+    billable.value() == billable_weight(tariff.weight, parcel)
+      and any zone in tariff.zones { zone.name == parcel.zone and zone.band_for(billable) is none }
+  }
+
+  size = measure(tariff.size, parcel.sides)
+  if size.length_plus_girth.exceeds(tariff.size.limit) { return :refused(:too_big(size)) }
+
+  zone =
+    tariff.zones.first_where(zone => zone.name == parcel.zone) else return :refused(:unknown_zone)
+  weights = weigh(tariff.weight, parcel)
+  billable = weights.billable.after
+  band = zone.band_for(billable) else return :refused(:too_heavy(billable))
+  :priced(Price { size, weights, band })
+}

@@ -1,0 +1,56 @@
+import ./helpers { number, positive }
+import ./tariff { Zone }
+
+fn band(up_to: Str, rate: Str) -> Band { Band { up_to: positive(up_to), rate: number(rate) } }
+
+// Rounds sides and the billable weight up to whole numbers.
+fn ground() -> Tariff {
+  Tariff {
+    size: SizeRule { side_steps: [positive("1")], limit: positive("108") },
+    weight: WeightRule {
+      side_steps: [positive("1")],
+      divisor: positive("139"),
+      actual_steps: [],
+      dimensional_steps: [],
+      billable_steps: [positive("1")],
+    },
+    zones: [
+      Zone { name: "near", bands: [band("10", "8"), band("70", "30")] },
+      Zone { name: "far", bands: [band("10", "11"), band("70", "45")] },
+    ],
+  }
+}
+
+fn parcel(weight: Str, first: Str, second: Str, third: Str, zone: Str = "near") -> Parcel {
+  sides = Sides { first: number(first), second: number(second), third: number(third) }
+  Parcel { sides, weight: number(weight), zone }
+}
+
+fn summary(outcome: Outcome) -> Text {
+  match outcome {
+    :priced(price) => "{price.weights.billable.after.text()} for {price.band.rate.text()}"
+    :refused(:too_big(size)) => "too big at {size.length_plus_girth.text()}"
+    :refused(:unknown_zone) => "unknown zone"
+    :refused(:too_heavy(billable)) => "too heavy at {billable.text()}"
+  }
+}
+
+test "the greater of the two weights is billed" {
+  expect summary(rate(ground(), parcel("4.2", "5", "5", "5"))) == "5 for 8"
+  expect summary(rate(ground(), parcel("4.2", "11.1", "11.1", "11.1"))) == "13 for 30"
+}
+
+test "a band includes its own weight" {
+  expect summary(rate(ground(), parcel("10", "5", "5", "5", "far"))) == "10 for 11"
+  expect summary(rate(ground(), parcel("10.001", "5", "5", "5", "far"))) == "11 for 45"
+}
+
+test "a parcel on the size limit is priced, and one over it isn't" {
+  expect summary(rate(ground(), parcel("1", "10", "68", "10"))) == "49 for 30"
+  expect summary(rate(ground(), parcel("1", "10", "68.01", "10"))) == "too big at 109"
+}
+
+test "a parcel that's outside the rate table is refused" {
+  expect summary(rate(ground(), parcel("70.1", "5", "5", "5"))) == "too heavy at 71"
+  expect summary(rate(ground(), parcel("1", "5", "5", "5", "moon"))) == "unknown zone"
+}

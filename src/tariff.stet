@@ -1,0 +1,41 @@
+// A carrier's pricing rules. Each list of steps is in the order that the tariff gives them.
+import ./fraction { Fraction, Positive }
+
+pub data Tariff { size: SizeRule, weight: WeightRule, zones: List<Zone> }
+
+// `side_steps` are the roundings that come before the limit is tested.
+pub data SizeRule { side_steps: List<Positive>, limit: Positive }
+
+// `side_steps` are the roundings that come before the volume is taken.
+pub data WeightRule {
+  side_steps: List<Positive>,
+  divisor: Positive,
+  actual_steps: List<Positive>,
+  dimensional_steps: List<Positive>,
+  billable_steps: List<Positive>,
+}
+
+// A column of the rate table, with its lightest band first.
+pub data Zone { name: Text, bands: List<Band> }
+
+// The base rate for billable weights up to and including `up_to`.
+pub data Band { up_to: Positive, rate: Fraction }
+
+// Finds the first band that's heavy enough, or none if the weight is off the end of the table.
+pub fn Zone.band_for(self, weight: Fraction) -> Band? {
+  claim (result is none) == every band in @bands { not weight.value().at_most(band.up_to.value()) }
+  claim if result is some(found) {
+    weight.value().at_most(found.up_to.value()) and any at in 0..@bands.size {
+      @bands[at] == found
+        and every earlier in 0..at { not weight.value().at_most(@bands[earlier].up_to.value()) }
+    }
+  }
+
+  for at, band in @bands {
+    invariant every earlier in 0..at { not weight.value().at_most(@bands[earlier].up_to.value()) }
+
+    if not weight.exceeds(band.up_to) { return band }
+  }
+
+  none
+}
