@@ -18,6 +18,9 @@ pub data WeightRule {
 // A column of the rate table, with its lightest band first.
 pub data Zone { name: Text, bands: List<Band> }
 
+// Zones match whatever their case, so both files' names are kept in capitals.
+pub fn zone_name(typed: Str) -> Text { typed.upper_ascii() }
+
 // The base rate for billable weights up to and including `up_to`.
 pub data Band { up_to: Positive, rate: Fraction }
 

@@ -1,0 +1,87 @@
+const measuring = "size limit 165\ndivisor 139\n"
+const rates = "zones 2 3\nup to 5 9.45 10.10\n"
+
+fn listed(steps: [Positive]) -> Text { steps.map(step => step.text()).join(" ") }
+
+// Returns the line number and the message, or "" if the tariff is accepted.
+fn mistake_in(text: Str) -> Text {
+  _ = read_tariff(text) catch e {
+    return if e.line is some(line) { "{line}: {e.message}" } else { e.message }
+  }
+
+  ""
+}
+
+test "each rounding goes to its own value, in the order written" {
+  tariff = read_tariff("""
+    round sides up to 0.5
+    size limit 165
+    round sides up to 2
+    divisor 139
+    round dimensional weight up to 0.3
+    round actual weight up to 0.1
+    round dimensional weight up to 0.2
+    round billable weight up to 1
+    {rates}
+    """)
+
+  expect listed(tariff.size.side_steps) == "0.5"
+  expect listed(tariff.weight.side_steps) == "0.5 2"
+  expect listed(tariff.weight.actual_steps) == "0.1"
+  expect listed(tariff.weight.dimensional_steps) == "0.3 0.2"
+  expect listed(tariff.weight.billable_steps) == "1"
+}
+
+test "the divisor doesn't see a rounding that's below it" {
+  tariff = read_tariff("divisor 139\nround sides up to 1\nsize limit 165\n{rates}")
+  expect listed(tariff.size.side_steps) == "1"
+  expect listed(tariff.weight.side_steps) == ""
+}
+
+test "each zone gets its column of the table" {
+  tariff = read_tariff("{measuring}{rates}up to 10 12 13.5")
+  expect tariff.zones.map(zone => zone.name) == ["2", "3"]
+  expect tariff.zones[1].bands.map(band => "{band.up_to.text()} {band.rate.text()}")
+    == ["5 10.1", "10 13.5"]
+}
+
+test "comments, capitals, tabs, CR LF and a byte-order mark change nothing" {
+  expect read_tariff("\u{feff}# Ground\r\n\r\nSize Limit\t165 # inches\r\n  DIVISOR 139\r\n{rates}")
+    == read_tariff("{measuring}{rates}")
+}
+
+test "a line that's out of order is an error" {
+  expect mistake_in("{measuring}round sides up to 1")
+    == "3: the sides have to be rounded above the size limit or the divisor, which use them"
+  expect mistake_in("round dimensional weight up to 1")
+    == "1: the dimensional weight has to be rounded below the divisor"
+  expect mistake_in("{measuring}round billable weight up to 1\nround actual weight up to 1")
+    == "4: this line has to come above rounding the billable weight"
+  expect mistake_in("{measuring}{rates}round billable weight up to 1")
+    == "5: this line has to come above the rate table"
+  expect mistake_in("up to 5 9.45") == "1: the rates have to come below the line of zones"
+}
+
+test "a rule that's missing or repeated is an error" {
+  expect mistake_in("divisor 139\n{rates}").starts_with("there's no size limit.")
+  expect mistake_in("size limit 165\n{rates}").starts_with("there's no divisor.")
+  expect mistake_in(measuring + each("", "zones 2")).starts_with("there are no rates.")
+  expect mistake_in("{measuring}size limit 130") == "3: there's already a size limit"
+  expect mistake_in("{measuring}divisor 166") == "3: there's already a divisor"
+  expect mistake_in("{rates}zones 4") == "3: there's already a line of zones"
+  expect mistake_in("zones a b A") == "1: zone A is listed twice"
+}
+
+test "a rate table has to be full, and in order of weight" {
+  expect mistake_in("{rates}up to 10 12") == "3: expected 2 rates, one for each zone, but found 1"
+  expect mistake_in("{rates}up to {each("5.0", "4")} 12 13")
+    == "3: the weight has to be more than 5, which is on the row above"
+}
+
+test "a typo is an error" {
+  expect mistake_in("divisor 5,000") == `1: expected a number such as 12 or 0.5, but found "5,000"`
+  expect mistake_in(each("divisor 0.0", "round sides up to 0.0"))
+    == `1: expected a number above 0, but found "0.0"`
+  expect mistake_in("round sides down to 1").starts_with(`1: "round sides down to 1" isn't a rule.`)
+  expect mistake_in("round weight up to 1").starts_with(`1: can't round "weight".`)
+}
