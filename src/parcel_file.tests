@@ -1,0 +1,51 @@
+const header = "id,weight,length,width,height,zone\n"
+
+fn summaries(text: Str) -> List<Text> {
+  read_parcels(text).map(row => match row.contents {
+    :parcel(parcel) =>
+      "{row.line} {row.id}: {parcel.weight.text()}, {parcel.sides.text()}, {parcel.zone}"
+    :unreadable(reason) => "{row.line} {row.id}: {reason}"
+  })
+}
+
+test "columns are found by name, and others are ignored" {
+  expect summaries(
+    "\u{feff}Zone, Height ,note,width,length,weight,ID\r\neu,3,\"fragile, 12\"\" tall\",2, 1.50 ,4,A\r\n"
+  ) == ["2 A: 4, 1.5 x 2 x 3, EU"]
+}
+
+test "empty rows are skipped, and still count as lines" {
+  expect summaries("{header}\n,,,,,\n  \nA,1,2,3,4,5") == ["5 A: 1, 2 x 3 x 4, 5"]
+  expect summaries(header) == []
+}
+
+test "a bad row gets a reason, and the next is still read" {
+  (row, reason) = each(
+    ("A,1,5,2,3,4,5", "the row has 7 cells, but the header has 6"),
+    ("A", "the row has 1 cell, but the header has 6"),
+    ("A,,2,3,4,5", "the weight is blank"),
+    ("A,1,-2,3,4,5", `the length "-2" isn't a number such as 12 or 0.5`),
+    ("A,1,2,3in,4,5", `the width "3in" isn't a number such as 12 or 0.5`),
+    ("A,1,2,3,0.00,5", "the height has to be more than 0"),
+    ("A,1,2,3,4,", "the zone is blank"),
+  )
+
+  expect summaries("{header}{row}\nB,1,2,3,4,5") == ["2 A: {reason}", "3 B: 1, 2 x 3 x 4, 5"]
+}
+
+test "a header that's missing or ambiguous is an error" {
+  expect read_parcels("") fails ParcelFileError { line: 1, message: "there's no header row" }
+  expect read_parcels("id,weight,length,width,zone") fails ParcelFileError {
+    line: 1,
+    message: `the header has no "height" column`,
+  }
+
+  expect read_parcels("Weight,{header}") fails ParcelFileError {
+    line: 1,
+    message: `the header has more than one "weight" column`,
+  }
+}
+
+test "an unclosed quote is an error, and doesn't swallow the rows below it" {
+  expect read_parcels("{header}\"A,1,2,3,4,5\nB,1,2,3,4,5\n") fails ParcelFileError { line: 2, .. }
+}
