@@ -84,7 +84,7 @@ pub fn Fraction.plus(self, other: Fraction) -> Fraction {
   // Of two decimals' denominators, one divides the other. Reusing the larger keeps a running total
   // from doubling in length with each percentage that's added to it.
   if exact_quotient(@bottom, other.bottom) is some(scale) {
-    return Fraction { top: @top.add(other.top.mul(scale)), bottom: @bottom }
+    return Fraction { top: @top.add(other.top.mul(scale)), bottom: copy @bottom }
   }
 
   if exact_quotient(other.bottom, @bottom) is some(scale) {
