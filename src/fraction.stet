@@ -97,6 +97,14 @@ pub fn Fraction.plus(self, other: Fraction) -> Fraction {
   }
 }
 
+pub fn Fraction.minus(self, other: Fraction) -> Fraction {
+  require not other.exceeds(self)
+  claim @value().equals(result.value().plus(other.value()))
+
+  top = @top.mul(other.bottom).checked_sub(other.top.mul(@bottom)) else panic("other isn't larger")
+  Fraction { top, bottom: @bottom.mul(other.bottom) }
+}
+
 pub fn Fraction.times(self, other: Fraction) -> Fraction {
   claim result.value() == @value().times(other.value())
 

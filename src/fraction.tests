@@ -21,6 +21,7 @@ test "arithmetic is exact" {
   expect number("0.1").plus(number("0.2")).text() == "0.3"
   expect number("0.1").plus(number("0.25")).text() == "0.35"
   expect number("0.25").plus(number("3")).text() == "3.25"
+  expect number("3").minus(number("0.25")).text() == "2.75"
   expect number("1.1").times(number("1.1")).text() == "1.21"
   expect number("1").over(positive("3")).plus(number("1").over(positive("2"))).text() == "0.8333..."
   expect number("1").over(positive("1024")).text() == "0.0009765625"

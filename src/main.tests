@@ -38,6 +38,19 @@ test "a price is shown with its working" with scenarios {
   })
 }
 
+test "rounded charges are itemized" with scenarios {
+  with_tool(() => {
+    write_file("rounding", "{ground}\nround base rate up to 0.4\nround total up to 5")
+    expect run_command("parcels rounding").stdout.lines()[6..] == [
+      "  Base rate (zone 2, up to 10), rounded from 8.50   8.80",
+      "  Rounding up to a multiple of 5.00                 1.20",
+      "  Total                                            10.00",
+      "",
+      "1 priced, 0 refused. Total postage: 10.00",
+    ]
+  })
+}
+
 test "each refused parcel gets a reason and no price" with scenarios {
   with_tool(() => {
     write_file(

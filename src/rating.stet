@@ -1,4 +1,5 @@
 // Prices one parcel by a tariff, or says why it has no price.
+import ./bill { Bill }
 import ./fraction { Fraction, Ratio }
 import ./rounding { Rounded, round_in_order, rounded_in_order }
 import ./sides { Sides }
@@ -12,7 +13,7 @@ pub data Measurement { sides: Sides, length_plus_girth: Fraction }
 // `sides` are as they were rounded for the volume.
 pub data Weights { sides: Sides, actual: Rounded, dimensional: Rounded, billable: Rounded }
 
-pub data Price { size: Measurement, weights: Weights, band: Band }
+pub data Price { size: Measurement, weights: Weights, band: Band, bill: Bill }
 
 pub type Refusal = too_big(Measurement) | unknown_zone | too_heavy(billable: Fraction)
 
@@ -52,6 +53,18 @@ fn weigh(rule: WeightRule, parcel: Parcel) -> Weights {
   Weights { sides, actual, dimensional, billable: round_in_order(heavier, rule.billable_steps) }
 }
 
+fn bill_for(tariff: Tariff, band: Band) -> Bill {
+  var bill = Bill.new()
+  bill.charge(:base_rate, band.rate, tariff.base_rate_steps)
+  for adjustment in tariff.adjustments {
+    match adjustment {
+      :round_total(step) => bill.round_total(step)
+    }
+  }
+
+  bill
+}
+
 pub fn rate(tariff: Tariff, parcel: Parcel) -> Outcome {
   // A parcel is refused as too big exactly when it's over the limit.
   claim (result is :refused(:too_big(_)))
@@ -86,5 +99,5 @@ pub fn rate(tariff: Tariff, parcel: Parcel) -> Outcome {
   weights = weigh(tariff.weight, parcel)
   billable = weights.billable.after
   band = zone.band_for(billable) else return :refused(:too_heavy(billable))
-  :priced(Price { size, weights, band })
+  :priced(Price { size, weights, band, bill: bill_for(tariff, band) })
 }

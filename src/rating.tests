@@ -28,7 +28,7 @@ fn parcel(weight: Str, first: Str, second: Str, third: Str, zone: Str = "near") 
 
 fn summary(outcome: Outcome) -> Text {
   match outcome {
-    :priced(price) => "{price.weights.billable.after.text()} for {price.band.rate.text()}"
+    :priced(price) => "{price.weights.billable.after.text()} for {price.bill.total.text()}"
     :refused(:too_big(size)) => "too big at {size.length_plus_girth.text()}"
     :refused(:unknown_zone) => "unknown zone"
     :refused(:too_heavy(billable)) => "too heavy at {billable.text()}"

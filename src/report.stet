@@ -2,6 +2,7 @@
 // against the carrier's bill.
 import printf { replace_control_chars }
 import unicode
+import ./bill { Item }
 import ./fraction { Fraction }
 import ./parcel_file { Row }
 import ./rating { Measurement, Parcel, Price, Refusal, rate }
@@ -28,7 +29,7 @@ pub fn Report.add(edit self, tariff: Tariff, row: Row) -> Text {
       :refused(refusal) => @refuse(refusal_text(tariff, parcel, refusal))
       :priced(price) => {
         @priced += 1
-        @total = @total.plus(price.band.rate)
+        @total = @total.plus(price.bill.total)
         working(tariff, parcel, price) + itemized(parcel, price)
       }
     }
@@ -72,15 +73,26 @@ fn working(tariff: Tariff, parcel: Parcel, price: Price) -> Text {
 }
 
 fn rounded_text(value: Rounded) -> Text {
-  if not value.after.exceeds(value.before) { return value.after.text() }
-  "{value.before.text()} -> {value.after.text()}"
+  if value.was_raised() {
+    "{value.before.text()} -> {value.after.text()}"
+  } else {
+    value.after.text()
+  }
 }
 
 fn itemized(parcel: Parcel, price: Price) -> Text {
-  amounts_table([
-    ("Base rate (zone {parcel.zone}, up to {price.band.up_to.text()})", price.band.rate),
-    ("Total", price.band.rate),
-  ])
+  var lines = price.bill.items.map(item => (item_label(parcel, price, item), item.amount.after))
+  lines.push(("Total", price.bill.total))
+  amounts_table(lines)
+}
+
+fn item_label(parcel: Parcel, price: Price, item: Item) -> Text {
+  label = match item.reason {
+    :base_rate => "Base rate (zone {parcel.zone}, up to {price.band.up_to.text()})"
+    :total_rounded(step) => "Rounding up to a multiple of {money(step)}"
+  }
+
+  if item.amount.was_raised() { "{label}, rounded from {money(item.amount.before)}" } else { label }
 }
 
 // Lines the amounts up on their decimal points.

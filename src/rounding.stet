@@ -50,6 +50,8 @@ pub spec fn rounded_in_order(value: Ratio, steps: [Positive]) -> Ratio {
 // A value from before and after its roundings, since the report shows both.
 pub data Rounded { before: Fraction, after: Fraction }
 
+pub fn Rounded.was_raised(self) -> Bool { @after.exceeds(@before) }
+
 // Rounds up to each step in turn. The order matters: 1.1 becomes 1.5 by 0.4 and then 0.5, but 1.6
 // by 0.5 and then 0.4.
 pub fn round_in_order(value: Fraction, steps: [Positive]) -> Rounded {

@@ -1,7 +1,13 @@
 // A carrier's pricing rules. Each list of steps is in the order that the tariff gives them.
 import ./fraction { Fraction, Positive }
 
-pub data Tariff { size: SizeRule, weight: WeightRule, zones: List<Zone> }
+pub data Tariff {
+  size: SizeRule,
+  weight: WeightRule,
+  zones: List<Zone>,
+  base_rate_steps: List<Positive> = [],
+  adjustments: List<Adjustment> = [],
+}
 
 // `side_steps` are the roundings that come before the limit is tested.
 pub data SizeRule { side_steps: List<Positive>, limit: Positive }
@@ -23,6 +29,9 @@ pub fn zone_name(typed: Str) -> Text { typed.upper_ascii() }
 
 // The base rate for billable weights up to and including `up_to`.
 pub data Band { up_to: Positive, rate: Fraction }
+
+// Something that's done to the bill after the base rate.
+pub type Adjustment = round_total(step: Positive)
 
 // Finds the first band that's heavy enough, or none if the weight is off the end of the table.
 pub fn Zone.band_for(self, weight: Fraction) -> Band? {

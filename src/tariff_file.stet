@@ -3,7 +3,7 @@
 // The rules take effect from top to bottom. A line that's placed where it couldn't take effect is
 // an error, so that the file never says one order while the prices follow another.
 import ./fraction { Fraction, Positive }
-import ./tariff { Band, SizeRule, Tariff, WeightRule, Zone, zone_name }
+import ./tariff { Adjustment, Band, SizeRule, Tariff, WeightRule, Zone, zone_name }
 
 // `line` is none if the mistake is something that the file lacks.
 pub data TariffError { line: Int?, message: Text }
@@ -11,10 +11,12 @@ pub data TariffError { line: Int?, message: Text }
 type Mistake { message: Text }
 
 // The parts of a tariff, in the order that they have to come.
-table Part  | title: Str {
-  measuring | "the sides, the divisor, and the actual and dimensional weights"
-  billable  | "rounding the billable weight"
-  rates     | "the rate table"
+table Part    | title: Str {
+  measuring   | "the sides, the divisor, and the actual and dimensional weights"
+  billable    | "rounding the billable weight"
+  rates       | "the rate table"
+  base_rate   | "rounding the base rate"
+  adjustments | "rounding the total"
 }
 
 // What the lines have said so far.
@@ -28,6 +30,8 @@ type Draft {
   dimensional_steps: List<Positive> = [],
   billable_steps: List<Positive> = [],
   zones: List<Zone> = [],
+  base_rate_steps: List<Positive> = [],
+  adjustments: List<Adjustment> = [],
 }
 
 pub fn read_tariff(text: Str) -> Tariff {
@@ -87,11 +91,20 @@ fn Draft.add_rounding(edit self, what: [Str], step: Positive) {
       @enter(:billable)
       @billable_steps.push(step)
     }
+    ["base", "rate"] => {
+      @enter(:base_rate)
+      @base_rate_steps.push(step)
+    }
+    ["total"] => {
+      @enter(:adjustments)
+      @adjustments.push(:round_total(step))
+    }
     else => reject("can't round \"{what.join(" ")}\". The choices are: {rounding_choices}")
   }
 }
 
-const rounding_choices = "sides, actual weight, dimensional weight, billable weight"
+const rounding_choices =
+  "sides, actual weight, dimensional weight, billable weight, base rate, total"
 
 fn Draft.set_size_limit(edit self, limit: Positive) {
   if @size is not none { reject("there's already a size limit") }
@@ -152,7 +165,13 @@ fn Draft.finish(self) -> Tariff {
     billable_steps: @billable_steps,
   }
 
-  Tariff { size, weight, zones: @zones }
+  Tariff {
+    size,
+    weight,
+    zones: @zones,
+    base_rate_steps: @base_rate_steps,
+    adjustments: @adjustments,
+  }
 }
 
 fn read_number(word: Str) -> Fraction {

@@ -59,6 +59,10 @@ test "a line that's out of order is an error" {
     == "4: this line has to come above rounding the billable weight"
   expect mistake_in("{measuring}{rates}round billable weight up to 1")
     == "5: this line has to come above the rate table"
+  expect mistake_in("{rates}round base rate up to 1\nup to 10 12 13")
+    == "4: this line has to come above rounding the base rate"
+  expect mistake_in("round total up to 1\nround base rate up to 1")
+    == "2: this line has to come above rounding the total"
   expect mistake_in("up to 5 9.45") == "1: the rates have to come below the line of zones"
 }
 
