@@ -3,7 +3,10 @@
 import ./fraction { Fraction, Positive, Ratio, equal_in_sum }
 import ./rounding { Rounded, round_in_order, round_up, rounded_in_order, rounded_up }
 
-pub type Reason = base_rate | total_rounded(step: Positive)
+pub type Reason = base_rate | surcharge(name: Text, share: Share?) | total_rounded(step: Positive)
+
+// How a surcharge that's a percentage was worked out.
+pub data Share { percent: Fraction, basis: Fraction }
 
 // What's charged is `amount.after`.
 pub data Item { reason: Reason, amount: Rounded }

@@ -51,6 +51,18 @@ test "rounded charges are itemized" with scenarios {
   })
 }
 
+test "surcharges are itemized by name" with scenarios {
+  with_tool(() => {
+    write_file("fees", "{ground}\nSurcharge Home delivery: 4.15\nsurcharge Fuel: 16.25% OF TOTAL")
+    expect run_command("parcels fees").stdout.lines()[6..10] == [
+      "  Base rate (zone 2, up to 10)   8.50",
+      "  Home delivery                  4.15",
+      "  Fuel (16.25% of 12.65)         2.055625",
+      "  Total                         14.705625",
+    ]
+  })
+}
+
 test "each refused parcel gets a reason and no price" with scenarios {
   with_tool(() => {
     write_file(

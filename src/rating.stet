@@ -1,5 +1,6 @@
 // Prices one parcel by a tariff, or says why it has no price.
 import ./bill { Bill }
+import ./charges { bill_for }
 import ./fraction { Fraction, Ratio }
 import ./rounding { Rounded, round_in_order, rounded_in_order }
 import ./sides { Sides }
@@ -53,18 +54,6 @@ fn weigh(rule: WeightRule, parcel: Parcel) -> Weights {
   Weights { sides, actual, dimensional, billable: round_in_order(heavier, rule.billable_steps) }
 }
 
-fn bill_for(tariff: Tariff, band: Band) -> Bill {
-  var bill = Bill.new()
-  bill.charge(:base_rate, band.rate, tariff.base_rate_steps)
-  for adjustment in tariff.adjustments {
-    match adjustment {
-      :round_total(step) => bill.round_total(step)
-    }
-  }
-
-  bill
-}
-
 pub fn rate(tariff: Tariff, parcel: Parcel) -> Outcome {
   // A parcel is refused as too big exactly when it's over the limit.
   claim (result is :refused(:too_big(_)))
@@ -99,5 +88,5 @@ pub fn rate(tariff: Tariff, parcel: Parcel) -> Outcome {
   weights = weigh(tariff.weight, parcel)
   billable = weights.billable.after
   band = zone.band_for(billable) else return :refused(:too_heavy(billable))
-  :priced(Price { size, weights, band, bill: bill_for(tariff, band) })
+  :priced(Price { size, weights, band, bill: bill_for(tariff, band.rate) })
 }

@@ -89,6 +89,8 @@ fn itemized(parcel: Parcel, price: Price) -> Text {
 fn item_label(parcel: Parcel, price: Price, item: Item) -> Text {
   label = match item.reason {
     :base_rate => "Base rate (zone {parcel.zone}, up to {price.band.up_to.text()})"
+    :surcharge(name, none) => name
+    :surcharge(name, some(share)) => "{name} ({share.percent.text()}% of {money(share.basis)})"
     :total_rounded(step) => "Rounding up to a multiple of {money(step)}"
   }
 

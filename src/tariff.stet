@@ -31,7 +31,15 @@ pub fn zone_name(typed: Str) -> Text { typed.upper_ascii() }
 pub data Band { up_to: Positive, rate: Fraction }
 
 // Something that's done to the bill after the base rate.
-pub type Adjustment = round_total(step: Positive)
+pub type Adjustment = surcharge(Surcharge) | round_total(step: Positive)
+
+// `steps` round this surcharge alone, before it's added.
+pub data Surcharge { name: Text, fee: Fee, steps: List<Positive> = [] }
+
+pub type Fee = flat(Fraction) | percent(Fraction, Basis)
+
+// What a percentage is taken of: the rounded base rate, or all that's on the bill so far.
+pub type Basis = base_rate | total
 
 // Finds the first band that's heavy enough, or none if the weight is off the end of the table.
 pub fn Zone.band_for(self, weight: Fraction) -> Band? {

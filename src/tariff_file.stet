@@ -3,7 +3,9 @@
 // The rules take effect from top to bottom. A line that's placed where it couldn't take effect is
 // an error, so that the file never says one order while the prices follow another.
 import ./fraction { Fraction, Positive }
-import ./tariff { Adjustment, Band, SizeRule, Tariff, WeightRule, Zone, zone_name }
+import ./tariff {
+  Adjustment, Band, Basis, Fee, SizeRule, Surcharge, Tariff, WeightRule, Zone, zone_name,
+}
 
 // `line` is none if the mistake is something that the file lacks.
 pub data TariffError { line: Int?, message: Text }
@@ -16,7 +18,7 @@ table Part    | title: Str {
   billable    | "rounding the billable weight"
   rates       | "the rate table"
   base_rate   | "rounding the base rate"
-  adjustments | "rounding the total"
+  adjustments | "the surcharges, and rounding the total"
 }
 
 // What the lines have said so far.
@@ -58,12 +60,14 @@ fn Draft.add_rule(edit self, rule: Str) {
     ["divisor", divisor] => @set_divisor(read_positive(divisor))
     ["zones", _, ..] => @set_zones(words[1..])
     ["up", "to", weight, ..] => @add_band(read_positive(weight), words[3..])
+    ["surcharge", ..] => @add_surcharge(rule.trim()["surcharge".size..])
     else => reject("\"{rule.trim()}\" isn't a rule. The rules are: {rule_forms}")
   }
 }
 
 const rule_forms =
-  "round WHAT up to STEP; size limit N; divisor N; zones NAME...; up to WEIGHT RATE..."
+  "round WHAT up to STEP; size limit N; divisor N; zones NAME...; up to WEIGHT RATE...; "
+    + "surcharge NAME: FEE"
 
 fn Draft.add_rounding(edit self, what: [Str], step: Positive) {
   match what {
@@ -95,6 +99,7 @@ fn Draft.add_rounding(edit self, what: [Str], step: Positive) {
       @enter(:base_rate)
       @base_rate_steps.push(step)
     }
+    ["surcharge"] => @round_last_surcharge(step)
     ["total"] => {
       @enter(:adjustments)
       @adjustments.push(:round_total(step))
@@ -104,7 +109,7 @@ fn Draft.add_rounding(edit self, what: [Str], step: Positive) {
 }
 
 const rounding_choices =
-  "sides, actual weight, dimensional weight, billable weight, base rate, total"
+  "sides, actual weight, dimensional weight, billable weight, base rate, surcharge, total"
 
 fn Draft.set_size_limit(edit self, limit: Positive) {
   if @size is not none { reject("there's already a size limit") }
@@ -145,6 +150,24 @@ fn Draft.add_band(edit self, up_to: Positive, rates: [Str]) {
   }
 }
 
+// `text` is what follows the word "surcharge", with the name's capitals intact.
+fn Draft.add_surcharge(edit self, text: Str) {
+  @enter(:adjustments)
+  (name, some(terms)) = text.cut(':') else reject("expected a colon after the surcharge's name")
+  if name.is_blank() { reject("the surcharge needs a name before its colon") }
+  lowered = terms.lower_ascii()
+  @adjustments.push(:surcharge(Surcharge {
+    name: name.trim(),
+    fee: read_fee(lowered.words().list()),
+  }))
+}
+
+fn Draft.round_last_surcharge(edit self, step: Positive) {
+  some(:surcharge(surcharge)) =
+    edit @adjustments.last() else reject("a surcharge has to be rounded just below its own line")
+  surcharge.steps.push(step)
+}
+
 fn Draft.enter(edit self, next: Part) {
   if Int(next) < Int(@current_part) { reject("this line has to come above {@current_part.title}") }
   @current_part = next
@@ -172,6 +195,20 @@ fn Draft.finish(self) -> Tariff {
     base_rate_steps: @base_rate_steps,
     adjustments: @adjustments,
   }
+}
+
+fn read_fee(words: [Str]) -> Fee {
+  match words {
+    [amount] if not amount.ends_with("%") => :flat(read_number(amount))
+    [share, "of", "base", "rate"] => read_percent(share, :base_rate)
+    [share, "of", "total"] => read_percent(share, :total)
+    else => reject("expected a fee such as \"4.15\", \"5% of base rate\" or \"5% of total\"")
+  }
+}
+
+fn read_percent(word: Str, basis: Basis) -> Fee {
+  percent = word.strip_suffix("%") else reject("expected a % after \"{word}\"")
+  :percent(read_number(percent), basis)
 }
 
 fn read_number(word: Str) -> Fraction {

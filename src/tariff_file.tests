@@ -62,7 +62,7 @@ test "a line that's out of order is an error" {
   expect mistake_in("{rates}round base rate up to 1\nup to 10 12 13")
     == "4: this line has to come above rounding the base rate"
   expect mistake_in("round total up to 1\nround base rate up to 1")
-    == "2: this line has to come above rounding the total"
+    == "2: this line has to come above the surcharges, and rounding the total"
   expect mistake_in("up to 5 9.45") == "1: the rates have to come below the line of zones"
 }
 
@@ -88,4 +88,18 @@ test "a typo is an error" {
     == `1: expected a number above 0, but found "0.0"`
   expect mistake_in("round sides down to 1").starts_with(`1: "round sides down to 1" isn't a rule.`)
   expect mistake_in("round weight up to 1").starts_with(`1: can't round "weight".`)
+}
+
+test "a surcharge needs a name and a fee that can only mean one thing" {
+  expect mistake_in("surcharge Fuel 5") == "1: expected a colon after the surcharge's name"
+  expect mistake_in("surcharge : 5") == "1: the surcharge needs a name before its colon"
+  expect mistake_in("surcharge Fuel: 5 of total") == `1: expected a % after "5"`
+  expect mistake_in("surcharge Fuel: {each("", "5%", "5% of weight", "5 6")}")
+    .starts_with("1: expected a fee")
+}
+
+test "a surcharge's rounding has to follow it" {
+  expect mistake_in(
+    "{each("\n", "surcharge Fuel: 5\nround total up to 1")}\nround surcharge up to 1"
+  ) == "3: a surcharge has to be rounded just below its own line"
 }
