@@ -3,8 +3,16 @@ import ./tariff_file { read_tariff }
 
 // The items and the total for a base rate of 10.01, under these rules.
 fn billed(rules: [Str]) -> Text {
-  tariff = read_tariff("size limit 1\ndivisor 1\nzones 2\nup to 1 1\n{rules.join("\n")}")
-  bill = bill_for(tariff, number("10.01"))
+  tariff = read_tariff("size limit 1\ndivisor 1\nzones 2 3\nup to 1 1 1\n{rules.join("\n")}")
+  facts = Facts {
+    zone: "2",
+    length: number("48"),
+    length_plus_girth: number("100"),
+    actual_weight: number("20"),
+    billable_weight: number("35"),
+  }
+
+  bill = bill_for(tariff, number("10.01"), facts)
   "{bill.items.map(item => item.amount.after.text()).join(" + ")} = {bill.total.text()}"
 }
 
@@ -40,4 +48,31 @@ test "a percentage sees a rounding of the total that's above it" {
 test "a long chain of percentages stays exact" {
   expect billed(List.filled(30, "surcharge More: 10% of total"))
     .ends_with(" = 174.66851671155293725877362557554801")
+}
+
+fn is_charged(condition: Str) -> Bool {
+  billed(["surcharge Extra: 1 if {condition}"]) == "10.01 + 1 = 11.01"
+}
+
+test "a parcel on a surcharge's threshold isn't over it" {
+  (measure, value) =
+    each(("length", 48), ("length plus girth", 100), ("actual weight", 20), ("billable weight", 35))
+  expect not is_charged("{measure} over {value}")
+  expect is_charged("{measure} over {value - 1}.99")
+}
+
+test "conditions are joined by and, and then by or" {
+  expect is_charged("zone 2 and length over 1")
+  expect not is_charged("zone 3 and length over 1")
+  expect is_charged("zone 2 or zone 3 and length over 99")
+  expect not is_charged("zone 3 or zone 2 and length over 99")
+}
+
+test "a surcharge is charged once, however many of its cases are met" {
+  expect is_charged("length over 1 or actual weight over 1")
+}
+
+test "the rounding of a surcharge that doesn't apply touches nothing else" {
+  expect billed([home, "surcharge Far: 1 if zone 3", "round surcharge up to 5"])
+    == "10.01 + 4 = 14.01"
 }

@@ -1,6 +1,6 @@
 // Prices one parcel by a tariff, or says why it has no price.
 import ./bill { Bill }
-import ./charges { bill_for }
+import ./charges { Facts, bill_for }
 import ./fraction { Fraction, Ratio }
 import ./rounding { Rounded, round_in_order, rounded_in_order }
 import ./sides { Sides }
@@ -88,5 +88,13 @@ pub fn rate(tariff: Tariff, parcel: Parcel) -> Outcome {
   weights = weigh(tariff.weight, parcel)
   billable = weights.billable.after
   band = zone.band_for(billable) else return :refused(:too_heavy(billable))
-  :priced(Price { size, weights, band, bill: bill_for(tariff, band.rate) })
+  facts = Facts {
+    zone: parcel.zone,
+    length: size.sides.length(),
+    length_plus_girth: size.length_plus_girth,
+    actual_weight: weights.actual.after,
+    billable_weight: billable,
+  }
+
+  :priced(Price { size, weights, band, bill: bill_for(tariff, band.rate, facts) })
 }

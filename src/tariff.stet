@@ -33,8 +33,18 @@ pub data Band { up_to: Positive, rate: Fraction }
 // Something that's done to the bill after the base rate.
 pub type Adjustment = surcharge(Surcharge) | round_total(step: Positive)
 
-// `steps` round this surcharge alone, before it's added.
-pub data Surcharge { name: Text, fee: Fee, steps: List<Positive> = [] }
+// It's charged, once, if a parcel meets all the conditions of any of the `cases`. One case with no
+// conditions covers every parcel. `steps` round this surcharge alone, before it's added.
+pub data Surcharge {
+  name: Text,
+  fee: Fee,
+  cases: List<List<Condition>>,
+  steps: List<Positive> = [],
+}
+
+pub type Condition = in_zone(Text) | over(Measure, threshold: Fraction)
+
+pub type Measure = length | length_plus_girth | actual_weight | billable_weight
 
 pub type Fee = flat(Fraction) | percent(Fraction, Basis)
 

@@ -4,7 +4,7 @@
 // an error, so that the file never says one order while the prices follow another.
 import ./fraction { Fraction, Positive }
 import ./tariff {
-  Adjustment, Band, Basis, Fee, SizeRule, Surcharge, Tariff, WeightRule, Zone, zone_name,
+  Adjustment, Band, Basis, Condition, Fee, SizeRule, Surcharge, Tariff, WeightRule, Zone, zone_name,
 }
 
 // `line` is none if the mistake is something that the file lacks.
@@ -67,7 +67,7 @@ fn Draft.add_rule(edit self, rule: Str) {
 
 const rule_forms =
   "round WHAT up to STEP; size limit N; divisor N; zones NAME...; up to WEIGHT RATE...; "
-    + "surcharge NAME: FEE"
+    + "surcharge NAME: FEE [if CONDITION]"
 
 fn Draft.add_rounding(edit self, what: [Str], step: Positive) {
   match what {
@@ -156,11 +156,42 @@ fn Draft.add_surcharge(edit self, text: Str) {
   (name, some(terms)) = text.cut(':') else reject("expected a colon after the surcharge's name")
   if name.is_blank() { reject("the surcharge needs a name before its colon") }
   lowered = terms.lower_ascii()
-  @adjustments.push(:surcharge(Surcharge {
-    name: name.trim(),
-    fee: read_fee(lowered.words().list()),
-  }))
+  words = lowered.words().list()
+  fee_end = words.find_where(word => word == "if") else words.size
+  fee = read_fee(words[..fee_end])
+  cases: List<List<Condition>> = if fee_end < words.size {
+    @read_cases(words[fee_end + 1..])
+  } else {
+    [[]]
+  }
+
+  @adjustments.push(:surcharge(Surcharge { name: name.trim(), fee, cases }))
 }
+
+// "and" binds more tightly than "or".
+fn Draft.read_cases(self, words: [Str]) -> List<List<Condition>> {
+  words.split_where(word => word == "or").map(case => {
+    case.split_where(word => word == "and").map(condition => @read_condition(condition))
+  })
+}
+
+fn Draft.read_condition(self, words: [Str]) -> Condition {
+  match words {
+    ["zone", typed] => {
+      name = zone_name(typed)
+      if not @zones.any(zone => zone.name == name) { reject("the rate table has no zone {name}") }
+      :in_zone(name)
+    }
+    ["length", "over", limit] => :over(:length, read_number(limit))
+    ["length", "plus", "girth", "over", limit] => :over(:length_plus_girth, read_number(limit))
+    ["actual", "weight", "over", limit] => :over(:actual_weight, read_number(limit))
+    ["billable", "weight", "over", limit] => :over(:billable_weight, read_number(limit))
+    else => reject("\"{words.join(" ")}\" isn't a condition. The conditions are: {condition_forms}")
+  }
+}
+
+const condition_forms = "zone NAME; length over N; length plus girth over N; actual weight over N; "
+  + "billable weight over N"
 
 fn Draft.round_last_surcharge(edit self, step: Positive) {
   some(:surcharge(surcharge)) =

@@ -103,3 +103,11 @@ test "a surcharge's rounding has to follow it" {
     "{each("\n", "surcharge Fuel: 5\nround total up to 1")}\nround surcharge up to 1"
   ) == "3: a surcharge has to be rounded just below its own line"
 }
+
+test "a condition that's mistyped or unfinished is an error" {
+  expect mistake_in("{rates}surcharge Far: 5 if zone 9") == "3: the rate table has no zone 9"
+  expect mistake_in("{rates}surcharge Big: 5 if weight over 9")
+    .starts_with(`3: "weight over 9" isn't a condition.`)
+  expect mistake_in("{rates}surcharge Far: 5 if {each("", "zone 2 or", "and zone 2")}")
+    .starts_with(`3: "" isn't a condition.`)
+}
