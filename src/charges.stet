@@ -5,6 +5,7 @@ import ./tariff { Adjustment, Condition, Measure, Surcharge, Tariff }
 
 // What a surcharge's conditions can ask about a parcel. Its measures are the rounded ones.
 pub data Facts {
+  marks: List<Text>,
   zone: Text,
   length: Fraction,
   length_plus_girth: Fraction,
@@ -23,6 +24,7 @@ fn Facts.measure(self, measure: Measure) -> Fraction {
 
 fn Facts.meet(self, condition: Condition) -> Bool {
   match condition {
+    :marked(mark) => @marks.has(mark)
     :in_zone(zone) => @zone == zone
     :over(measure, threshold) => @measure(measure).exceeds(threshold)
   }

@@ -5,6 +5,7 @@ import ./tariff_file { read_tariff }
 fn billed(rules: [Str]) -> Text {
   tariff = read_tariff("size limit 1\ndivisor 1\nzones 2 3\nup to 1 1 1\n{rules.join("\n")}")
   facts = Facts {
+    marks: ["home", "signed"],
     zone: "2",
     length: number("48"),
     length_plus_girth: number("100"),
@@ -75,4 +76,9 @@ test "a surcharge is charged once, however many of its cases are met" {
 test "the rounding of a surcharge that doesn't apply touches nothing else" {
   expect billed([home, "surcharge Far: 1 if zone 3", "round surcharge up to 5"])
     == "10.01 + 4 = 14.01"
+}
+
+test "a surcharge for a mark is only for parcels that have it" {
+  expect is_charged("marked Signed")
+  expect not is_charged("marked sign")
 }

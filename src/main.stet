@@ -12,7 +12,7 @@ import ./tariff_file { TariffError, read_tariff }
 
 // Prints an itemized price for each parcel, or the reason why it has none.
 data Options {
-  parcels: cli.File,  // a CSV file with the columns id, weight, length, width, height and zone
+  parcels: cli.File,  // a CSV file of id, weight, length, width, height, zone and marks
   tariff: cli.File,   // the carrier's pricing rules, one on each line
 }
 
@@ -54,12 +54,13 @@ fn print_report(tariff: Tariff, rows: [Row]) -> Report {
 }
 
 fn run(options: Options) -> u8 {
-  rows = read_parcels(read_text(options.parcels)) catch ParcelFileError(e) {
-    fail mistake_in(options.parcels, e.line, e.message)
-  }
-
   tariff = read_tariff(read_text(options.tariff)) catch TariffError(e) {
     fail mistake_in(options.tariff, e.line, e.message)
+  }
+
+  needs_marks = not tariff.marks().is_empty()
+  rows = read_parcels(read_text(options.parcels), needs_marks) catch ParcelFileError(e) {
+    fail mistake_in(options.parcels, e.line, e.message)
   }
 
   if print_report(tariff, rows).refused > 0 { some_refused } else { all_priced }

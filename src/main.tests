@@ -63,6 +63,24 @@ test "surcharges are itemized by name" with scenarios {
   })
 }
 
+test "a misspelled mark or heading is never priced without its surcharge" with scenarios {
+  with_tool(() => {
+    write_file("fees", "{ground}\nsurcharge Home delivery: 4.15 if marked home")
+    write_file("marked", "marks,{header}home,A,1,1,1,1,2\n,B,1,1,1,1,2\nhmoe,C,1,1,1,1,2")
+    expect run_command("marked fees").stdout.ends_with("""
+      C (line 4)
+        REFUSED: the tariff has no surcharge for the mark "hmoe"
+
+      2 priced, 1 refused. Total postage: 21.15
+
+      """)
+
+    write_file("misheaded", "mark,{header}home,A,1,1,1,1,2")
+    expect run_command("misheaded fees")
+      == stopped(`misheaded, line 1: the header has no "marks" column`)
+  })
+}
+
 test "each refused parcel gets a reason and no price" with scenarios {
   with_tool(() => {
     write_file(
@@ -117,7 +135,7 @@ test "a file that can't be used stops the run before any price" with scenarios {
     expect run_command("parcels twice") == stopped("twice, line 8: there's already a divisor")
     expect run_command("parcels empty")
       == stopped(`empty: there's no size limit. Add a line such as "size limit 165"`)
-    expect run_command("ground parcels") == stopped(`ground, line 1: the header has no "id" column`)
+    expect run_command("ground ground") == stopped(`ground, line 1: the header has no "id" column`)
     expect run_command("parcels missing") == stopped("missing: no such file or folder")
     expect run_command("parcels").exit_code == 2
   })

@@ -23,21 +23,24 @@ type Columns {
   width: Size,
   height: Size,
   zone: Size,
+  marks: Size?,
 }
 
-pub fn read_parcels(text: Str) -> List<Row> {
-  read_rows(text) catch csv.ParseError(e) {
+// If the tariff charges for marks, pass `needs_marks`, so that a misspelled heading is an error and
+// doesn't drop every parcel's surcharges.
+pub fn read_parcels(text: Str, needs_marks: Bool = false) -> List<Row> {
+  read_rows(text, needs_marks) catch csv.ParseError(e) {
     fail ParcelFileError { line: e.line, message: "{e.kind.message()}" }
   }
 }
 
-fn read_rows(text: Str) -> List<Row> {
+fn read_rows(text: Str, needs_marks: Bool) -> List<Row> {
   var reader = csv.reader(text, ',')
   if not reader.next() {
     fail ParcelFileError { line: 1, message: "there's no header row" }
   }
 
-  columns = find_columns(reader.row, reader.line)
+  columns = find_columns(reader.row, reader.line, needs_marks)
 
   var rows = List<Row>()
   while reader.next() {
@@ -53,7 +56,7 @@ fn read_rows(text: Str) -> List<Row> {
   rows
 }
 
-fn find_columns(header: [Text], line: Int) -> Columns {
+fn find_columns(header: [Text], line: Int, needs_marks: Bool) -> Columns {
   names = header.map(name => name.trim().lower_ascii())
   Columns {
     count: names.size,
@@ -63,6 +66,7 @@ fn find_columns(header: [Text], line: Int) -> Columns {
     width: find_column(names, "width", line),
     height: find_column(names, "height", line),
     zone: find_column(names, "zone", line),
+    marks: if needs_marks or names.has("marks") { find_column(names, "marks", line) } else { none },
   }
 }
 
@@ -91,8 +95,11 @@ fn read_parcel(columns: Columns, cells: [Text]) -> Parcel {
   }
 
   if cells[columns.zone].is_empty() { fail BadRow { reason: "the zone is blank" } }
-  Parcel { sides, weight, zone: zone_name(cells[columns.zone]) }
+  marks: List<Text> = if columns.marks is some(column) { read_marks(cells[column]) } else { [] }
+  Parcel { sides, weight, zone: zone_name(cells[columns.zone]), marks }
 }
+
+fn read_marks(cell: Str) -> List<Text> { cell.words().map(word => word.lower_ascii()) }
 
 fn read_measure(column: Str, cell: Str) -> Positive {
   if cell.is_empty() { fail BadRow { reason: "the {column} is blank" } }

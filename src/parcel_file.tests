@@ -49,3 +49,9 @@ test "a header that's missing or ambiguous is an error" {
 test "an unclosed quote is an error, and doesn't swallow the rows below it" {
   expect read_parcels("{header}\"A,1,2,3,4,5\nB,1,2,3,4,5\n") fails ParcelFileError { line: 2, .. }
 }
+
+test "marks are words, in any case" {
+  rows = read_parcels("marks,{header}Home  signed,A,1,2,3,4,5\n,B,1,2,3,4,5")
+  expect rows[0].contents is :parcel(parcel) and parcel.marks == ["home", "signed"]
+  expect rows[1].contents is :parcel(parcel) and parcel.marks.is_empty()
+}

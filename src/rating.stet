@@ -6,7 +6,8 @@ import ./rounding { Rounded, round_in_order, rounded_in_order }
 import ./sides { Sides }
 import ./tariff { Band, SizeRule, Tariff, WeightRule }
 
-pub data Parcel { sides: Sides, weight: Fraction, zone: Text }
+// `marks` are lower-case words such as "residential", which call for surcharges.
+pub data Parcel { sides: Sides, weight: Fraction, zone: Text, marks: List<Text> = [] }
 
 // `sides` are as they were rounded for the size limit.
 pub data Measurement { sides: Sides, length_plus_girth: Fraction }
@@ -16,7 +17,11 @@ pub data Weights { sides: Sides, actual: Rounded, dimensional: Rounded, billable
 
 pub data Price { size: Measurement, weights: Weights, band: Band, bill: Bill }
 
-pub type Refusal = too_big(Measurement) | unknown_zone | too_heavy(billable: Fraction)
+pub type Refusal =
+  | too_big(Measurement)
+  | unknown_mark(Text)
+  | unknown_zone
+  | too_heavy(billable: Fraction)
 
 pub type Outcome = priced(Price) | refused(Refusal)
 
@@ -70,7 +75,11 @@ pub fn rate(tariff: Tariff, parcel: Parcel) -> Outcome {
     }
   }
 
-  // The only other reasons to refuse are that the table has no such zone, or no such weight.
+  // The only other reasons to refuse are that the tariff has no such mark, zone or weight.
+  claim if result is :refused(:unknown_mark(mark)) {
+    parcel.marks.has(mark) and not tariff.marks().has(mark)
+  }
+
   claim if result is :refused(:unknown_zone) {
     every zone in tariff.zones { zone.name != parcel.zone }
   }
@@ -83,12 +92,18 @@ pub fn rate(tariff: Tariff, parcel: Parcel) -> Outcome {
   size = measure(tariff.size, parcel.sides)
   if size.length_plus_girth.exceeds(tariff.size.limit) { return :refused(:too_big(size)) }
 
+  // Passing over a misspelled mark would leave its surcharge off the price.
+  if parcel.marks.first_where(mark => not tariff.marks().has(mark)) is some(mark) {
+    return :refused(:unknown_mark(mark))
+  }
+
   zone =
     tariff.zones.first_where(zone => zone.name == parcel.zone) else return :refused(:unknown_zone)
   weights = weigh(tariff.weight, parcel)
   billable = weights.billable.after
   band = zone.band_for(billable) else return :refused(:too_heavy(billable))
   facts = Facts {
+    marks: parcel.marks,
     zone: parcel.zone,
     length: size.sides.length(),
     length_plus_girth: size.length_plus_girth,

@@ -30,6 +30,7 @@ fn summary(outcome: Outcome) -> Text {
   match outcome {
     :priced(price) => "{price.weights.billable.after.text()} for {price.bill.total.text()}"
     :refused(:too_big(size)) => "too big at {size.length_plus_girth.text()}"
+    :refused(:unknown_mark(mark)) => "unknown mark {mark}"
     :refused(:unknown_zone) => "unknown zone"
     :refused(:too_heavy(billable)) => "too heavy at {billable.text()}"
   }
@@ -53,4 +54,9 @@ test "a parcel on the size limit is priced, and one over it isn't" {
 test "a parcel that's outside the rate table is refused" {
   expect summary(rate(ground(), parcel("70.1", "5", "5", "5"))) == "too heavy at 71"
   expect summary(rate(ground(), parcel("1", "5", "5", "5", "moon"))) == "unknown zone"
+}
+
+test "being too big is the reason that's given before any other" {
+  hopeless = Parcel { ..parcel("999", "50", "50", "50", "moon"), marks: ["odd"] }
+  expect summary(rate(ground(), hopeless)) == "too big at 250"
 }

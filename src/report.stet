@@ -52,6 +52,7 @@ fn refusal_text(tariff: Tariff, parcel: Parcel, refusal: Refusal) -> Text {
   match refusal {
     :too_big(size) =>
       "too big: length + girth is {size_text(size)}, over the limit of {tariff.size.limit.text()}"
+    :unknown_mark(mark) => "the tariff has no surcharge for the mark \"{mark}\""
     :unknown_zone => "the tariff has no zone {parcel.zone}"
     :too_heavy(billable) =>
       "too heavy: the tariff has no rate for a billable weight of {billable.text()}"

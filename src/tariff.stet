@@ -42,7 +42,7 @@ pub data Surcharge {
   steps: List<Positive> = [],
 }
 
-pub type Condition = in_zone(Text) | over(Measure, threshold: Fraction)
+pub type Condition = marked(Text) | in_zone(Text) | over(Measure, threshold: Fraction)
 
 pub type Measure = length | length_plus_girth | actual_weight | billable_weight
 
@@ -50,6 +50,21 @@ pub type Fee = flat(Fraction) | percent(Fraction, Basis)
 
 // What a percentage is taken of: the rounded base rate, or all that's on the bill so far.
 pub type Basis = base_rate | total
+
+// The marks that the surcharges ask about, which are the only ones that a parcel may have.
+pub fn Tariff.marks(self) -> List<Text> {
+  var marks = List<Text>()
+  for adjustment in @adjustments {
+    :surcharge(surcharge) = adjustment else continue
+    for conditions in surcharge.cases {
+      for condition in conditions {
+        if condition is :marked(mark) { marks.push_unique(mark) }
+      }
+    }
+  }
+
+  marks
+}
 
 // Finds the first band that's heavy enough, or none if the weight is off the end of the table.
 pub fn Zone.band_for(self, weight: Fraction) -> Band? {

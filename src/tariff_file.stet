@@ -177,6 +177,7 @@ fn Draft.read_cases(self, words: [Str]) -> List<List<Condition>> {
 
 fn Draft.read_condition(self, words: [Str]) -> Condition {
   match words {
+    ["marked", mark] => :marked(mark)
     ["zone", typed] => {
       name = zone_name(typed)
       if not @zones.any(zone => zone.name == name) { reject("the rate table has no zone {name}") }
@@ -190,8 +191,8 @@ fn Draft.read_condition(self, words: [Str]) -> Condition {
   }
 }
 
-const condition_forms = "zone NAME; length over N; length plus girth over N; actual weight over N; "
-  + "billable weight over N"
+const condition_forms = "marked WORD; zone NAME; length over N; length plus girth over N; "
+  + "actual weight over N; billable weight over N"
 
 fn Draft.round_last_surcharge(edit self, step: Positive) {
   some(:surcharge(surcharge)) =
