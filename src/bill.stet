@@ -1,6 +1,6 @@
 // The itemized charges for one parcel. Only this module can change a total, and it adds an item
 // whenever it does.
-import ./fraction { Fraction, Positive, Ratio, equal_in_sum }
+import ./fraction { Fraction, Positive, Ratio, adding_never_lowers, at_most_in_turn, equal_in_sum }
 import ./rounding { Rounded, round_in_order, round_up, rounded_in_order, rounded_up }
 
 pub type Reason = base_rate | surcharge(name: Text, share: Share?) | total_rounded(step: Positive)
@@ -31,9 +31,13 @@ pub fn Bill.new() -> Bill {
 // Rounds the amount up to each of its own steps, and then adds it.
 pub fn Bill.charge(edit self, reason: Reason, amount: Fraction, steps: [Positive]) {
   claim @total.value().equals(rounded_in_order(amount.value(), steps).plus((old @total).value()))
+  claim (old @total).value().at_most(@total.value()) and amount.value().at_most(@total.value())
 
   rounded = round_in_order(amount, steps)
   total = rounded.after.plus(@total)
+  proof adding_never_lowers(total.value(), rounded.after.value(), @total.value())
+  proof adding_never_lowers(total.value(), @total.value(), rounded.after.value())
+  proof at_most_in_turn(amount.value(), rounded.after.value(), total.value())
   proof equal_in_sum(total.value(), rounded.after.value(), @total.value(), sum_of(@items))
   @items.push(Item { reason, amount: rounded })
   @total = total
@@ -42,6 +46,7 @@ pub fn Bill.charge(edit self, reason: Reason, amount: Fraction, steps: [Positive
 // Rounds the total so far up to the step. What that adds becomes an item.
 pub fn Bill.round_total(edit self, step: Positive) {
   claim @total.value() == rounded_up((old @total).value(), step)
+  claim (old @total).value().at_most(@total.value())
 
   total = round_up(@total, step)
   added = total.minus(@total)

@@ -1,7 +1,8 @@
 // Builds a parcel's bill from its base rate, taking the tariff's surcharges and roundings in order.
 import ./bill { Bill, Share }
-import ./fraction { Fraction }
-import ./tariff { Adjustment, Condition, Measure, Surcharge, Tariff }
+import ./fraction { Fraction, Ratio, at_most_in_turn, equal_in_turn, equal_sums }
+import ./rounding { equals_round_alike, equals_round_alike_in_order, rounded_in_order, rounded_up }
+import ./tariff { Adjustment, Condition, Fee, Measure, Surcharge, Tariff }
 
 // What a surcharge's conditions can ask about a parcel. Its measures are the rounded ones.
 pub data Facts {
@@ -30,28 +31,116 @@ fn Facts.meet(self, condition: Condition) -> Bool {
   }
 }
 
-fn Facts.incur(self, surcharge: Surcharge) -> Bool {
-  surcharge.cases.any(conditions => conditions.all(condition => @meet(condition)))
-}
-
-pub fn bill_for(tariff: Tariff, rate: Fraction, facts: Facts) -> Bill {
-  var bill = Bill.new()
-  bill.charge(:base_rate, rate, tariff.base_rate_steps)
-  base_rate = bill.total
-  for adjustment in tariff.adjustments { adjust(edit bill, adjustment, base_rate, facts) }
-  bill
-}
-
-fn adjust(edit bill: Bill, adjustment: Adjustment, base_rate: Fraction, facts: Facts) {
-  match adjustment {
-    :surcharge(surcharge) => if facts.incur(surcharge) {
-      add_surcharge(edit bill, surcharge, base_rate)
-    }
-    :round_total(step) => bill.round_total(step)
+spec fn is_due(surcharge: Surcharge, facts: Facts) -> Bool {
+  any conditions in surcharge.cases {
+    every condition in conditions { facts.meet(condition) }
   }
 }
 
+fn Facts.incur(self, surcharge: Surcharge) -> Bool {
+  claim result == is_due(surcharge, self)
+
+  surcharge.cases.any(conditions => conditions.all(condition => @meet(condition)))
+}
+
+// What a fee comes to, before it's rounded.
+spec fn fee_amount(fee: Fee, base_rate: Ratio, total: Ratio) -> Ratio {
+  hundred = Ratio { top: 100, bottom: 1 }
+  match fee {
+    :flat(amount) => amount.value()
+    :percent(percent, :base_rate) => base_rate.times(percent.value()).over(hundred)
+    :percent(percent, :total) => total.times(percent.value()).over(hundred)
+  }
+}
+
+// The total once each of the adjustments has been made, from first to last.
+spec fn total_after(adjustments: [Adjustment], base_rate: Ratio, facts: Facts) -> Ratio {
+  require base_rate.bottom > 0
+  claim result.bottom > 0
+
+  last = adjustments.last() else return base_rate
+  total = total_after(adjustments[..adjustments.size - 1], base_rate, facts)
+  match last {
+    :round_total(step) => rounded_up(total, step)
+    :surcharge(surcharge) if is_due(surcharge, facts) =>
+      rounded_in_order(fee_amount(surcharge.fee, base_rate, total), surcharge.steps).plus(total)
+    :surcharge(_) => total
+  }
+}
+
+pub spec fn total_due(tariff: Tariff, rate: Fraction, facts: Facts) -> Ratio {
+  total_after(tariff.adjustments, rounded_in_order(rate.value(), tariff.base_rate_steps), facts)
+}
+
+pub fn bill_for(tariff: Tariff, rate: Fraction, facts: Facts) -> Bill {
+  claim result.total.value().equals(total_due(tariff, rate, facts))
+
+  // No order of rules brings a price below the rate in the table.
+  claim rate.value().at_most(result.total.value())
+
+  var bill = Bill.new()
+  bill.charge(:base_rate, rate, tariff.base_rate_steps)
+  base_rate = bill.total
+  spec base = rounded_in_order(rate.value(), tariff.base_rate_steps)
+  prove base_rate.value().equals(base)
+  for at, adjustment in tariff.adjustments {
+    invariant bill.total.value().equals(total_after(tariff.adjustments[..at], base, facts))
+
+    invariant rate.value().at_most(bill.total.value())
+
+    spec before = bill.total.value()
+    spec due = total_after(tariff.adjustments[..at], base, facts)
+    match adjustment {
+      :round_total(step) => {
+        bill.round_total(step)
+        proof equals_round_alike(before, due, step)
+      }
+      :surcharge(surcharge) => if facts.incur(surcharge) {
+        add_surcharge(edit bill, surcharge, base_rate)
+        proof equal_surcharges(bill.total.value(), surcharge, base_rate.value(), base, before, due)
+      }
+    }
+
+    proof at_most_in_turn(rate.value(), before, bill.total.value())
+  }
+
+  bill
+}
+
+// Adding a surcharge gives the same total, however the base rate and the total before are written.
+proof fn equal_surcharges(
+  after: Ratio,
+  surcharge: Surcharge,
+  base: Ratio,
+  same_base: Ratio,
+  total: Ratio,
+  same_total: Ratio,
+) {
+  require base.bottom > 0, same_base.bottom > 0, total.bottom > 0, same_total.bottom > 0
+  require base.equals(same_base), total.equals(same_total)
+  require after.equals(
+    rounded_in_order(fee_amount(surcharge.fee, base, total), surcharge.steps).plus(total)
+  )
+  claim after.equals(
+    rounded_in_order(fee_amount(surcharge.fee, same_base, same_total), surcharge.steps)
+      .plus(same_total)
+  )
+
+  fee = fee_amount(surcharge.fee, base, total)
+  same_fee = fee_amount(surcharge.fee, same_base, same_total)
+  equals_round_alike_in_order(fee, same_fee, surcharge.steps)
+  charge = rounded_in_order(fee, surcharge.steps)
+  same_charge = rounded_in_order(same_fee, surcharge.steps)
+  equal_sums(charge, same_charge, total, same_total)
+  equal_in_turn(after, charge.plus(total), same_charge.plus(same_total))
+}
+
 fn add_surcharge(edit bill: Bill, surcharge: Surcharge, base_rate: Fraction) {
+  spec fee = fee_amount(surcharge.fee, base_rate.value(), (old bill).total.value())
+  claim bill.total.value()
+    .equals(rounded_in_order(fee, surcharge.steps).plus((old bill.total).value()))
+  claim (old bill.total).value().at_most(bill.total.value())
+
   match surcharge.fee {
     :flat(amount) => bill.charge(:surcharge(surcharge.name, none), amount, surcharge.steps)
     :percent(percent, taken_of) => {

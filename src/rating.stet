@@ -1,6 +1,6 @@
 // Prices one parcel by a tariff, or says why it has no price.
 import ./bill { Bill }
-import ./charges { Facts, bill_for }
+import ./charges { Facts, bill_for, total_due }
 import ./fraction { Fraction, Ratio }
 import ./rounding { Rounded, round_in_order, rounded_in_order }
 import ./sides { Sides }
@@ -59,6 +59,17 @@ fn weigh(rule: WeightRule, parcel: Parcel) -> Weights {
   Weights { sides, actual, dimensional, billable: round_in_order(heavier, rule.billable_steps) }
 }
 
+fn facts_about(parcel: Parcel, size: Measurement, weights: Weights) -> Facts {
+  Facts {
+    marks: parcel.marks,
+    zone: parcel.zone,
+    length: size.sides.length(),
+    length_plus_girth: size.length_plus_girth,
+    actual_weight: weights.actual.after,
+    billable_weight: weights.billable.after,
+  }
+}
+
 pub fn rate(tariff: Tariff, parcel: Parcel) -> Outcome {
   // A parcel is refused as too big exactly when it's over the limit.
   claim (result is :refused(:too_big(_)))
@@ -73,6 +84,12 @@ pub fn rate(tariff: Tariff, parcel: Parcel) -> Outcome {
     any zone in tariff.zones {
       zone.name == parcel.zone and zone.band_for(price.weights.billable.after) == some(price.band)
     }
+  }
+
+  // Its total is that rate, with the tariff's surcharges and roundings taken in order.
+  claim if result is :priced(price) {
+    facts = facts_about(parcel, price.size, price.weights)
+    price.bill.total.value().equals(total_due(tariff, price.band.rate, facts))
   }
 
   // The only other reasons to refuse are that the tariff has no such mark, zone or weight.
@@ -102,14 +119,6 @@ pub fn rate(tariff: Tariff, parcel: Parcel) -> Outcome {
   weights = weigh(tariff.weight, parcel)
   billable = weights.billable.after
   band = zone.band_for(billable) else return :refused(:too_heavy(billable))
-  facts = Facts {
-    marks: parcel.marks,
-    zone: parcel.zone,
-    length: size.sides.length(),
-    length_plus_girth: size.length_plus_girth,
-    actual_weight: weights.actual.after,
-    billable_weight: billable,
-  }
-
-  :priced(Price { size, weights, band, bill: bill_for(tariff, band.rate, facts) })
+  bill = bill_for(tariff, band.rate, facts_about(parcel, size, weights))
+  :priced(Price { size, weights, band, bill })
 }

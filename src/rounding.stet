@@ -1,5 +1,5 @@
 // Rounding up to a tariff's steps. Nothing else in the program changes a value by rounding it.
-import ./fraction { Fraction, Positive, Ratio }
+import ./fraction { Fraction, Positive, Ratio, equal_ceilings }
 
 // Whether the value is a whole number of steps.
 spec fn is_on_step(value: Ratio, step: Positive) -> Bool {
@@ -45,6 +45,25 @@ pub spec fn rounded_in_order(value: Ratio, steps: [Positive]) -> Ratio {
 
   last = steps.last() else return value
   rounded_up(rounded_in_order(value, steps[..steps.size - 1]), last)
+}
+
+// How a value is written, as 1.5 or as 1.50, makes no difference to where it's rounded to.
+pub proof fn equals_round_alike(a: Ratio, b: Ratio, step: Positive) {
+  require a.bottom > 0, b.bottom > 0, a.equals(b)
+  claim rounded_up(a, step) == rounded_up(b, step)
+
+  equal_ceilings(a.over(step.value()), b.over(step.value()))
+}
+
+pub proof fn equals_round_alike_in_order(a: Ratio, b: Ratio, steps: [Positive]) {
+  require a.bottom > 0, b.bottom > 0, a.equals(b)
+  claim rounded_in_order(a, steps).equals(rounded_in_order(b, steps))
+
+  if steps.last() is some(last) {
+    earlier = steps[..steps.size - 1]
+    equals_round_alike_in_order(a, b, earlier)
+    equals_round_alike(rounded_in_order(a, earlier), rounded_in_order(b, earlier), last)
+  }
 }
 
 // A value from before and after its roundings, since the report shows both.
