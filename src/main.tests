@@ -81,6 +81,18 @@ test "a misspelled mark or heading is never priced without its surcharge" with s
   })
 }
 
+test "a surcharge sees a rounding of the sides that the size limit doesn't" with scenarios {
+  with_tool(() => {
+    // The parcel's length plus girth is 49.2 as typed, and 51 once it's rounded.
+    write_file(
+      "late",
+      "size limit 50\nround sides up to 1\ndivisor 139\nzones 2\nup to 10 8\n"
+        + "surcharge Large: 5 if length plus girth over 50",
+    )
+    expect run_command("parcels late").stdout.ends_with("Total postage: 13.00\n")
+  })
+}
+
 test "each refused parcel gets a reason and no price" with scenarios {
   with_tool(() => {
     write_file(

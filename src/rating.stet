@@ -59,12 +59,13 @@ fn weigh(rule: WeightRule, parcel: Parcel) -> Weights {
   Weights { sides, actual, dimensional, billable: round_in_order(heavier, rule.billable_steps) }
 }
 
-fn facts_about(parcel: Parcel, size: Measurement, weights: Weights) -> Facts {
+fn facts_about(tariff: Tariff, parcel: Parcel, weights: Weights) -> Facts {
+  sides = parcel.sides.rounded(tariff.side_steps)
   Facts {
     marks: parcel.marks,
     zone: parcel.zone,
-    length: size.sides.length(),
-    length_plus_girth: size.length_plus_girth,
+    length: sides.length(),
+    length_plus_girth: sides.length_plus_girth(),
     actual_weight: weights.actual.after,
     billable_weight: weights.billable.after,
   }
@@ -88,7 +89,7 @@ pub fn rate(tariff: Tariff, parcel: Parcel) -> Outcome {
 
   // Its total is that rate, with the tariff's surcharges and roundings taken in order.
   claim if result is :priced(price) {
-    facts = facts_about(parcel, price.size, price.weights)
+    facts = facts_about(tariff, parcel, price.weights)
     price.bill.total.value().equals(total_due(tariff, price.band.rate, facts))
   }
 
@@ -119,6 +120,6 @@ pub fn rate(tariff: Tariff, parcel: Parcel) -> Outcome {
   weights = weigh(tariff.weight, parcel)
   billable = weights.billable.after
   band = zone.band_for(billable) else return :refused(:too_heavy(billable))
-  bill = bill_for(tariff, band.rate, facts_about(parcel, size, weights))
+  bill = bill_for(tariff, band.rate, facts_about(tariff, parcel, weights))
   :priced(Price { size, weights, band, bill })
 }

@@ -71,8 +71,8 @@ fn sorted_sides(rules: Rules, shipment: Shipment, sees_all_steps: Bool) -> List<
   shipment.sides.map(side => raised(side, steps)).sorted()
 }
 
-fn size_of(rules: Rules, shipment: Shipment) -> Int {
-  sides = sorted_sides(rules, shipment, not rules.is_limit_first)
+fn size_of(rules: Rules, shipment: Shipment, sees_all_steps: Bool) -> Int {
+  sides = sorted_sides(rules, shipment, sees_all_steps)
   sides[2] + 2 * (sides[0] + sides[1])
 }
 
@@ -102,8 +102,8 @@ fn model_total(rules: Rules, shipment: Shipment) -> Int? {
     applies = match when {
       :always => true
       :if_home => shipment.is_home
-      :if_long => sorted_sides(rules, shipment, not rules.is_limit_first)[2] > 100
-      :if_large => size_of(rules, shipment) > 300
+      :if_long => sorted_sides(rules, shipment, sees_all_steps: true)[2] > 100
+      :if_large => size_of(rules, shipment, sees_all_steps: true) > 300
       :if_heavy => actual > 30 * tenth
       :if_billed_heavy => billable > 30 * tenth
     }
@@ -175,7 +175,8 @@ fn printed_amount(line: Str) -> Int {
 type Amount = Decimal(12)
 
 test "matches a simple model" (rules: Rules, shipment: Shipment) {
-  tariff = read_tariff(tariff_text(rules, size_of(rules, shipment) + rules.slack))
+  size = size_of(rules, shipment, not rules.is_limit_first)
+  tariff = read_tariff(tariff_text(rules, size + rules.slack))
   var report = Report.new()
   printed = report.add(tariff, read_parcels(parcels_text(shipment))[0])
   lines = printed.trim().lines()

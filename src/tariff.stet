@@ -2,6 +2,7 @@
 import ./fraction { Fraction, Positive }
 
 pub data Tariff {
+  side_steps: List<Positive> = [],  // all of them, which is what the surcharges see
   size: SizeRule,
   weight: WeightRule,
   zones: List<Zone>,

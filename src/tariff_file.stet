@@ -221,6 +221,7 @@ fn Draft.finish(self) -> Tariff {
   }
 
   Tariff {
+    side_steps: @side_steps,
     size,
     weight,
     zones: @zones,
