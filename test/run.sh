@@ -1,6 +1,7 @@
 #!/bin/sh
-# Tests the output and exit codes of the built program, $PROGRAM. It runs in an empty folder.
+# Runs the built program, $PROGRAM, on the README's example and for each exit code.
 set -eu
+examples=$(dirname "$0")/../examples
 
 # Runs a command, saves what it prints in the files out and err, and checks its exit code.
 expect_exit() {
@@ -18,6 +19,9 @@ expect_text() {
   grep -qF -- "$2" "$1" || { echo "expected '$2' in $1, but got: $(cat "$1")"; exit 1; }
 }
 
+expect_exit 1 "$PROGRAM" "$examples/parcels.csv" "$examples/ground.tariff"
+diff "$examples/report.txt" out
+
 printf 'size limit 108\ndivisor 139\nzones 2\nup to 10 8.50\n' > tariff
 printf 'id,weight,length,width,height,zone\nA,4,5,5,5,2\n' > parcels
 expect_exit 0 "$PROGRAM" parcels tariff
@@ -25,6 +29,11 @@ expect_text out '1 priced, 0 refused. Total postage: 8.50'
 
 expect_exit 2 "$PROGRAM" missing tariff
 expect_text err 'no such file or folder'
+
+if [ -w /dev/full ]; then
+  expect_exit 3 sh -c '"$PROGRAM" parcels tariff > /dev/full'
+  expect_text err 'the report is incomplete'
+fi
 
 expect_exit 0 "$PROGRAM" --help
 expect_text out usage
