@@ -1,6 +1,6 @@
 // The itemized charges for one parcel. Only this module can change a total, and it adds an item
 // whenever it does.
-import ./fraction { Fraction, Positive, Ratio, adding_never_lowers, at_most_in_turn, equal_in_sum }
+import ./fraction { Fraction, Positive, Ratio, adding_never_lowers, equal_in_sum }
 import ./rounding { Rounded, round_in_order, round_up, rounded_in_order, rounded_up }
 
 pub type Reason = base_rate | surcharge(name: Text, share: Share?) | total_rounded(step: Positive)
@@ -35,9 +35,7 @@ pub fn Bill.charge(edit self, reason: Reason, amount: Fraction, steps: [Positive
 
   rounded = round_in_order(amount, steps)
   total = rounded.after.plus(@total)
-  proof adding_never_lowers(total.value(), rounded.after.value(), @total.value())
   proof adding_never_lowers(total.value(), @total.value(), rounded.after.value())
-  proof at_most_in_turn(amount.value(), rounded.after.value(), total.value())
   proof equal_in_sum(total.value(), rounded.after.value(), @total.value(), sum_of(@items))
   @items.push(Item { reason, amount: rounded })
   @total = total

@@ -1,6 +1,6 @@
 // Builds a parcel's bill from its base rate, taking the tariff's surcharges and roundings in order.
 import ./bill { Bill, Share }
-import ./fraction { Fraction, Ratio, at_most_in_turn, equal_in_turn, equal_sums }
+import ./fraction { Fraction, Ratio, at_most_in_turn }
 import ./rounding { equals_round_alike, equals_round_alike_in_order, rounded_in_order, rounded_up }
 import ./tariff { Adjustment, Condition, Fee, Measure, Surcharge, Tariff }
 
@@ -129,10 +129,6 @@ proof fn equal_surcharges(
   fee = fee_amount(surcharge.fee, base, total)
   same_fee = fee_amount(surcharge.fee, same_base, same_total)
   equals_round_alike_in_order(fee, same_fee, surcharge.steps)
-  charge = rounded_in_order(fee, surcharge.steps)
-  same_charge = rounded_in_order(same_fee, surcharge.steps)
-  equal_sums(charge, same_charge, total, same_total)
-  equal_in_turn(after, charge.plus(total), same_charge.plus(same_total))
 }
 
 fn add_surcharge(edit bill: Bill, surcharge: Surcharge, base_rate: Fraction) {

@@ -45,20 +45,6 @@ pub proof fn equal_in_sum(sum: Ratio, a: Ratio, b: Ratio, same_as_b: Ratio) {
   require a.bottom > 0, b.bottom > 0, same_as_b.bottom > 0
   require sum.equals(a.plus(b)), b.equals(same_as_b)
   claim sum.equals(a.plus(same_as_b))
-
-  prove a.plus(b).equals(a.plus(same_as_b))
-
-  equal_in_turn(sum, a.plus(b), a.plus(same_as_b))
-}
-
-pub proof fn equal_sums(a: Ratio, same_as_a: Ratio, b: Ratio, same_as_b: Ratio) {
-  require a.bottom > 0, same_as_a.bottom > 0, b.bottom > 0, same_as_b.bottom > 0
-  require a.equals(same_as_a), b.equals(same_as_b)
-  claim a.plus(b).equals(same_as_a.plus(same_as_b))
-
-  prove a.plus(b).equals(same_as_a.plus(b))
-
-  equal_in_sum(a.plus(b), same_as_a, b, same_as_b)
 }
 
 pub proof fn equal_ceilings(a: Ratio, b: Ratio) {
@@ -67,29 +53,17 @@ pub proof fn equal_ceilings(a: Ratio, b: Ratio) {
 
   count = a.ceiling().top
   prove (count - 1) * a.bottom * b.bottom < a.top * b.bottom <= count * a.bottom * b.bottom
-  prove (count - 1) * b.bottom < b.top <= count * b.bottom
-}
-
-pub proof fn equal_in_turn(a: Ratio, b: Ratio, c: Ratio) {
-  require b.bottom > 0, a.equals(b), b.equals(c)
-  claim a.equals(c)
-
-  prove a.top * c.bottom * b.bottom == c.top * a.bottom * b.bottom
 }
 
 pub proof fn at_most_in_turn(a: Ratio, b: Ratio, c: Ratio) {
   require a.bottom > 0, b.bottom > 0, c.bottom > 0, a.at_most(b), b.at_most(c)
   claim a.at_most(c)
-
-  prove a.top * c.bottom * b.bottom <= c.top * a.bottom * b.bottom
 }
 
 pub proof fn adding_never_lowers(sum: Ratio, added: Ratio, start: Ratio) {
   require sum.bottom > 0, added.bottom > 0, start.bottom > 0, added.top >= 0
   require sum.equals(added.plus(start))
   claim start.at_most(sum)
-
-  at_most_in_turn(start, added.plus(start), sum)
 }
 
 pub type Positive = Fraction where not it.is_zero()

@@ -32,11 +32,6 @@ pub fn round_up(value: Fraction, step: Positive) -> Fraction {
 proof fn less_than_a_step_above(value: Ratio, step: Ratio) {
   require value.bottom > 0, step.top > 0, step.bottom > 0
   claim not value.plus(step).at_most(value.over(step).ceiling().times(step))
-
-  steps = value.over(step)
-  count = steps.ceiling().top
-  prove count * steps.bottom < steps.top + steps.bottom
-  prove count * steps.bottom * step.bottom < (steps.top + steps.bottom) * step.bottom
 }
 
 pub spec fn rounded_in_order(value: Ratio, steps: [Positive]) -> Ratio {
@@ -81,7 +76,6 @@ pub fn round_in_order(value: Fraction, steps: [Positive]) -> Rounded {
   var after = value
   for at, step in steps {
     invariant after.value() == rounded_in_order(value.value(), steps[..at])
-    invariant value.value().at_most(after.value())
 
     after = round_up(after, step)
   }

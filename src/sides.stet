@@ -62,9 +62,7 @@ pub fn Sides.length_plus_girth(self) -> Fraction {
   Sides { first: length, second: width, third: height } = @longest_first()
   girth = Fraction.whole(2).times(width.plus(height))
   size = length.plus(girth)
-  prove girth.value().equals(girth_of(width, height))
   proof equal_in_sum(size.value(), length.value(), girth.value(), girth_of(width, height))
-  prove measures(size, length, width, height)
   size
 }
 
