@@ -18,3 +18,18 @@
 4. I'm billed for the greater of the actual and the dimensional weight, at my zone's rate for it.
 5. The items of a price add up to its total.
 6. No parcel goes missing, and a typo is never priced as a guess: each gets a price or a reason.
+
+## Other rules
+- Numbers are plain decimals with a point, of any length. A sign, an exponent, a comma or a unit is
+  a mistake. Weights, sides, steps, the limit and the divisor have to be above 0. Rates and fees may
+  be 0, and there are no discounts.
+- Capitals don't matter in rules, headings, zones or marks, for the letters A to Z. Zones are shown
+  in capitals, and compare as words, so 02 isn't 2.
+- A refused parcel gets one reason, the first of: a mistake in its row, too big, an unknown mark, an
+  unknown zone, too heavy.
+- To accept a mark that a carrier doesn't charge for, give it a surcharge of 0.
+- A surcharge is charged once, however many of its conditions are met. "Over" excludes the number.
+- Parcels are reported in the file's order. Ids are only labels, and may be blank or repeated.
+- Empty rows are skipped. A row with more or fewer cells than the header is refused. Broken CSV
+  quoting stops the whole run, since it's then unclear where the rows end.
+- Files may be UTF-8, Windows-1252, or UTF-16 with a byte-order mark.
