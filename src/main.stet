@@ -1,7 +1,6 @@
 // postage PARCELS TARIFF
 //
 // Reads both files in full before it prints, so a mistake in either leaves no partial report.
-import charset
 import cli
 import io
 import system
@@ -25,15 +24,18 @@ const output_lost: u8 = 3
 
 type Failure { exit_code: u8, message: Text }
 
-// Spreadsheets and editors don't all save UTF-8, so this takes their other encodings too.
+// Some spreadsheets save accents in Latin-1, and a name in a column that's ignored shouldn't stop
+// the run. UTF-16 and workbooks are told by their zero bytes.
 fn read_text(file: cli.File) -> Text {
   bytes = io.read(file.path()) catch e {
     fail Failure { exit_code: bad_input, message: e.unquoted() }
   }
 
-  (text, _) =
-    charset.decode_text_file(bytes) else fail mistake_in(file, none, "this isn't a text file")
-  text
+  if bytes.has(0) {
+    fail mistake_in(file, none, "this isn't plain text. Save it as UTF-8")
+  }
+
+  if bytes.utf8() is some(text) { text } else { Text.from_latin1(bytes) }
 }
 
 fn mistake_in(file: cli.File, line: Int?, message: Str) -> Failure {

@@ -129,7 +129,7 @@ test "a cell can't add a line to the report" with scenarios {
   })
 }
 
-test "a spreadsheet's Windows-1252 or UTF-16 is read" with scenarios {
+test "a spreadsheet's Latin-1 is read, and its UTF-16 is refused" with scenarios {
   with_tool(() => {
     write_file("parcels", concat([header, "Caf", [0xe9], ",1,1,1,1,2"]))
     expect run_command("parcels ground").stdout.starts_with("Café (line 2)\n")
@@ -137,7 +137,8 @@ test "a spreadsheet's Windows-1252 or UTF-16 is read" with scenarios {
     var utf16: List<u8> = [0xff, 0xfe]
     for byte in one_parcel.bytes { utf16.put_le16(byte) }
     write_file("parcels", utf16)
-    expect run_command("parcels ground").stdout.ends_with("Total postage: 8.50\n")
+    expect run_command("parcels ground")
+      == stopped("parcels: this isn't plain text. Save it as UTF-8")
   })
 }
 

@@ -82,9 +82,8 @@ fn find_column(names: [Text], name: Str, line: Int) -> Size {
 fn read_parcel(columns: Columns, cells: [Text]) -> Parcel {
   // A stray or missing comma shifts the cells, so none of them can be believed.
   if cells.size != columns.count {
-    fail BadRow {
-      reason: "the row has {cells.size.with_noun("cell", "cells")}, but the header has {columns.count}",
-    }
+    found = cells.size.with_noun("cell", "cells")
+    fail BadRow { reason: "the row has {found}, but the header has {columns.count}" }
   }
 
   weight = read_measure("weight", cells[columns.weight])
