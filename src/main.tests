@@ -166,3 +166,20 @@ test "a reader that goes away ends the tool with 141" with scenarios {
     expect process.wait_for_exit(1m) == 141
   })
 }
+
+test "every mark is checked, and one that's only beside `and` or `or` is known" with scenarios {
+  with_tool(() => {
+    write_file("fees", "{ground}\nsurcharge Remote: 6 if marked home and zone 3 or marked island")
+    write_file(
+      "marked",
+      "marks,{header}home,A,1,1,1,1,3\nhome,B,1,1,1,1,2\nisland,C,1,1,1,1,2\nhome isle,D,1,1,1,1,2",
+    )
+    expect run_command("marked fees").stdout.ends_with("""
+      D (line 5)
+        REFUSED: the tariff has no surcharge for the mark "isle"
+
+      3 priced, 1 refused. Total postage: 40.00
+
+      """)
+  })
+}

@@ -93,9 +93,19 @@ pub fn rate(tariff: Tariff, parcel: Parcel) -> Outcome {
     price.bill.total.value().equals(total_due(tariff, price.band.rate, facts))
   }
 
+  // A parcel has no price if any of its marks is one that the tariff never asks about.
+  claim if result is :priced(_) {
+    every mark in parcel.marks { tariff.knows_mark(mark) }
+  }
+
+  // An unknown mark is the reason that's given before an unknown zone or too much weight.
+  claim if result is :refused(:unknown_zone | :too_heavy(_)) {
+    every mark in parcel.marks { tariff.knows_mark(mark) }
+  }
+
   // The only other reasons to refuse are that the tariff has no such mark, zone or weight.
   claim if result is :refused(:unknown_mark(mark)) {
-    parcel.marks.has(mark) and not tariff.marks().has(mark)
+    parcel.marks.has(mark) and not tariff.knows_mark(mark)
   }
 
   claim if result is :refused(:unknown_zone) {

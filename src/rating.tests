@@ -60,3 +60,9 @@ test "being too big is the reason that's given before any other" {
   hopeless = Parcel { ..parcel("999", "50", "50", "50", "moon"), marks: ["odd"] }
   expect summary(rate(ground(), hopeless)) == "too big at 250"
 }
+
+test "an unknown mark is the next reason, and then an unknown zone" {
+  lost = parcel("999", "5", "5", "5", "moon")
+  expect summary(rate(ground(), Parcel { ..lost, marks: ["odd"] })) == "unknown mark odd"
+  expect summary(rate(ground(), lost)) == "unknown zone"
+}

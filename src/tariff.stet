@@ -52,8 +52,18 @@ pub type Fee = flat(Fraction) | percent(Fraction, Basis)
 // What a percentage is taken of: the rounded base rate, or all that's on the bill so far.
 pub type Basis = base_rate | total
 
+// Whether a surcharge asks about the mark, anywhere in its condition.
+pub spec fn Tariff.knows_mark(self, mark: Text) -> Bool {
+  any adjustment in @adjustments {
+    adjustment is :surcharge(surcharge)
+      and any conditions in surcharge.cases { conditions.has(:marked(mark)) }
+  }
+}
+
 // The marks that the surcharges ask about, which are the only ones that a parcel may have.
 pub fn Tariff.marks(self) -> List<Text> {
+  claim every mark: Text { result.has(mark) == @knows_mark(mark) }
+
   var marks = List<Text>()
   for adjustment in @adjustments {
     :surcharge(surcharge) = adjustment else continue
