@@ -24,6 +24,8 @@ fn Facts.measure(self, measure: Measure) -> Fraction {
 }
 
 fn Facts.meet(self, condition: Condition) -> Bool {
+  claim result == is_met(condition, self)
+
   match condition {
     :marked(mark) => @marks.has(mark)
     :in_zone(zone) => @zone == zone
@@ -31,9 +33,21 @@ fn Facts.meet(self, condition: Condition) -> Bool {
   }
 }
 
+// What each condition means. A measure that's exactly on its threshold isn't over it.
+spec fn is_met(condition: Condition, facts: Facts) -> Bool {
+  match condition {
+    :marked(mark) => any typed in facts.marks { typed == mark }
+    :in_zone(zone) => facts.zone == zone
+    :over(:length, limit) => not facts.length.value().at_most(limit.value())
+    :over(:length_plus_girth, limit) => not facts.length_plus_girth.value().at_most(limit.value())
+    :over(:actual_weight, limit) => not facts.actual_weight.value().at_most(limit.value())
+    :over(:billable_weight, limit) => not facts.billable_weight.value().at_most(limit.value())
+  }
+}
+
 spec fn is_due(surcharge: Surcharge, facts: Facts) -> Bool {
   any conditions in surcharge.cases {
-    every condition in conditions { facts.meet(condition) }
+    every condition in conditions { is_met(condition, facts) }
   }
 }
 

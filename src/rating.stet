@@ -25,6 +25,11 @@ pub type Refusal =
 
 pub type Outcome = priced(Price) | refused(Refusal)
 
+spec fn is_size_of(size: Measurement, rule: SizeRule, parcel: Parcel) -> Bool {
+  size.sides.are_rounded_from(parcel.sides, rule.side_steps)
+    and size.sides.have_length_plus_girth(size.length_plus_girth)
+}
+
 fn measure(rule: SizeRule, typed: Sides) -> Measurement {
   sides = typed.rounded(rule.side_steps)
   Measurement { sides, length_plus_girth: sides.length_plus_girth() }
@@ -46,7 +51,22 @@ spec fn billable_weight(rule: WeightRule, parcel: Parcel) -> Ratio {
   rounded_in_order(greater(actual, dimensional), rule.billable_steps)
 }
 
+// Whether each figure on the way to the billable weight is right, both before and after it's
+// rounded. The report shows them, and a surcharge can ask about the actual weight.
+spec fn are_weights_of(weights: Weights, rule: WeightRule, parcel: Parcel) -> Bool {
+  Weights { sides, actual, dimensional, billable } = weights
+  volume = sides.first.value().times(sides.second.value()).times(sides.third.value())
+  sides.are_rounded_from(parcel.sides, rule.side_steps)
+    and actual.shows(parcel.weight.value(), rule.actual_steps)
+    and dimensional.shows(volume.over(rule.divisor.value()), rule.dimensional_steps)
+    and billable.shows(
+      greater(actual.after.value(), dimensional.after.value()),
+      rule.billable_steps,
+    )
+}
+
 fn weigh(rule: WeightRule, parcel: Parcel) -> Weights {
+  claim are_weights_of(result, rule, parcel)
   claim result.billable.after.value() == billable_weight(rule, parcel)
 
   // No tariff bills a parcel for less than it weighs.
@@ -60,6 +80,14 @@ fn weigh(rule: WeightRule, parcel: Parcel) -> Weights {
 }
 
 fn facts_about(tariff: Tariff, parcel: Parcel, weights: Weights) -> Facts {
+  claim result.marks == parcel.marks and result.zone == parcel.zone
+
+  // Conditions see the sides after all of their roundings, and each weight after its own.
+  claim result.length == parcel.sides.rounded(tariff.side_steps).length()
+  claim result.length_plus_girth == parcel.sides.rounded(tariff.side_steps).length_plus_girth()
+  claim result.actual_weight == weights.actual.after
+  claim result.billable_weight == weights.billable.after
+
   sides = parcel.sides.rounded(tariff.side_steps)
   Facts {
     marks: parcel.marks,
@@ -76,9 +104,14 @@ pub fn rate(tariff: Tariff, parcel: Parcel) -> Outcome {
   claim (result is :refused(:too_big(_)))
     == parcel.sides.rounded(tariff.size.side_steps).length_plus_girth().exceeds(tariff.size.limit)
 
+  // The size that's given, with a price or a refusal, is the one that was held against the limit.
+  claim if result is :priced(price) { is_size_of(price.size, tariff.size, parcel) }
+  claim if result is :refused(:too_big(size)) { is_size_of(size, tariff.size, parcel) }
+
   // A price is for the billable weight, and comes from the parcel's own zone.
   claim if result is :priced(price) {
-    price.weights.billable.after.value() == billable_weight(tariff.weight, parcel)
+    are_weights_of(price.weights, tariff.weight, parcel)
+      and price.weights.billable.after.value() == billable_weight(tariff.weight, parcel)
   }
 
   claim if result is :priced(price) {

@@ -64,6 +64,11 @@ pub proof fn equals_round_alike_in_order(a: Ratio, b: Ratio, steps: [Positive]) 
 // A value from before and after its roundings, since the report shows both.
 pub data Rounded { before: Fraction, after: Fraction }
 
+// Whether this is the value, before and after it's rounded to these steps.
+pub spec fn Rounded.shows(self, value: Ratio, steps: [Positive]) -> Bool {
+  @before.value() == value and @after.value() == rounded_in_order(@before.value(), steps)
+}
+
 pub fn Rounded.was_raised(self) -> Bool { @after.exceeds(@before) }
 
 // Rounds up to each step in turn. The order matters: 1.1 becomes 1.5 by 0.4 and then 0.5, but 1.6

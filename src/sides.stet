@@ -5,10 +5,14 @@ import ./rounding { round_in_order, rounded_in_order }
 // The sides as the clerk typed them, in any order.
 pub data Sides { first: Fraction, second: Fraction, third: Fraction }
 
+pub spec fn Sides.are_rounded_from(self, typed: Sides, steps: [Positive]) -> Bool {
+  @first.value() == rounded_in_order(typed.first.value(), steps)
+    and @second.value() == rounded_in_order(typed.second.value(), steps)
+    and @third.value() == rounded_in_order(typed.third.value(), steps)
+}
+
 pub fn Sides.rounded(self, steps: [Positive]) -> Sides {
-  claim result.first.value() == rounded_in_order(@first.value(), steps)
-  claim result.second.value() == rounded_in_order(@second.value(), steps)
-  claim result.third.value() == rounded_in_order(@third.value(), steps)
+  claim result.are_rounded_from(self, steps)
 
   Sides {
     first: round_in_order(@first, steps).after,
@@ -40,7 +44,14 @@ fn Sides.longest_first(self) -> Sides {
 }
 
 // Length is the longest side.
-pub fn Sides.length(self) -> Fraction { @longest_first().first }
+pub fn Sides.length(self) -> Fraction {
+  claim result == @first or result == @second or result == @third
+  claim @first.value().at_most(result.value())
+    and @second.value().at_most(result.value())
+    and @third.value().at_most(result.value())
+
+  @longest_first().first
+}
 
 // Girth is twice the sum of the two sides that aren't the length.
 spec fn girth_of(width: Fraction, height: Fraction) -> Ratio {
@@ -54,10 +65,14 @@ spec fn measures(size: Fraction, length: Fraction, width: Fraction, height: Frac
     and size.value().equals(length.value().plus(girth_of(width, height)))
 }
 
+pub spec fn Sides.have_length_plus_girth(self, size: Fraction) -> Bool {
+  measures(size, @first, @second, @third)
+    or measures(size, @second, @first, @third)
+    or measures(size, @third, @first, @second)
+}
+
 pub fn Sides.length_plus_girth(self) -> Fraction {
-  claim measures(result, @first, @second, @third)
-    or measures(result, @second, @first, @third)
-    or measures(result, @third, @first, @second)
+  claim @have_length_plus_girth(result)
 
   Sides { first: length, second: width, third: height } = @longest_first()
   girth = Fraction.whole(2).times(width.plus(height))
