@@ -38,6 +38,32 @@ test "a price is shown with its working" with scenarios {
   })
 }
 
+test "the working shows each rounding, and the sides that each line saw" with scenarios {
+  with_tool(() => {
+    write_file(
+      "fine",
+      """
+        round sides up to 0.5
+        size limit 108
+        round sides up to 2
+        divisor 160
+        round actual weight up to 0.25
+        round dimensional weight up to 0.3
+        round billable weight up to 2
+        zones 2
+        up to 10 8.50
+        """,
+    )
+    expect run_command("parcels fine").stdout.lines()[1..6] == [
+      "  Sides               12.2 x 10 x 8.5",
+      "  Length + girth      49.5 (12.5 x 10 x 8.5), limit 108",
+      "  Actual weight       4.2 -> 4.25",
+      "  Dimensional weight  14 x 10 x 10 / 160 = 8.75 -> 9",
+      "  Billable weight     9 -> 10",
+    ]
+  })
+}
+
 test "rounded charges are itemized" with scenarios {
   with_tool(() => {
     write_file("rounding", "{ground}\nround base rate up to 0.4\nround total up to 5")

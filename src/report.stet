@@ -74,6 +74,10 @@ fn working(tariff: Tariff, parcel: Parcel, price: Price) -> Text {
 }
 
 fn rounded_text(value: Rounded) -> Text {
+  // It always ends with the value that was used, and a rounding is never left out.
+  claim result.ends_with(value.after.text())
+  claim if value.was_raised() { result.starts_with(value.before.text()) }
+
   if value.was_raised() {
     "{value.before.text()} -> {value.after.text()}"
   } else {

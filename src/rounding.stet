@@ -69,7 +69,11 @@ pub spec fn Rounded.shows(self, value: Ratio, steps: [Positive]) -> Bool {
   @before.value() == value and @after.value() == rounded_in_order(@before.value(), steps)
 }
 
-pub fn Rounded.was_raised(self) -> Bool { @after.exceeds(@before) }
+pub fn Rounded.was_raised(self) -> Bool {
+  claim result == not @after.value().at_most(@before.value())
+
+  @after.exceeds(@before)
+}
 
 // Rounds up to each step in turn. The order matters: 1.1 becomes 1.5 by 0.4 and then 0.5, but 1.6
 // by 0.5 and then 0.4.
