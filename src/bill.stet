@@ -32,6 +32,10 @@ pub fn Bill.new() -> Bill {
 pub fn Bill.charge(edit self, reason: Reason, amount: Fraction, steps: [Positive]) {
   claim @total.value().equals(rounded_in_order(amount.value(), steps).plus((old @total).value()))
   claim (old @total).value().at_most(@total.value()) and amount.value().at_most(@total.value())
+  claim @items.last() is some(item)
+    and @items == old @items + [item]
+    and item.reason == reason
+    and item.amount.shows(amount.value(), steps)
 
   rounded = round_in_order(amount, steps)
   total = rounded.after.plus(@total)
@@ -45,6 +49,11 @@ pub fn Bill.charge(edit self, reason: Reason, amount: Fraction, steps: [Positive
 pub fn Bill.round_total(edit self, step: Positive) {
   claim @total.value() == rounded_up((old @total).value(), step)
   claim (old @total).value().at_most(@total.value())
+  claim @items.last() is some(item)
+    and @items == old @items + [item]
+    and item.reason == :total_rounded(step)
+    and item.amount.before == item.amount.after
+    and @total.value().equals(item.amount.after.value().plus((old @total).value()))
 
   total = round_up(@total, step)
   added = total.minus(@total)

@@ -1,7 +1,9 @@
 // Builds a parcel's bill from its base rate, taking the tariff's surcharges and roundings in order.
-import ./bill { Bill, Share }
-import ./fraction { Fraction, Ratio, at_most_in_turn }
-import ./rounding { equals_round_alike, equals_round_alike_in_order, rounded_in_order, rounded_up }
+import ./bill { Bill, Item, Share }
+import ./fraction { Fraction, Ratio, at_most_in_turn, equal_in_sum }
+import ./rounding {
+  Rounded, equals_round_alike, equals_round_alike_in_order, rounded_in_order, rounded_up,
+}
 import ./tariff { Adjustment, Condition, Fee, Measure, Surcharge, Tariff }
 
 // What a surcharge's conditions can ask about a parcel. Its measures are the rounded ones.
@@ -86,8 +88,57 @@ pub spec fn total_due(tariff: Tariff, rate: Fraction, facts: Facts) -> Ratio {
   total_after(tariff.adjustments, rounded_in_order(rate.value(), tariff.base_rate_steps), facts)
 }
 
+// Whether the item has this surcharge's name, working and amount, where `total` is what's above it.
+spec fn is_item_for(item: Item, surcharge: Surcharge, base_rate: Ratio, total: Ratio) -> Bool {
+  :surcharge(name, share) = item.reason else return false
+  Rounded { before, after } = item.amount
+  is_share_right = match (surcharge.fee, share) {
+    (:flat(_), none) => true
+    (:percent(percent, basis), some(shown)) => shown.percent == percent
+      and shown.basis.value().equals(if basis is :total { total } else { base_rate })
+    else => false
+  }
+
+  name == surcharge.name
+    and is_share_right
+    and before.value().equals(fee_amount(surcharge.fee, base_rate, total))
+    and after.value() == rounded_in_order(before.value(), surcharge.steps)
+}
+
+// Whether there's an item for each surcharge that's due and for each rounding of the total, in the
+// tariff's order, and for nothing else.
+spec fn itemizes(items: [Item], adjustments: [Adjustment], base_rate: Ratio, facts: Facts) -> Bool {
+  require base_rate.bottom > 0
+
+  last = adjustments.last() else return items.is_empty()
+  earlier = adjustments[..adjustments.size - 1]
+  if last is :surcharge(surcharge) and not is_due(surcharge, facts) {
+    return itemizes(items, earlier, base_rate, facts)
+  }
+
+  item = items.last() else return false
+  total = total_after(earlier, base_rate, facts)
+  is_right = match last {
+    :surcharge(surcharge) => is_item_for(item, surcharge, base_rate, total)
+    :round_total(step) => item.reason == :total_rounded(step)
+      and rounded_up(total, step).equals(item.amount.after.value().plus(total))
+  }
+
+  is_right and itemizes(items[..items.size - 1], earlier, base_rate, facts)
+}
+
+// Whether the items are the base rate, and then just what the tariff adds to it.
+pub spec fn are_items_due(items: [Item], tariff: Tariff, rate: Fraction, facts: Facts) -> Bool {
+  first = items.first() else return false
+  base_rate = rounded_in_order(rate.value(), tariff.base_rate_steps)
+  first.reason == :base_rate
+    and first.amount.shows(rate.value(), tariff.base_rate_steps)
+    and itemizes(items[1..], tariff.adjustments, base_rate, facts)
+}
+
 pub fn bill_for(tariff: Tariff, rate: Fraction, facts: Facts) -> Bill {
   claim result.total.value().equals(total_due(tariff, rate, facts))
+  claim are_items_due(result.items, tariff, rate, facts)
 
   // No order of rules brings a price below the rate in the table.
   claim rate.value().at_most(result.total.value())
@@ -95,11 +146,13 @@ pub fn bill_for(tariff: Tariff, rate: Fraction, facts: Facts) -> Bill {
   var bill = Bill.new()
   bill.charge(:base_rate, rate, tariff.base_rate_steps)
   base_rate = bill.total
+  spec base_item = bill.items[0]
   spec base = rounded_in_order(rate.value(), tariff.base_rate_steps)
   prove base_rate.value().equals(base)
   for at, adjustment in tariff.adjustments {
     invariant bill.total.value().equals(total_after(tariff.adjustments[..at], base, facts))
-
+    invariant bill.items.size > 0 and bill.items[0] == base_item
+    invariant itemizes(bill.items[1..], tariff.adjustments[..at], base, facts)
     invariant rate.value().at_most(bill.total.value())
 
     spec before = bill.total.value()
@@ -108,10 +161,14 @@ pub fn bill_for(tariff: Tariff, rate: Fraction, facts: Facts) -> Bill {
       :round_total(step) => {
         bill.round_total(step)
         proof equals_round_alike(before, due, step)
+        spec added = bill.items[bill.items.size - 1].amount.after.value()
+        proof equal_in_sum(bill.total.value(), added, before, due)
       }
       :surcharge(surcharge) => if facts.incur(surcharge) {
         add_surcharge(edit bill, surcharge, base_rate)
         proof equal_surcharges(bill.total.value(), surcharge, base_rate.value(), base, before, due)
+        spec item = bill.items[bill.items.size - 1]
+        proof equal_items(item, surcharge, base_rate.value(), base, before, due)
       }
     }
 
@@ -145,11 +202,29 @@ proof fn equal_surcharges(
   equals_round_alike_in_order(fee, same_fee, surcharge.steps)
 }
 
+// The same goes for its item.
+proof fn equal_items(
+  item: Item,
+  surcharge: Surcharge,
+  base: Ratio,
+  same_base: Ratio,
+  total: Ratio,
+  same_total: Ratio,
+) {
+  require base.bottom > 0, same_base.bottom > 0, total.bottom > 0, same_total.bottom > 0
+  require base.equals(same_base), total.equals(same_total)
+  require is_item_for(item, surcharge, base, total)
+  claim is_item_for(item, surcharge, same_base, same_total)
+}
+
 fn add_surcharge(edit bill: Bill, surcharge: Surcharge, base_rate: Fraction) {
   spec fee = fee_amount(surcharge.fee, base_rate.value(), (old bill).total.value())
   claim bill.total.value()
     .equals(rounded_in_order(fee, surcharge.steps).plus((old bill.total).value()))
   claim (old bill.total).value().at_most(bill.total.value())
+  claim bill.items.last() is some(item)
+    and bill.items == old bill.items + [item]
+    and is_item_for(item, surcharge, base_rate.value(), (old bill.total).value())
 
   match surcharge.fee {
     :flat(amount) => bill.charge(:surcharge(surcharge.name, none), amount, surcharge.steps)

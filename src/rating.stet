@@ -1,6 +1,6 @@
 // Prices one parcel by a tariff, or says why it has no price.
 import ./bill { Bill }
-import ./charges { Facts, bill_for, total_due }
+import ./charges { Facts, are_items_due, bill_for, total_due }
 import ./fraction { Fraction, Ratio }
 import ./rounding { Rounded, round_in_order, rounded_in_order }
 import ./sides { Sides }
@@ -120,10 +120,12 @@ pub fn rate(tariff: Tariff, parcel: Parcel) -> Outcome {
     }
   }
 
-  // Its total is that rate, with the tariff's surcharges and roundings taken in order.
+  // Its total and its items are that rate, with the tariff's surcharges and roundings taken in
+  // order.
   claim if result is :priced(price) {
     facts = facts_about(tariff, parcel, price.weights)
     price.bill.total.value().equals(total_due(tariff, price.band.rate, facts))
+      and are_items_due(price.bill.items, tariff, price.band.rate, facts)
   }
 
   // A parcel has no price if any of its marks is one that the tariff never asks about.
