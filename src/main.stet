@@ -5,7 +5,7 @@ import cli
 import io
 import system
 import ./parcel_file { ParcelFileError, Row, read_parcels }
-import ./report { Report }
+import ./report { Report, refused_count, write_report }
 import ./tariff { Tariff }
 import ./tariff_file { TariffError, read_tariff }
 
@@ -44,11 +44,10 @@ fn mistake_in(file: cli.File, line: Int?, message: Str) -> Failure {
 }
 
 fn print_report(tariff: Tariff, rows: [Row]) -> Report {
+  claim if succeeds { result.tallies(tariff, rows) }
+
   var report = Report.new()
-  io.with_stdout(print => {
-    for row in rows { print(report.add(tariff, row)) }
-    print(report.summary())
-  }) catch e {
+  io.with_stdout(print => { report = write_report(tariff, rows, print) }) catch e {
     fail Failure { exit_code: output_lost, message: "the report is incomplete: {e.text()}" }
   }
 
@@ -56,6 +55,18 @@ fn print_report(tariff: Tariff, rows: [Row]) -> Report {
 }
 
 fn run(options: Options) -> u8 {
+  // The exit code says that all were priced only if they were.
+  claim if succeeds {
+    any print_report(tariff, rows) returned _ {
+      result == if refused_count(tariff, rows) == 0 { all_priced } else { some_refused }
+    }
+  }
+
+  // The report is of the tariff and all of the rows that were read.
+  claim before print_report(tariff, rows) {
+    read_tariff returned tariff and read_parcels returned rows
+  }
+
   tariff = read_tariff(read_text(options.tariff)) catch TariffError(e) {
     fail mistake_in(options.tariff, e.line, e.message)
   }

@@ -3,7 +3,7 @@
 import printf { replace_control_chars }
 import unicode
 import ./bill { Item }
-import ./fraction { Fraction }
+import ./fraction { Fraction, Ratio, equal_in_sum }
 import ./parcel_file { Row }
 import ./rating { Measurement, Parcel, Price, Refusal, rate }
 import ./rounding { Rounded }
@@ -16,12 +16,87 @@ pub type Report {
   total: Fraction = Fraction.whole(0),
 }
 
-pub fn Report.new() -> Report { Report {} }
+pub fn Report.new() -> Report {
+  claim every tariff: Tariff { result.tallies(tariff, []) }
+
+  Report {}
+}
+
+// What the row's parcel costs, or none if it gets no price.
+spec fn postage_for(tariff: Tariff, row: Row) -> Fraction? {
+  :parcel(parcel) = row.contents else return none
+  if rate(tariff, parcel) is :priced(price) { price.bill.total } else { none }
+}
+
+spec fn grand_total(tariff: Tariff, rows: [Row]) -> Ratio {
+  claim result.bottom > 0
+
+  last = rows.last() else return Ratio { top: 0, bottom: 1 }
+  earlier = grand_total(tariff, rows[..rows.size - 1])
+  if postage_for(tariff, last) is some(postage) { postage.value().plus(earlier) } else { earlier }
+}
+
+pub spec fn refused_count(tariff: Tariff, rows: [Row]) -> Int {
+  rows.count(row => postage_for(tariff, row) is none)
+}
+
+// Whether each of the rows is counted once, and the total is the sum of their prices.
+pub spec fn Report.tallies(self, tariff: Tariff, rows: [Row]) -> Bool {
+  @refused == refused_count(tariff, rows)
+    and @priced + @refused == rows.size
+    and @total.value().equals(grand_total(tariff, rows))
+}
+
+// Counting one more row keeps the tally right.
+proof fn tallies_one_more(before: Report, after: Report, tariff: Tariff, rows: [Row]) {
+  require rows.size > 0, before.tallies(tariff, rows[..rows.size - 1])
+  require after.adds_to(before, postage_for(tariff, rows[rows.size - 1]))
+  claim after.tallies(tariff, rows)
+
+  if postage_for(tariff, rows[rows.size - 1]) is some(postage) {
+    earlier = grand_total(tariff, rows[..rows.size - 1])
+    equal_in_sum(after.total.value(), postage.value(), before.total.value(), earlier)
+  }
+}
+
+// A price adds to the total, and a refusal adds nothing.
+spec fn Report.adds_to(self, before: Report, postage: Fraction?) -> Bool {
+  amount = postage
+    else return @refused == before.refused + 1
+      and @priced == before.priced
+      and @total == before.total
+
+  @priced == before.priced + 1
+    and @refused == before.refused
+    and @total.value().equals(amount.value().plus(before.total.value()))
+}
+
+// Passes `print` each row's part of the report, and then the summary.
+pub fn write_report<E>(tariff: Tariff, rows: [Row], print: fn([u8]) fails E) -> Report {
+  claim if succeeds { result.tallies(tariff, rows) }
+
+  // The summary is made once, and covers every row.
+  claim if succeeds { Report.summary.calls.size == 1 }
+  claim before Report.summary(tally) { tally.tallies(tariff, rows) }
+
+  var report = Report.new()
+  for at, row in rows {
+    invariant report.tallies(tariff, rows[..at])
+
+    spec before = report
+    print(report.add(tariff, row))
+    proof tallies_one_more(before, report, tariff, rows[..at + 1])
+  }
+
+  print(report.summary())
+  report
+}
 
 // Rates a row, counts it and returns its part of the report.
-pub fn Report.add(edit self, tariff: Tariff, row: Row) -> Text {
+fn Report.add(edit self, tariff: Tariff, row: Row) -> Text {
   // Each row is counted once, as priced or as refused.
   claim @priced + @refused == old @priced + old @refused + 1
+  claim @adds_to(old self, postage_for(tariff, row))
 
   body = match row.contents {
     :unreadable(reason) => @refuse(reason)
@@ -44,7 +119,7 @@ fn Report.refuse(edit self, reason: Str) -> Text {
   "  REFUSED: {replace_control_chars(reason)}\n"
 }
 
-pub fn Report.summary(self) -> Text {
+fn Report.summary(self) -> Text {
   "{@priced} priced, {@refused} refused. Total postage: {money(@total)}\n"
 }
 
