@@ -1,5 +1,5 @@
-// Compares the program, from the text of both files to the printed total, with a model that's
-// written from the spec in whole numbers. The model calls none of the program's arithmetic.
+// Compares the program, from the text of both files to every word of the report, with a model
+// that's written from the spec in whole numbers. The model calls none of the program's code.
 import ./parcel_file { read_parcels }
 import ./tariff_file { read_tariff }
 
@@ -10,7 +10,13 @@ type Percent = Int where 0 <= it <= 40
 type Divisor = Int where 100 <= it <= 200
 type Slack = Int where -2 <= it <= 20
 
-type When = always | if_home | if_long | if_large | if_heavy | if_billed_heavy
+// Every tariff knows `home`, but it knows the others only if a generated condition has them.
+type Mark = home | signed | island
+type Marks = List<Mark> where it.size <= 2
+
+type Test = marked(Mark) | near | far | long | large | heavy | billed_heavy
+type AllOf = List<Test> where 1 <= it.size <= 3
+type When = List<AllOf> where it.size <= 3  // any of these, or always if there are none
 
 type Line =
   | flat(cents: Step, When, Steps)
@@ -20,13 +26,17 @@ type Line =
 
 type Lines = List<Line> where it.size <= 5
 
-data Shipment { sides: [Tenths; 3], weight: Tenths, is_far: Bool, is_home: Bool }
+data Shipment { sides: [Tenths; 3], weight: Tenths, is_far: Bool, marks: Marks }
+
+// A row of the parcel file.
+type Entry = plain(Shipment) | unmarked(Shipment) | to_moon(Shipment) | unweighed(Shipment) | empty
+type Entries = List<Entry> where it.size <= 5
 
 data Rules {
   first_side_steps: Steps,
   later_side_steps: Steps,
   is_limit_first: Bool,  // or else the divisor comes between the two sets of side steps
-  slack: Slack,          // how far the limit is above the parcel's size, so that it's often close
+  slack: Slack,          // how far the limit is above the largest parcel, so that it's often close
   divisor: Divisor,
   actual_steps: Steps,
   dimensional_steps: Steps,
@@ -61,74 +71,197 @@ fn raised(value: Int, steps: [Step], scale: Int = 1) -> Int {
   current
 }
 
-fn sorted_sides(rules: Rules, shipment: Shipment, sees_all_steps: Bool) -> List<Int> {
+fn rounded_sides(rules: Rules, shipment: Shipment, sees_all_steps: Bool) -> List<Int> {
   steps = if sees_all_steps {
     rules.first_side_steps + rules.later_side_steps
   } else {
     rules.first_side_steps
   }
 
-  shipment.sides.map(side => raised(side, steps)).sorted()
+  shipment.sides.map(side => raised(side, steps))
 }
 
 fn size_of(rules: Rules, shipment: Shipment, sees_all_steps: Bool) -> Int {
-  sides = sorted_sides(rules, shipment, sees_all_steps)
+  sides = rounded_sides(rules, shipment, sees_all_steps).sorted()
   sides[2] + 2 * (sides[0] + sides[1])
 }
 
-// Returns the total, or none if the parcel is too heavy.
-fn model_total(rules: Rules, shipment: Shipment) -> Int? {
+// Writes a quotient by long division. Any of the model's that end do so within 20 places.
+fn written(top: Int, bottom: Int, min_places: Int = 0) -> Text {
+  var places = "", rest = top % bottom
+  while (rest > 0 or places.size < min_places) and places.size < 20 {
+    places += "{rest * 10 / bottom}"
+    rest = rest * 10 % bottom
+  }
+
+  if rest > 0 { return "{top / bottom}.{places[..4]}..." }
+  if places.is_empty() { "{top / bottom}" } else { "{top / bottom}.{places}" }
+}
+
+fn dollars(amount: Int) -> Text { written(amount, 100 * cent, min_places: 2) }
+
+fn box_text(sides: [Int]) -> Text { sides.map(side => written(side, 10)).join(" x ") }
+
+fn change_text(before: Int, after: Int, unit: Int) -> Text {
+  if before == after {
+    written(after, unit)
+  } else {
+    "{written(before, unit)} -> {written(after, unit)}"
+  }
+}
+
+fn item_text(label: Str, before: Int, after: Int) -> Text {
+  note = if before == after { "" } else { ", rounded from {dollars(before)}" }
+  "{label}{note} {dollars(after)}"
+}
+
+fn knows(rules: Rules, mark: Mark) -> Bool {
+  mark == :home or rules.lines.any(line => match line {
+    :flat(_, when, _) | :of_base(_, when, _) | :of_total(_, when, _) =>
+      when.any(tests => tests.has(:marked(mark)))
+    :round_total(_) => false
+  })
+}
+
+// A parcel's lines in the report, and its total if it has one.
+data Expected { lines: List<Text>, total: Int? = none }
+
+fn refusal(reason: Str) -> Expected { Expected { lines: ["REFUSED: {reason}"] } }
+
+fn model_parcel(rules: Rules, limit: Int, shipment: Shipment, zone: Str) -> Expected {
+  size = size_of(rules, shipment, not rules.is_limit_first)
+  measured =
+    "{written(size, 10)} ({box_text(rounded_sides(rules, shipment, not rules.is_limit_first))})"
+  if size > limit {
+    return refusal("too big: length + girth is {measured}, over the limit of {written(limit, 10)}")
+  }
+
+  if shipment.marks.first_where(mark => not knows(rules, mark)) is some(mark) {
+    return refusal("the tariff has no surcharge for the mark \"{mark.name}\"")
+  }
+
+  if zone == "MOON" { return refusal("the tariff has no zone MOON") }
+
   // Weights are counted in units that leave a volume over the divisor whole.
   tenth = 100 * rules.divisor
-  sides = sorted_sides(rules, shipment, rules.is_limit_first)
+  whole = 10 * tenth
+  sides = rounded_sides(rules, shipment, rules.is_limit_first)
+  volume = sides[0] * sides[1] * sides[2]
   actual = raised(shipment.weight * tenth, rules.actual_steps, tenth)
-  dimensional = raised(sides[0] * sides[1] * sides[2], rules.dimensional_steps, tenth)
+  dimensional = raised(volume, rules.dimensional_steps, tenth)
   billable = raised(max(actual, dimensional), rules.billable_steps, tenth)
-  (_, near, far) = try rate_table.first_where(row => billable <= row.0 * 10 * tenth)
-  base = raised((if shipment.is_far { far } else { near }) * cent, rules.base_steps, cent)
+  (up_to, near, far) = rate_table.first_where(row => billable <= row.0 * whole) else {
+    weight = written(billable, whole)
+    return refusal("too heavy: the tariff has no rate for a billable weight of {weight}")
+  }
+
+  listed = (if shipment.is_far { far } else { near }) * cent
+  base = raised(listed, rules.base_steps, cent)
+  var lines: List<Text> = [
+    "Sides {box_text(shipment.sides.map(side => Int(side)))}",
+    "Length + girth {measured}, limit {written(limit, 10)}",
+    "Actual weight {change_text(shipment.weight * tenth, actual, whole)}",
+    "Dimensional weight {box_text(sides)} / {rules.divisor} = {change_text(volume, dimensional, whole)}",
+    "Billable weight {change_text(max(actual, dimensional), billable, whole)}",
+    item_text("Base rate (zone {zone}, up to {up_to})", listed, base),
+  ]
 
   var total = base
-  for line in rules.lines {
-    (amount, when, steps) = match line {
-      :flat(cents, when, steps) => (cents * cent, when, steps)
-      :of_base(percent, when, steps) => (base * percent / 100, when, steps)
-      :of_total(percent, when, steps) => (total * percent / 100, when, steps)
+  for at, line in rules.lines {
+    (amount, share, when, steps) = match line {
+      :flat(cents, when, steps) => (cents * cent, Text(""), when, steps)
+      :of_base(percent, when, steps) =>
+        (base * percent / 100, " ({percent}% of {dollars(base)})", when, steps)
+      :of_total(percent, when, steps) =>
+        (total * percent / 100, " ({percent}% of {dollars(total)})", when, steps)
       :round_total(step) => {
-        total = raised(total, [step], cent)
+        added = raised(total, [step], cent) - total
+        lines.push("Rounding up to a multiple of {dollars(step * cent)} {dollars(added)}")
+        total += added
         continue
       }
     }
 
-    applies = match when {
-      :always => true
-      :if_home => shipment.is_home
-      :if_long => sorted_sides(rules, shipment, sees_all_steps: true)[2] > 100
-      :if_large => size_of(rules, shipment, sees_all_steps: true) > 300
-      :if_heavy => actual > 30 * tenth
-      :if_billed_heavy => billable > 30 * tenth
-    }
+    applies = when.is_empty() or when.any(tests => tests.all(test => match test {
+      :marked(mark) => shipment.marks.has(mark)
+      :near => not shipment.is_far
+      :far => shipment.is_far
+      :long => rounded_sides(rules, shipment, sees_all_steps: true).any(side => side > 100)
+      :large => size_of(rules, shipment, sees_all_steps: true) > 300
+      :heavy => actual > 30 * tenth
+      :billed_heavy => billable > 30 * tenth
+    }))
 
-    if applies { total += raised(amount, steps, cent) }
+    if applies {
+      lines.push(item_text("Extra {at}{share}", amount, raised(amount, steps, cent)))
+      total += raised(amount, steps, cent)
+    }
   }
 
-  total
+  if shipment.marks.has(:home) { lines.push("Free 0.00") }
+  lines.push("Total {dollars(total)}")
+  Expected { lines, total }
+}
+
+fn Entry.shipment(self) -> Shipment? {
+  match self {
+    :plain(shipment) | :to_moon(shipment) | :unweighed(shipment) => shipment
+    :unmarked(shipment) => Shipment { ..shipment, marks: [] }
+    :empty => none
+  }
+}
+
+fn Entry.zone(self) -> Text {
+  if self is :to_moon(_) { return "MOON" }
+  if @shipment()?.is_far == true { "FAR" } else { "NEAR" }
+}
+
+fn model_report(rules: Rules, limit: Int, entries: [Entry]) -> List<Text> {
+  var lines = List<Text>(), priced = 0, refused = 0, postage = 0
+  for at, entry in entries {
+    shipment = entry.shipment() else continue
+    expected = if entry is :unweighed(_) {
+      refusal("the weight is blank")
+    } else {
+      model_parcel(rules, limit, shipment, entry.zone())
+    }
+
+    if expected.total is some(total) {
+      priced += 1
+      postage += total
+    } else {
+      refused += 1
+    }
+
+    lines.push("P{at / 2} (line {at + 2})")
+    lines.extend(expected.lines)
+    lines.push("")
+  }
+
+  lines.push("{priced} priced, {refused} refused. Total postage: {dollars(postage)}")
+  lines
 }
 
 fn roundings(what: Str, steps: [Step], places: Int) -> Text {
   steps.map(step => "round {what} up to {decimal(step, places)}\n").join("")
 }
 
-fn surcharge_text(fee: Str, when: When, steps: [Step]) -> Text {
-  condition = match when {
-    :always => ""
-    :if_home => "if marked home"
-    :if_long => "if length over 10"
-    :if_large => "if length plus girth over 30"
-    :if_heavy => "if actual weight over 3"
-    :if_billed_heavy => "if billable weight over 3"
+fn test_text(test: Test) -> Text {
+  match test {
+    :marked(mark) => "marked {mark.name}"
+    :near => "zone near"
+    :far => "zone far"
+    :long => "length over 10"
+    :large => "length plus girth over 30"
+    :heavy => "actual weight over 3"
+    :billed_heavy => "billable weight over 3"
   }
+}
 
-  "surcharge Extra: {fee} {condition}\n{roundings("surcharge", steps, 2)}"
+fn surcharge_text(at: Int, fee: Str, when: When, steps: [Step]) -> Text {
+  cases = when.map(tests => tests.map(test => test_text(test)).join(" and "))
+  condition = if cases.is_empty() { "" } else { "if {cases.join(" or ")}" }
+  "surcharge Extra {at}: {fee} {condition}\n{roundings("surcharge", steps, 2)}"
 }
 
 fn tariff_text(rules: Rules, limit_tenths: Int) -> Text {
@@ -147,47 +280,51 @@ fn tariff_text(rules: Rules, limit_tenths: Int) -> Text {
   }
 
   text += roundings("base rate", rules.base_steps, 2)
-  for line in rules.lines {
+  for at, line in rules.lines {
     text += match line {
-      :flat(cents, when, steps) => surcharge_text(decimal(cents, 2), when, steps)
-      :of_base(percent, when, steps) => surcharge_text("{percent}% of base rate", when, steps)
-      :of_total(percent, when, steps) => surcharge_text("{percent}% of total", when, steps)
+      :flat(cents, when, steps) => surcharge_text(at, decimal(cents, 2), when, steps)
+      :of_base(percent, when, steps) => surcharge_text(at, "{percent}% of base rate", when, steps)
+      :of_total(percent, when, steps) => surcharge_text(at, "{percent}% of total", when, steps)
       :round_total(step) => roundings("total", [step], 2)
     }
   }
 
-  text + "surcharge Free: 0 if marked home\n"  // The mark has to be one that the tariff knows.
+  text + "surcharge Free: 0 if marked home\n"
 }
 
-fn parcels_text(shipment: Shipment) -> Text {
-  sides = shipment.sides.map(side => decimal(side, 1)).join(",")
-  zone = if shipment.is_far { "far" } else { "near" }
-  marks = if shipment.is_home { "home" } else { "" }
-  "id,weight,length,width,height,zone,marks\nA,{decimal(shipment.weight, 1)},{sides},{zone},{marks}"
-}
+// Ids repeat, since they're only labels.
+fn parcels_text(entries: [Entry]) -> Text {
+  var text = "id,weight,length,width,height,zone,marks\n"
+  for at, entry in entries {
+    shipment = entry.shipment() else {
+      text += ",,,,,,\n"
+      continue
+    }
 
-// Reads the amount at the end of a printed line.
-fn printed_amount(line: Str) -> Int {
-  word = line.words().last() else panic("the line isn't blank")
-  Amount.read(word)?.units else panic("an item ends with its amount")
-}
-
-type Amount = Decimal(12)
-
-test "matches a simple model" (rules: Rules, shipment: Shipment) {
-  size = size_of(rules, shipment, not rules.is_limit_first)
-  tariff = read_tariff(tariff_text(rules, size + rules.slack))
-  var report = Report.new()
-  printed = report.add(tariff, read_parcels(parcels_text(shipment))[0])
-  lines = printed.trim().lines()
-  if rules.slack < 0 {
-    expect lines.size == 2 and lines[1].starts_with("  REFUSED: too big")
-  } else if model_total(rules, shipment) is some(total) {
-    amounts = lines[6..].map(line => printed_amount(line))
-    expect amounts.last() == total
-    expect amounts[..amounts.size - 1].sum() == total
-    expect printed_amount(report.summary()) == total
-  } else {
-    expect lines.size == 2 and lines[1].starts_with("  REFUSED: too heavy")
+    weight = if entry is :unweighed(_) { "" } else { decimal(shipment.weight, 1) }
+    sides = shipment.sides.map(side => decimal(side, 1)).join(",")
+    marks = shipment.marks.map(mark => mark.name).join(" ")
+    text += "P{at / 2},{weight},{sides},{entry.zone().lower_ascii()},{marks}\n"
   }
+
+  text
+}
+
+// The first parcel has only marks that the tariff knows, so that most runs have a price in them.
+test "matches a simple model" (rules: Rules, first: Shipment, others: Entries) {
+  var entries: List<Entry> = [
+    :plain(Shipment { ..first, marks: first.marks.filter(mark => knows(rules, mark)) }),
+  ]
+  entries.extend(others)
+  shipments = entries.filter_map(entry => entry.shipment())
+  sizes = shipments.map(shipment => size_of(rules, shipment, not rules.is_limit_first))
+  limit = (sizes.max() else panic("there's a first parcel")) + rules.slack
+
+  var printed = List<u8>()
+  tariff = read_tariff(tariff_text(rules, limit))
+  _ = write_report(tariff, read_parcels(parcels_text(entries)), part => printed.extend(part))
+
+  // The model leaves out the padding that lines up the columns.
+  lines = printed.utf8_lossy().lines().map(line => line.words().list().join(" "))
+  expect lines == model_report(rules, limit, entries)
 }
