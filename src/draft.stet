@@ -1,0 +1,169 @@
+// Builds a tariff from its rules.
+//
+// The rules take effect from top to bottom. A line that's placed where it couldn't take effect is
+// an error, so that the file never says one order while the prices follow another.
+import ./fraction { Fraction, Positive }
+import ./rules { Rule, Subject, reject }
+import ./tariff { Adjustment, Band, SizeRule, Surcharge, Tariff, WeightRule, Zone }
+
+// The parts of a tariff, in the order that they have to come.
+table Part    | title: Str {
+  measuring   | "the sides, the divisor, and the actual and dimensional weights"
+  billable    | "rounding the billable weight"
+  rates       | "the rate table"
+  base_rate   | "rounding the base rate"
+  adjustments | "the surcharges, and rounding the total"
+}
+
+// What the lines have said so far.
+pub type Draft {
+  current_part: Part = :measuring,
+  side_steps: List<Positive> = [],
+  size: SizeRule? = none,
+  divisor: Positive? = none,
+  steps_before_divisor: List<Positive> = [],
+  actual_steps: List<Positive> = [],
+  dimensional_steps: List<Positive> = [],
+  billable_steps: List<Positive> = [],
+  zones: List<Zone> = [],
+  base_rate_steps: List<Positive> = [],
+  adjustments: List<Adjustment> = [],
+}
+
+pub fn Draft.new() -> Draft { Draft {} }
+
+pub fn Draft.add(edit self, rule: Rule) {
+  match rule {
+    :blank => {}
+    :round(subject, step) => @add_rounding(subject, step)
+    :size_limit(limit) => @set_size_limit(limit)
+    :divisor(divisor) => @set_divisor(divisor)
+    :zones(names) => @set_zones(names)
+    :band(up_to, rates) => @add_band(up_to, rates)
+    :surcharge(name, fee, cases) => @add_surcharge(Surcharge { name, fee, cases })
+  }
+}
+
+fn Draft.add_rounding(edit self, subject: Subject, step: Positive) {
+  match subject {
+    :sides => {
+      @enter(:measuring)
+      if @size is not none and @divisor is not none {
+        reject("the sides have to be rounded above the size limit or the divisor, which use them")
+      }
+
+      @side_steps.push(step)
+    }
+    :actual_weight => {
+      @enter(:measuring)
+      @actual_steps.push(step)
+    }
+    :dimensional_weight => {
+      @enter(:measuring)
+      if @divisor is none {
+        reject("the dimensional weight has to be rounded below the divisor")
+      }
+
+      @dimensional_steps.push(step)
+    }
+    :billable_weight => {
+      @enter(:billable)
+      @billable_steps.push(step)
+    }
+    :base_rate => {
+      @enter(:base_rate)
+      @base_rate_steps.push(step)
+    }
+    :surcharge => @round_last_surcharge(step)
+    :total => {
+      @enter(:adjustments)
+      @adjustments.push(:round_total(step))
+    }
+  }
+}
+
+fn Draft.set_size_limit(edit self, limit: Positive) {
+  if @size is not none { reject("there's already a size limit") }
+  @size = SizeRule { side_steps: @side_steps, limit }
+}
+
+fn Draft.set_divisor(edit self, divisor: Positive) {
+  if @divisor is not none { reject("there's already a divisor") }
+  @enter(:measuring)
+  @divisor = divisor
+  @steps_before_divisor = @side_steps
+}
+
+fn Draft.set_zones(edit self, names: [Text]) {
+  if not @zones.is_empty() { reject("there's already a line of zones") }
+  @enter(:rates)
+  for name in names {
+    if @zones.any(zone => zone.name == name) { reject("zone {name} is listed twice") }
+    @zones.push(Zone { name, bands: [] })
+  }
+}
+
+fn Draft.add_band(edit self, up_to: Positive, rates: [Fraction]) {
+  if @zones.is_empty() { reject("the rates have to come below the line of zones") }
+  @enter(:rates)
+  if rates.size != @zones.size {
+    reject(
+      "expected {@zones.size.with_noun("rate", "rates")}, one for each zone, but found {rates.size}"
+    )
+  }
+
+  if @zones[0].bands.last() is some(previous) and not up_to.exceeds(previous.up_to) {
+    reject("the weight has to be more than {previous.up_to.text()}, which is on the row above")
+  }
+
+  for at, rate in rates { @zones[at].bands.push(Band { up_to, rate }) }
+}
+
+fn Draft.add_surcharge(edit self, surcharge: Surcharge) {
+  @enter(:adjustments)
+  for conditions in surcharge.cases {
+    for condition in conditions {
+      if condition is :in_zone(name) and not @zones.any(zone => zone.name == name) {
+        reject("the rate table has no zone {name}")
+      }
+    }
+  }
+
+  @adjustments.push(:surcharge(surcharge))
+}
+
+fn Draft.round_last_surcharge(edit self, step: Positive) {
+  some(:surcharge(surcharge)) =
+    edit @adjustments.last() else reject("a surcharge has to be rounded just below its own line")
+  surcharge.steps.push(step)
+}
+
+fn Draft.enter(edit self, next: Part) {
+  if Int(next) < Int(@current_part) { reject("this line has to come above {@current_part.title}") }
+  @current_part = next
+}
+
+pub fn Draft.finish(self) -> Tariff {
+  size = @size else reject("there's no size limit. Add a line such as \"size limit 165\"")
+  divisor = @divisor else reject("there's no divisor. Add a line such as \"divisor 139\"")
+  if @zones.is_empty() or @zones[0].bands.is_empty() {
+    reject("there are no rates. Add lines such as \"zones 2 3\" and \"up to 5 9.45 10.10\"")
+  }
+
+  weight = WeightRule {
+    side_steps: @steps_before_divisor,
+    divisor,
+    actual_steps: @actual_steps,
+    dimensional_steps: @dimensional_steps,
+    billable_steps: @billable_steps,
+  }
+
+  Tariff {
+    side_steps: @side_steps,
+    size,
+    weight,
+    zones: @zones,
+    base_rate_steps: @base_rate_steps,
+    adjustments: @adjustments,
+  }
+}
