@@ -3,7 +3,10 @@
 // The rules take effect from top to bottom. A line that's placed where it couldn't take effect is
 // an error, so that the file never says one order while the prices follow another.
 import ./fraction { Fraction, Positive }
-import ./rules { Rule, Subject, reject }
+import ./rules {
+  Rule, Subject, bands_in, charge_lines, follows, is_rate_table, reject, sees_sides, steps_for,
+  written_out, zone_names,
+}
 import ./tariff { Adjustment, Band, SizeRule, Surcharge, Tariff, WeightRule, Zone }
 
 // The parts of a tariff, in the order that they have to come.
@@ -17,6 +20,7 @@ table Part    | title: Str {
 
 // What the lines have said so far.
 pub type Draft {
+  pub readonly rules: ProofOnly<List<Rule>> = proof_only([]),
   current_part: Part = :measuring,
   side_steps: List<Positive> = [],
   size: SizeRule? = none,
@@ -30,9 +34,32 @@ pub type Draft {
   adjustments: List<Adjustment> = [],
 }
 
-pub fn Draft.new() -> Draft { Draft {} }
+// Whether each of the rules so far is in its place.
+pub spec fn Draft.is_faithful(self) -> Bool {
+  @side_steps == steps_for(@rules, :sides)
+    and (if @size is some(size) { sees_sides(@rules, :size_limit(size.limit), size.side_steps) })
+    and (if @divisor is some(divisor) {
+      sees_sides(@rules, :divisor(divisor), @steps_before_divisor)
+    })
+    and @actual_steps == steps_for(@rules, :actual_weight)
+    and @dimensional_steps == steps_for(@rules, :dimensional_weight)
+    and @billable_steps == steps_for(@rules, :billable_weight)
+    and is_rate_table(@zones, @rules)
+    and @base_rate_steps == steps_for(@rules, :base_rate)
+    and written_out(@adjustments) == charge_lines(@rules)
+}
+
+pub fn Draft.new() -> Draft {
+  claim result.is_faithful() and result.rules.is_empty()
+
+  Draft {}
+}
 
 pub fn Draft.add(edit self, rule: Rule) {
+  proved require @is_faithful()
+  claim if succeeds { @rules == old @rules + [rule] and @is_faithful() }
+
+  spec before = self
   match rule {
     :blank => {}
     :round(subject, step) => @add_rounding(subject, step)
@@ -42,6 +69,11 @@ pub fn Draft.add(edit self, rule: Rule) {
     :band(up_to, rates) => @add_band(up_to, rates)
     :surcharge(name, fee, cases) => @add_surcharge(Surcharge { name, fee, cases })
   }
+
+  @rules = proof_only(@rules + [rule])
+  prove @rules[..@rules.size - 1] == before.rules
+  prove is_rate_table(@zones, @rules) by { cases rule }
+  prove written_out(@adjustments) == charge_lines(@rules) by { cases rule }
 }
 
 fn Draft.add_rounding(edit self, subject: Subject, step: Positive) {
@@ -95,15 +127,34 @@ fn Draft.set_divisor(edit self, divisor: Positive) {
 }
 
 fn Draft.set_zones(edit self, names: [Text]) {
+  claim if succeeds {
+    identical(self, Draft { ..old self, current_part: :rates, zones: @zones })
+  }
+
+  claim if succeeds and is_rate_table(old @zones, @rules) {
+    is_rate_table(@zones, @rules + [Rule.zones(names)])
+  }
+
   if not @zones.is_empty() { reject("there's already a line of zones") }
   @enter(:rates)
-  for name in names {
+  for at, name in names {
+    invariant @zones.size == at
+    invariant every column, zone in @zones { zone.name == names[column] and zone.bands.is_empty() }
+
     if @zones.any(zone => zone.name == name) { reject("zone {name} is listed twice") }
     @zones.push(Zone { name, bands: [] })
   }
 }
 
 fn Draft.add_band(edit self, up_to: Positive, rates: [Fraction]) {
+  claim if succeeds {
+    identical(self, Draft { ..old self, current_part: :rates, zones: @zones })
+  }
+
+  claim if succeeds and is_rate_table(old @zones, @rules) {
+    is_rate_table(@zones, @rules + [Rule.band(up_to, rates)])
+  }
+
   if @zones.is_empty() { reject("the rates have to come below the line of zones") }
   @enter(:rates)
   if rates.size != @zones.size {
@@ -116,10 +167,25 @@ fn Draft.add_band(edit self, up_to: Positive, rates: [Fraction]) {
     reject("the weight has to be more than {previous.up_to.text()}, which is on the row above")
   }
 
-  for at, rate in rates { @zones[at].bands.push(Band { up_to, rate }) }
+  for at, rate in rates {
+    invariant @zones.size == rates.size
+    invariant every column in 0..rates.size {
+      was = (old @zones)[column]
+      @zones[column].name == was.name
+        and @zones[column].bands
+          == if column < at { was.bands + [Band { up_to, rate: rates[column] }] } else { was.bands }
+    }
+
+    @zones[at].bands.push(Band { up_to, rate })
+  }
 }
 
 fn Draft.add_surcharge(edit self, surcharge: Surcharge) {
+  claim if succeeds {
+    identical(self, Draft { ..old self, current_part: :adjustments, adjustments: @adjustments })
+      and @adjustments == old @adjustments + [Adjustment.surcharge(surcharge)]
+  }
+
   @enter(:adjustments)
   for conditions in surcharge.cases {
     for condition in conditions {
@@ -133,6 +199,11 @@ fn Draft.add_surcharge(edit self, surcharge: Surcharge) {
 }
 
 fn Draft.round_last_surcharge(edit self, step: Positive) {
+  claim identical(self, Draft { ..old self, adjustments: @adjustments })
+  claim if succeeds {
+    written_out(@adjustments) == written_out(old @adjustments) + [Rule.round(:surcharge, step)]
+  }
+
   some(:surcharge(surcharge)) =
     edit @adjustments.last() else reject("a surcharge has to be rounded just below its own line")
   surcharge.steps.push(step)
@@ -144,6 +215,9 @@ fn Draft.enter(edit self, next: Part) {
 }
 
 pub fn Draft.finish(self) -> Tariff {
+  proved require @is_faithful()
+  claim if succeeds { follows(result, @rules) }
+
   size = @size else reject("there's no size limit. Add a line such as \"size limit 165\"")
   divisor = @divisor else reject("there's no divisor. Add a line such as \"divisor 139\"")
   if @zones.is_empty() or @zones[0].bands.is_empty() {

@@ -1,15 +1,31 @@
 // Reads a tariff file, which has one rule on each line. README.md gives the layout.
 import ./draft { Draft }
 import ./fraction { Fraction, Positive }
-import ./rules { Mistake, Rule, Subject, reject }
+import ./rules { Mistake, Rule, Subject, follows, reject }
 import ./tariff { Basis, Condition, Fee, Tariff, zone_name }
 
 // `line` is none if the mistake is something that the file lacks.
 pub data TariffError { line: Int?, message: Text }
 
+// Whether the rules are what the lines say, one for each line.
+spec fn are_read_from(rules: [Rule], lines: [Str]) -> Bool {
+  rules.size == lines.size
+    and every at in 0..lines.size { read_rule(lines[at]) returns rule and rule == rules[at] }
+}
+
 pub fn read_tariff(text: Str) -> Tariff {
+  // Every line of the file is in its place in the tariff.
+  claim if succeeds {
+    any rules: List<Rule> {
+      are_read_from(rules, text.trim_prefix("\u{feff}").lines()) and follows(result, rules)
+    }
+  }
+
   var draft = Draft.new()
-  for index, line in text.trim_prefix("\u{feff}").lines() {
+  lines = text.trim_prefix("\u{feff}").lines()
+  for index, line in lines {
+    invariant draft.is_faithful() and are_read_from(draft.rules, lines[..index])
+
     draft.add(read_rule(line)) catch Mistake(mistake) {
       fail TariffError { line: index + 1, message: mistake.message }
     }
