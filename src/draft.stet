@@ -4,8 +4,9 @@
 // an error, so that the file never says one order while the prices follow another.
 import ./fraction { Fraction, Positive }
 import ./rules {
-  Rule, Subject, bands_in, charge_lines, follows, is_rate_table, reject, sees_sides, steps_for,
-  written_out, zone_names,
+  Rule, Subject, are_distinct, fits_below, has_divisor, has_limit, names_only, stage_reached,
+  bands_in, charge_lines, follows, is_rate_table, reject, sees_sides, steps_for, written_out,
+  zone_names,
 }
 import ./tariff { Adjustment, Band, SizeRule, Surcharge, Tariff, WeightRule, Zone }
 
@@ -47,6 +48,10 @@ pub spec fn Draft.is_faithful(self) -> Bool {
     and is_rate_table(@zones, @rules)
     and @base_rate_steps == steps_for(@rules, :base_rate)
     and written_out(@adjustments) == charge_lines(@rules)
+    and Int(@current_part) == stage_reached(@rules)
+    and (@adjustments.is_empty() or @current_part == :adjustments)
+    and (@size is not none) == has_limit(@rules)
+    and (@divisor is not none) == has_divisor(@rules)
 }
 
 pub fn Draft.new() -> Draft {
@@ -58,8 +63,10 @@ pub fn Draft.new() -> Draft {
 pub fn Draft.add(edit self, rule: Rule) {
   proved require @is_faithful()
   claim if succeeds { @rules == old @rules + [rule] and @is_faithful() }
+  claim succeeds == fits_below(rule, old @rules)
 
   spec before = self
+  prove @zones.map(zone => zone.name) == zone_names(@rules)
   match rule {
     :blank => {}
     :round(subject, step) => @add_rounding(subject, step)
@@ -135,10 +142,12 @@ fn Draft.set_zones(edit self, names: [Text]) {
     is_rate_table(@zones, @rules + [Rule.zones(names)])
   }
 
+  claim succeeds == ((old @zones).is_empty() and (old self).allows(:rates) and are_distinct(names))
+
   if not @zones.is_empty() { reject("there's already a line of zones") }
   @enter(:rates)
   for at, name in names {
-    invariant @zones.size == at
+    invariant @zones.size == at and are_distinct(names[..at])
     invariant every column, zone in @zones { zone.name == names[column] and zone.bands.is_empty() }
 
     if @zones.any(zone => zone.name == name) { reject("zone {name} is listed twice") }
@@ -186,6 +195,8 @@ fn Draft.add_surcharge(edit self, surcharge: Surcharge) {
       and @adjustments == old @adjustments + [Adjustment.surcharge(surcharge)]
   }
 
+  claim succeeds == names_only(surcharge.cases, @zones.map(zone => zone.name))
+
   @enter(:adjustments)
   for conditions in surcharge.cases {
     for condition in conditions {
@@ -209,6 +220,8 @@ fn Draft.round_last_surcharge(edit self, step: Positive) {
   surcharge.steps.push(step)
 }
 
+spec fn Draft.allows(self, next: Part) -> Bool { Int(@current_part) <= Int(next) }
+
 fn Draft.enter(edit self, next: Part) {
   if Int(next) < Int(@current_part) { reject("this line has to come above {@current_part.title}") }
   @current_part = next
@@ -217,6 +230,8 @@ fn Draft.enter(edit self, next: Part) {
 pub fn Draft.finish(self) -> Tariff {
   proved require @is_faithful()
   claim if succeeds { follows(result, @rules) }
+  claim succeeds
+    == (has_limit(@rules) and has_divisor(@rules) and not bands_in(@rules, 0).is_empty())
 
   size = @size else reject("there's no size limit. Add a line such as \"size limit 165\"")
   divisor = @divisor else reject("there's no divisor. Add a line such as \"divisor 139\"")

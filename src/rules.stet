@@ -108,3 +108,73 @@ pub spec fn is_rate_table(zones: [Zone], rules: [Rule]) -> Bool {
       zones[column].name == names[column] and zones[column].bands == bands_in(rules, column)
     }
 }
+
+// When a line takes effect in pricing a parcel. The size limit changes no value, so it has no
+// stage.
+spec fn stage_of(rule: Rule) -> Int? {
+  match rule {
+    :blank | :size_limit(_) => none
+    :round(:sides | :actual_weight | :dimensional_weight, _) | :divisor(_) => 0
+    :round(:billable_weight, _) => 1
+    :zones(_) | :band(_, _) => 2
+    :round(:base_rate, _) => 3
+    :surcharge(_, _, _) | :round(:surcharge | :total, _) => 4
+  }
+}
+
+// The latest stage that any of the lines is in.
+pub spec fn stage_reached(rules: [Rule]) -> Int {
+  claim 0 <= result <= 4
+  claim every rule in rules { (stage_of(rule) else 0) <= result }
+
+  last = rules.last() else return 0
+  max(stage_reached(rules[..rules.size - 1]), stage_of(last) else 0)
+}
+
+pub spec fn has_limit(rules: [Rule]) -> Bool {
+  any rule in rules { rule is :size_limit(_) }
+}
+
+pub spec fn has_divisor(rules: [Rule]) -> Bool {
+  any rule in rules { rule is :divisor(_) }
+}
+
+pub spec fn are_distinct(names: [Text]) -> Bool {
+  every at in 0..names.size { not names[..at].has(names[at]) }
+}
+
+pub spec fn names_only(cases: [List<Condition>], zones: [Text]) -> Bool {
+  every conditions in cases {
+    every condition in conditions {
+      if condition is :in_zone(name) { zones.has(name) }
+    }
+  }
+}
+
+// Whether the line can take effect below those, and contradicts none of them.
+pub spec fn fits_below(rule: Rule, above: [Rule]) -> Bool {
+  if stage_of(rule) is some(stage) and stage < stage_reached(above) { return false }
+  zones = zone_names(above)
+  match rule {
+    :round(:sides, _) => not (has_limit(above) and has_divisor(above))
+    :round(:dimensional_weight, _) => has_divisor(above)
+    :round(:surcharge, _) =>
+      charge_lines(above).last() is some(:surcharge(_, _, _) | :round(:surcharge, _))
+    :blank | :round(_, _) => true
+    :size_limit(_) => not has_limit(above)
+    :divisor(_) => not has_divisor(above)
+    :zones(names) => zones.is_empty() and are_distinct(names)
+    :band(up_to, rates) => 0 < zones.size
+      and rates.size == zones.size
+      and if bands_in(above, 0).last() is some(lighter) {
+        not up_to.value().at_most(lighter.up_to.value())
+      }
+    :surcharge(_, _, cases) => names_only(cases, zones)
+  }
+}
+
+pub spec fn are_in_order(rules: [Rule]) -> Bool {
+  last = rules.last() else return true
+  above = rules[..rules.size - 1]
+  are_in_order(above) and fits_below(last, above)
+}

@@ -1,7 +1,7 @@
 // Reads a tariff file, which has one rule on each line. README.md gives the layout.
 import ./draft { Draft }
 import ./fraction { Fraction, Positive }
-import ./rules { Mistake, Rule, Subject, follows, reject }
+import ./rules { Mistake, Rule, Subject, are_in_order, follows, reject }
 import ./tariff { Basis, Condition, Fee, Tariff, zone_name }
 
 // `line` is none if the mistake is something that the file lacks.
@@ -14,10 +14,12 @@ spec fn are_read_from(rules: [Rule], lines: [Str]) -> Bool {
 }
 
 pub fn read_tariff(text: Str) -> Tariff {
-  // Every line of the file is in its place in the tariff.
+  // Every line of the file is in its place in the tariff, and takes effect after those above it.
   claim if succeeds {
     any rules: List<Rule> {
-      are_read_from(rules, text.trim_prefix("\u{feff}").lines()) and follows(result, rules)
+      are_read_from(rules, text.trim_prefix("\u{feff}").lines())
+        and follows(result, rules)
+        and are_in_order(rules)
     }
   }
 
@@ -25,6 +27,7 @@ pub fn read_tariff(text: Str) -> Tariff {
   lines = text.trim_prefix("\u{feff}").lines()
   for index, line in lines {
     invariant draft.is_faithful() and are_read_from(draft.rules, lines[..index])
+    invariant are_in_order(draft.rules)
 
     draft.add(read_rule(line)) catch Mistake(mistake) {
       fail TariffError { line: index + 1, message: mistake.message }
