@@ -142,9 +142,30 @@ fn exact_quotient(dividend: Nat, divisor: Nat) -> Nat? {
   if division.remainder.is_zero() { division.quotient } else { none }
 }
 
+// Whether the text is one or more digits, with at most one point among them.
+pub spec fn is_decimal(text: [u8]) -> Bool {
+  (whole, decimals) = text.cut('.')
+  digits = whole + (decimals else [])
+  digits.size > 0 and every digit in digits { '0' <= digit <= '9' }
+}
+
+pub spec fn decimal_value(text: [u8]) -> Ratio {
+  (whole, after_point) = text.cut('.')
+  decimals = after_point else []
+  Ratio { top: value_of_digits(whole + decimals, 10), bottom: big.power(10, decimals.size) }
+}
+
+// Whether the text is a plain decimal, and this is its value.
+pub spec fn Fraction.is_written(self, text: [u8]) -> Bool {
+  is_decimal(text) and @value().equals(decimal_value(text))
+}
+
 // Reads digits with an optional decimal point, as in 12, 12.5 or .5. It takes no sign, exponent or
 // comma, since 1,500 means different things in different countries.
 pub fn Fraction.read(text: Str) -> Fraction? {
+  claim (result is not none) == is_decimal(text)
+  claim if result is some(number) { number.is_written(text) }
+
   (whole, after_point) = text.cut('.')
   decimals = after_point else ""
   digits = "{whole}{decimals}"
@@ -158,6 +179,9 @@ const places_before_dots = 4
 // Writes every digit, with zeros added up to `min_places`. If the decimals never end, they're cut
 // off, not rounded, and followed by "...".
 pub fn Fraction.text(self, min_places: Size = 0) -> Text {
+  // Printing never rounds a number without saying so.
+  claim result.ends_with("...") or @is_written(result)
+
   // Decimals that end take a place for each factor of 2 or 5 in the denominator, at most.
   places = max(@bottom.bit_length(), max(min_places, places_before_dots))
   division = @top.mul(power_of_ten(places)).div_rem(@bottom) else panic("the bottom isn't zero")
@@ -168,8 +192,33 @@ pub fn Fraction.text(self, min_places: Size = 0) -> Text {
   }
 
   var end = digits.size
-  while end > point + min_places and digits[end - 1] == '0' { end -= 1 }
+  prove every digit in digits.bytes { '0' <= digit <= '9' }
+  prove value_of_digits(digits, 10) == division.quotient.value() by {
+    plain = decimal(division.quotient.value())
+    decimal_back(division.quotient.value())
+    leading_zeros_add_nothing(places + 1 - plain.char_count(), plain)
+  }
+
+  while end > point + min_places and digits[end - 1] == '0' {
+    invariant point <= end <= digits.size
+    invariant value_of_digits(digits.bytes[..end], 10) * @bottom.value()
+      == @top.value() * big.power(10, end - point)
+
+    end -= 1
+  }
+
   if end == point { digits[..point] } else { "{digits[..point]}.{digits[point..end]}" }
+}
+
+proof fn leading_zeros_add_nothing(count: Int, digits: [u8]) {
+  claim value_of_digits(repeated_byte('0', count) + digits, 10) == value_of_digits(digits, 10)
+  decreases (digits.size, max(count, 0))
+
+  if digits.size > 0 {
+    leading_zeros_add_nothing(count, digits[..digits.size - 1])
+  } else if count > 0 {
+    leading_zeros_add_nothing(count - 1, digits)
+  }
 }
 
 fn power_of_ten(exponent: Size) -> Nat { Nat.from_u64(10).pow(exponent) }
