@@ -3,14 +3,14 @@ import ./draft { Draft }
 import ./fraction { Fraction, Positive }
 import ./rules { Mistake, Rule, Subject, are_in_order, follows, reject }
 import ./tariff { Basis, Condition, Fee, Tariff, zone_name }
+import ./wording { parts_between, say_all, say_cases, say_condition, say_fee, says, says_surcharge }
 
 // `line` is none if the mistake is something that the file lacks.
 pub data TariffError { line: Int?, message: Text }
 
 // Whether the rules are what the lines say, one for each line.
 spec fn are_read_from(rules: [Rule], lines: [Str]) -> Bool {
-  rules.size == lines.size
-    and every at in 0..lines.size { read_rule(lines[at]) returns rule and rule == rules[at] }
+  rules.size == lines.size and every at in 0..lines.size { says(lines[at], rules[at]) }
 }
 
 pub fn read_tariff(text: Str) -> Tariff {
@@ -40,6 +40,8 @@ pub fn read_tariff(text: Str) -> Tariff {
 }
 
 fn read_rule(line: Str) -> Rule {
+  claim if succeeds { says(line, result) }
+
   (rule, _) = line.cut('#')
   lowered = rule.lower_ascii()
   words = lowered.words().list()
@@ -79,6 +81,10 @@ const rounding_choices =
 
 // `text` is what follows the word "surcharge", with the name's capitals intact.
 fn read_surcharge(text: Str) -> Rule {
+  claim if succeeds {
+    result is :surcharge(name, fee, cases) and says_surcharge(text, name, fee, cases)
+  }
+
   (name, some(terms)) = text.cut(':') else reject("expected a colon after the surcharge's name")
   if name.is_blank() { reject("the surcharge needs a name before its colon") }
   lowered = terms.lower_ascii()
@@ -96,12 +102,36 @@ fn read_surcharge(text: Str) -> Rule {
 
 // "and" binds more tightly than "or".
 fn read_cases(words: [Str]) -> List<List<Condition>> {
-  words.split_where(word => word == "or").map(case => {
-    case.split_where(word => word == "and").map(condition => read_condition(condition))
-  })
+  claim if succeeds { say_cases(words, result) }
+
+  split_at(words, "or").map(case => read_case(case))
+}
+
+fn read_case(words: [Str]) -> List<Condition> {
+  claim if succeeds { say_all(words, result) }
+
+  split_at(words, "and").map(condition => read_condition(condition))
+}
+
+fn split_at(words: [Str], separator: Str) -> List<[Str]> {
+  claim result == parts_between(words, separator)
+
+  proof splits_between(words, separator)
+  words.split_where(word => word == separator)
+}
+
+proof fn splits_between(words: [Str], separator: Str) {
+  claim words.split_where(word => word == separator) == parts_between(words, separator)
+  decreases words.size
+
+  if words.find_where(word => word == separator) is some(at) {
+    splits_between(words[at + 1..], separator)
+  }
 }
 
 fn read_condition(words: [Str]) -> Condition {
+  claim if succeeds { say_condition(words, result) }
+
   match words {
     ["marked", mark] => :marked(mark)
     ["zone", name] => :in_zone(zone_name(name))
@@ -117,6 +147,8 @@ const condition_forms = "marked WORD; zone NAME; length over N; length plus girt
   + "actual weight over N; billable weight over N"
 
 fn read_fee(words: [Str]) -> Fee {
+  claim if succeeds { say_fee(words, result) }
+
   match words {
     [amount] if not amount.ends_with("%") => :flat(read_number(amount))
     [share, "of", "base", "rate"] => read_percent(share, :base_rate)

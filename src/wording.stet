@@ -1,0 +1,108 @@
+// How each rule is worded, as README.md gives it. These go from a rule to its words, the opposite
+// way from the code that reads them. All words are in lower case.
+import ./fraction { Fraction }
+import ./rules { Rule, Subject }
+import ./tariff { Condition, Fee, Measure }
+
+spec fn subject_words(subject: Subject) -> [[u8]] {
+  match subject {
+    :sides => ["sides"]
+    :actual_weight => ["actual", "weight"]
+    :dimensional_weight => ["dimensional", "weight"]
+    :billable_weight => ["billable", "weight"]
+    :base_rate => ["base", "rate"]
+    :surcharge => ["surcharge"]
+    :total => ["total"]
+  }
+}
+
+spec fn measure_words(measure: Measure) -> [[u8]] {
+  match measure {
+    :length => ["length"]
+    :length_plus_girth => ["length", "plus", "girth"]
+    :actual_weight => ["actual", "weight"]
+    :billable_weight => ["billable", "weight"]
+  }
+}
+
+// Whether the words are the phrase and then the number.
+spec fn say(words: [[u8]], phrase: [[u8]], number: Fraction) -> Bool {
+  words.last() is some(last) and words[..words.size - 1] == phrase and number.is_written(last)
+}
+
+spec fn is_in_capitals(name: [u8], word: [u8]) -> Bool {
+  name.size == word.size and every at in 0..word.size { name[at] == word[at].upper_ascii() }
+}
+
+pub spec fn say_fee(words: [[u8]], fee: Fee) -> Bool {
+  match fee {
+    :flat(amount) => say(words, [], amount)
+    :percent(percent, basis) => words.first() is some(share)
+      and share.ends_with("%")
+      and percent.is_written(share[..share.size - 1])
+      and words[1..] == if basis is :total { ["of", "total"] } else { ["of", "base", "rate"] }
+  }
+}
+
+pub spec fn say_condition(words: [[u8]], condition: Condition) -> Bool {
+  match condition {
+    :marked(mark) => words == ["marked", mark]
+    :in_zone(zone) => words is ["zone", name] and is_in_capitals(zone, name)
+    :over(measure, threshold) => say(words, measure_words(measure) + ["over"], threshold)
+  }
+}
+
+pub spec fn parts_between(words: [[u8]], separator: [u8]) -> [[[u8]]] {
+  decreases words.size
+
+  at = words.find_where(word => word == separator) else return [words]
+  [words[..at]] + parts_between(words[at + 1..], separator)
+}
+
+pub spec fn say_cases(words: [[u8]], cases: [List<Condition>]) -> Bool {
+  choices = parts_between(words, "or")
+  cases.size == choices.size and every at in 0..cases.size { say_all(choices[at], cases[at]) }
+}
+
+pub spec fn say_all(words: [[u8]], conditions: [Condition]) -> Bool {
+  parts = parts_between(words, "and")
+  conditions.size == parts.size
+    and every at in 0..parts.size { say_condition(parts[at], conditions[at]) }
+}
+
+// `text` is what follows the word "surcharge".
+pub spec fn says_surcharge(text: [u8], name: [u8], fee: Fee, cases: [List<Condition>]) -> Bool {
+  (title, some(terms)) = text.cut(':') else return false
+  words = terms.lower_ascii().word_list()
+  name == title.trim()
+    and if words.find_where(word => word == "if") is some(at) {
+      say_fee(words[..at], fee) and say_cases(words[at + 1..], cases)
+    } else {
+      say_fee(words, fee) and cases.size == 1 and cases[0].is_empty()
+    }
+}
+
+// Whether the line, apart from any comment, is this rule and nothing more.
+pub spec fn says(line: [u8], rule: Rule) -> Bool {
+  (text, _) = line.cut('#')
+  words = text.lower_ascii().word_list()
+  match rule {
+    :blank => words.is_empty()
+    :round(subject, step) => say(words, ["round"] + subject_words(subject) + ["up", "to"], step)
+    :size_limit(limit) => say(words, ["size", "limit"], limit)
+    :divisor(divisor) => say(words, ["divisor"], divisor)
+    :zones(names) => words.size == 1 + names.size
+      and words[0] == "zones"
+      and every at in 0..names.size { is_in_capitals(names[at], words[1 + at]) }
+    :band(up_to, rates) => words.size == 3 + rates.size
+      and say(words[..3], ["up", "to"], up_to)
+      and every at in 0..rates.size { rates[at].is_written(words[3 + at]) }
+    :surcharge(name, fee, cases) => words.first() == some("surcharge")
+      and says_surcharge(
+        text.trim().slice("surcharge".size, text.trim().size) else [],
+        name,
+        fee,
+        cases,
+      )
+  }
+}
