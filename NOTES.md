@@ -32,4 +32,5 @@
 - Parcels are reported in the file's order. Ids are only labels, and may be blank or repeated.
 - Empty rows are skipped. A row with more or fewer cells than the header is refused. Broken CSV
   quoting stops the whole run, since it's then unclear where the rows end.
-- Files are read as UTF-8, or else as Latin-1. UTF-16 and workbooks are refused.
+- Files are read as UTF-8, or else as Latin-1. UTF-16 and workbooks are refused, and so is a file
+  whose lines are separated by a CR alone.

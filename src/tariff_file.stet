@@ -42,6 +42,11 @@ pub fn read_tariff(text: Str) -> Tariff {
 fn read_rule(line: Str) -> Rule {
   claim if succeeds { says(line, result) }
 
+  // What follows a lone CR looks like a line of its own, but would be lost in a comment.
+  if line.trim().has('\r') {
+    reject("a CR isn't followed by an LF. Save the file with LF or CR LF line endings")
+  }
+
   (rule, _) = line.cut('#')
   lowered = rule.lower_ascii()
   words = lowered.words().list()

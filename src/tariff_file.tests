@@ -111,3 +111,10 @@ test "a condition that's mistyped or unfinished is an error" {
   expect mistake_in("{rates}surcharge Far: 5 if {each("", "zone 2 or", "and zone 2")}")
     .starts_with(`3: "" isn't a condition.`)
 }
+
+// Many editors show a lone CR as a line break.
+test "a comment can't swallow the rule after a lone CR" {
+  expect mistake_in("{measuring}{rates}surcharge Home: 4 # per parcel\rsurcharge Fuel: 5% of total")
+    == "5: a CR isn't followed by an LF. Save the file with LF or CR LF line endings"
+  expect mistake_in("{measuring}{rates}surcharge Home: 4 # per parcel\r") == ""
+}
