@@ -1,9 +1,9 @@
 // Reads the clerk's parcels from CSV. A bad row gets a reason, and doesn't hold up the others.
 import csv
-import ./fraction { Fraction, Positive }
+import ./fraction { Fraction, Positive, decimal_value, is_decimal }
 import ./rating { Parcel }
 import ./sides { Sides }
-import ./tariff { zone_name }
+import ./tariff { is_zone_name, zone_name }
 
 pub data Row { line: Int, id: Text, contents: Contents }
 
@@ -56,7 +56,32 @@ fn read_rows(text: Str, needs_marks: Bool) -> List<Row> {
   rows
 }
 
+// Whether the column has this heading, and no other does.
+spec fn is_headed(header: [Text], column: Size, name: [u8]) -> Bool {
+  column < header.size
+    and every at in 0..header.size { (header[at].trim().lower_ascii() == name) == (at == column) }
+}
+
+spec fn Columns.are_from(self, header: [Text], needs_marks: Bool) -> Bool {
+  has_marks_right = if @marks is some(column) {
+    is_headed(header, column, "marks")
+  } else {
+    not needs_marks and every name in header { name.trim().lower_ascii() != "marks" }
+  }
+
+  @count == header.size
+    and is_headed(header, @id, "id")
+    and is_headed(header, @weight, "weight")
+    and is_headed(header, @length, "length")
+    and is_headed(header, @width, "width")
+    and is_headed(header, @height, "height")
+    and is_headed(header, @zone, "zone")
+    and has_marks_right
+}
+
 fn find_columns(header: [Text], line: Int, needs_marks: Bool) -> Columns {
+  claim if succeeds { result.are_from(header, needs_marks) }
+
   names = header.map(name => name.trim().lower_ascii())
   Columns {
     count: names.size,
@@ -71,6 +96,10 @@ fn find_columns(header: [Text], line: Int, needs_marks: Bool) -> Columns {
 }
 
 fn find_column(names: [Text], name: Str, line: Int) -> Size {
+  claim if succeeds {
+    result < names.size and every at in 0..names.size { (names[at] == name) == (at == result) }
+  }
+
   if names.count(other => other == name) > 1 {
     fail ParcelFileError { line, message: "the header has more than one \"{name}\" column" }
   }
@@ -79,7 +108,41 @@ fn find_column(names: [Text], name: Str, line: Int) -> Size {
     else fail ParcelFileError { line, message: "the header has no \"{name}\" column" }
 }
 
+spec fn cell_at(cells: [Text], column: Size?) -> [u8] {
+  if column is some(at) and at < cells.size { cells[at].bytes } else { [] }
+}
+
+spec fn is_measure(cell: [u8]) -> Bool { is_decimal(cell) and decimal_value(cell).top > 0 }
+
+spec fn Columns.accept(self, cells: [Text]) -> Bool {
+  cells.size == @count
+    and is_measure(cell_at(cells, @weight))
+    and is_measure(cell_at(cells, @length))
+    and is_measure(cell_at(cells, @width))
+    and is_measure(cell_at(cells, @height))
+    and not cell_at(cells, @zone).is_empty()
+}
+
+// Whether each part of the parcel is just what's in its own column.
+spec fn Columns.give(self, cells: [Text], parcel: Parcel) -> Bool {
+  parcel.weight.is_written(cell_at(cells, @weight))
+    and parcel.sides.first.is_written(cell_at(cells, @length))
+    and parcel.sides.second.is_written(cell_at(cells, @width))
+    and parcel.sides.third.is_written(cell_at(cells, @height))
+    and is_zone_name(parcel.zone, cell_at(cells, @zone))
+    and are_marks_in(parcel.marks, cell_at(cells, @marks))
+}
+
+spec fn are_marks_in(marks: [Text], cell: [u8]) -> Bool {
+  words = cell.word_list()
+  marks.size == words.size and every at in 0..words.size { marks[at] == words[at].lower_ascii() }
+}
+
 fn read_parcel(columns: Columns, cells: [Text]) -> Parcel {
+  // A row with a typo is never taken for a parcel, and a row without one always is.
+  claim succeeds == columns.accept(cells)
+  claim if succeeds { columns.give(cells, result) }
+
   // A stray or missing comma shifts the cells, so none of them can be believed.
   if cells.size != columns.count {
     found = cells.size.with_noun("cell", "cells")
@@ -98,9 +161,16 @@ fn read_parcel(columns: Columns, cells: [Text]) -> Parcel {
   Parcel { sides, weight, zone: zone_name(cells[columns.zone]), marks }
 }
 
-fn read_marks(cell: Str) -> List<Text> { cell.words().map(word => word.lower_ascii()) }
+fn read_marks(cell: Str) -> List<Text> {
+  claim are_marks_in(result, cell)
+
+  cell.words().map(word => word.lower_ascii())
+}
 
 fn read_measure(column: Str, cell: Str) -> Positive {
+  claim succeeds == is_measure(cell)
+  claim if succeeds { result.is_written(cell) }
+
   if cell.is_empty() { fail BadRow { reason: "the {column} is blank" } }
   number = Fraction.read(cell)
     else fail BadRow { reason: "the {column} \"{cell}\" isn't a number such as 12 or 0.5" }

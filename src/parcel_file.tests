@@ -33,6 +33,11 @@ test "a bad row gets a reason, and the next is still read" {
   expect summaries("{header}{row}\nB,1,2,3,4,5") == ["2 A: {reason}", "3 B: 1, 2 x 3 x 4, 5"]
 }
 
+test "a row that ends before its id is still reported" {
+  expect summaries("weight,length,width,height,zone,id\n1,2")
+    == ["2 : the row has 2 cells, but the header has 6"]
+}
+
 test "a header that's missing or ambiguous is an error" {
   expect read_parcels("") fails ParcelFileError { line: 1, message: "there's no header row" }
   expect read_parcels("id,weight,length,width,zone") fails ParcelFileError {

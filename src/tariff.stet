@@ -26,7 +26,15 @@ pub data WeightRule {
 pub data Zone { name: Text, bands: List<Band> }
 
 // Zones match whatever their case, so both files' names are kept in capitals.
-pub fn zone_name(typed: Str) -> Text { typed.upper_ascii() }
+pub fn zone_name(typed: Str) -> Text {
+  claim is_zone_name(result, typed)
+
+  typed.upper_ascii()
+}
+
+pub spec fn is_zone_name(name: [u8], typed: [u8]) -> Bool {
+  name.size == typed.size and every at in 0..typed.size { name[at] == typed[at].upper_ascii() }
+}
 
 // The base rate for billable weights up to and including `up_to`.
 pub data Band { up_to: Positive, rate: Fraction }

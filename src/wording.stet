@@ -2,7 +2,7 @@
 // way from the code that reads them. All words are in lower case.
 import ./fraction { Fraction }
 import ./rules { Rule, Subject }
-import ./tariff { Condition, Fee, Measure }
+import ./tariff { Condition, Fee, Measure, is_zone_name }
 
 spec fn subject_words(subject: Subject) -> [[u8]] {
   match subject {
@@ -30,10 +30,6 @@ spec fn say(words: [[u8]], phrase: [[u8]], number: Fraction) -> Bool {
   words.last() is some(last) and words[..words.size - 1] == phrase and number.is_written(last)
 }
 
-spec fn is_in_capitals(name: [u8], word: [u8]) -> Bool {
-  name.size == word.size and every at in 0..word.size { name[at] == word[at].upper_ascii() }
-}
-
 pub spec fn say_fee(words: [[u8]], fee: Fee) -> Bool {
   match fee {
     :flat(amount) => say(words, [], amount)
@@ -47,7 +43,7 @@ pub spec fn say_fee(words: [[u8]], fee: Fee) -> Bool {
 pub spec fn say_condition(words: [[u8]], condition: Condition) -> Bool {
   match condition {
     :marked(mark) => words == ["marked", mark]
-    :in_zone(zone) => words is ["zone", name] and is_in_capitals(zone, name)
+    :in_zone(zone) => words is ["zone", name] and is_zone_name(zone, name)
     :over(measure, threshold) => say(words, measure_words(measure) + ["over"], threshold)
   }
 }
@@ -93,7 +89,7 @@ pub spec fn says(line: [u8], rule: Rule) -> Bool {
     :divisor(divisor) => say(words, ["divisor"], divisor)
     :zones(names) => words.size == 1 + names.size
       and words[0] == "zones"
-      and every at in 0..names.size { is_in_capitals(names[at], words[1 + at]) }
+      and every at in 0..names.size { is_zone_name(names[at], words[1 + at]) }
     :band(up_to, rates) => words.size == 3 + rates.size
       and say(words[..3], ["up", "to"], up_to)
       and every at in 0..rates.size { rates[at].is_written(words[3 + at]) }
