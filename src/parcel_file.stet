@@ -29,12 +29,47 @@ type Columns {
 // If the tariff charges for marks, pass `needs_marks`, so that a misspelled heading is an error and
 // doesn't drop every parcel's surcharges.
 pub fn read_parcels(text: Str, needs_marks: Bool = false) -> List<Row> {
+  // No parcel goes missing.
+  claim if succeeds { are_read_from(result, text, needs_marks) }
+
   read_rows(text, needs_marks) catch csv.ParseError(e) {
     fail ParcelFileError { line: e.line, message: "{e.kind.message()}" }
   }
 }
 
+// The cells of each line, as the CSV library defines them.
+spec fn records_in(text: [u8]) -> [[[u8]]] { csv.table_of(csv.without_bom(text, true), ',') }
+
+spec fn is_row_for(row: Row, cells: [[u8]], columns: Columns) -> Bool {
+  row.id == cell_at(cells, columns.id) and match row.contents {
+    :parcel(parcel) => columns.accept(cells) and columns.give(cells, parcel)
+    :unreadable(_) => not columns.accept(cells)
+  }
+}
+
+// Whether there's a row for each record that isn't empty, in order, and no other row.
+spec fn are_rows_for(rows: [Row], records: [[[u8]]], columns: Columns) -> Bool {
+  record = records.last() else return rows.is_empty()
+  earlier = records[..records.size - 1]
+  cells = trimmed(record)
+  if every cell in cells { cell.is_empty() } { return are_rows_for(rows, earlier, columns) }
+  row = rows.last() else return false
+  is_row_for(row, cells, columns) and are_rows_for(rows[..rows.size - 1], earlier, columns)
+}
+
+spec fn trimmed(record: [[u8]]) -> [[u8]] { record.map(cell => cell.trim()) }
+
+spec fn are_read_from(rows: [Row], text: [u8], needs_marks: Bool) -> Bool {
+  records = records_in(text)
+  header = records.first() else return false
+  any columns: Columns {
+    columns.are_from(header, needs_marks) and are_rows_for(rows, records[1..], columns)
+  }
+}
+
 fn read_rows(text: Str, needs_marks: Bool) -> List<Row> {
+  claim if succeeds { are_read_from(result, text, needs_marks) }
+
   var reader = csv.reader(text, ',')
   if not reader.next() {
     fail ParcelFileError { line: 1, message: "there's no header row" }
@@ -42,9 +77,19 @@ fn read_rows(text: Str, needs_marks: Bool) -> List<Row> {
 
   columns = find_columns(reader.row, reader.line, needs_marks)
 
+  spec records = records_in(text)
+  prove reader.row == records[0]
+  spec var done = 1
   var rows = List<Row>()
   while reader.next() {
+    invariant reader.separator_byte() == ',' and not reader.is_exact()
+    invariant 1 <= done <= records.size and csv.table_of(reader.remaining(), ',') == records[done..]
+    invariant are_rows_for(rows, records[1..done], columns)
+
+    prove reader.row == records[done]
     cells = reader.row.map(cell => Text(cell.trim()))
+    prove cells == trimmed(records[done])
+    spec done += 1
     if cells.all(cell => cell.is_empty()) { continue }  // Spreadsheets save empty rows as commas.
     contents = Contents.parcel(read_parcel(columns, cells)) catch bad {
       Contents.unreadable(bad.reason)
@@ -57,12 +102,12 @@ fn read_rows(text: Str, needs_marks: Bool) -> List<Row> {
 }
 
 // Whether the column has this heading, and no other does.
-spec fn is_headed(header: [Text], column: Size, name: [u8]) -> Bool {
+spec fn is_headed(header: [[u8]], column: Size, name: [u8]) -> Bool {
   column < header.size
     and every at in 0..header.size { (header[at].trim().lower_ascii() == name) == (at == column) }
 }
 
-spec fn Columns.are_from(self, header: [Text], needs_marks: Bool) -> Bool {
+spec fn Columns.are_from(self, header: [[u8]], needs_marks: Bool) -> Bool {
   has_marks_right = if @marks is some(column) {
     is_headed(header, column, "marks")
   } else {
@@ -108,13 +153,13 @@ fn find_column(names: [Text], name: Str, line: Int) -> Size {
     else fail ParcelFileError { line, message: "the header has no \"{name}\" column" }
 }
 
-spec fn cell_at(cells: [Text], column: Size?) -> [u8] {
-  if column is some(at) and at < cells.size { cells[at].bytes } else { [] }
+spec fn cell_at(cells: [[u8]], column: Size?) -> [u8] {
+  if column is some(at) and at < cells.size { cells[at] } else { [] }
 }
 
 spec fn is_measure(cell: [u8]) -> Bool { is_decimal(cell) and decimal_value(cell).top > 0 }
 
-spec fn Columns.accept(self, cells: [Text]) -> Bool {
+spec fn Columns.accept(self, cells: [[u8]]) -> Bool {
   cells.size == @count
     and is_measure(cell_at(cells, @weight))
     and is_measure(cell_at(cells, @length))
@@ -124,7 +169,7 @@ spec fn Columns.accept(self, cells: [Text]) -> Bool {
 }
 
 // Whether each part of the parcel is just what's in its own column.
-spec fn Columns.give(self, cells: [Text], parcel: Parcel) -> Bool {
+spec fn Columns.give(self, cells: [[u8]], parcel: Parcel) -> Bool {
   parcel.weight.is_written(cell_at(cells, @weight))
     and parcel.sides.first.is_written(cell_at(cells, @length))
     and parcel.sides.second.is_written(cell_at(cells, @width))
