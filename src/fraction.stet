@@ -60,6 +60,12 @@ pub proof fn at_most_in_turn(a: Ratio, b: Ratio, c: Ratio) {
   claim a.at_most(c)
 }
 
+pub proof fn sums_grow(a: Ratio, b: Ratio, more_a: Ratio, more_b: Ratio) {
+  require a.bottom > 0, b.bottom > 0, more_a.bottom > 0, more_b.bottom > 0
+  require a.at_most(more_a), b.at_most(more_b)
+  claim a.plus(b).at_most(more_a.plus(more_b))
+}
+
 pub proof fn adding_never_lowers(sum: Ratio, added: Ratio, start: Ratio) {
   require sum.bottom > 0, added.bottom > 0, start.bottom > 0, added.top >= 0
   require sum.equals(added.plus(start))

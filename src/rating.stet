@@ -1,9 +1,9 @@
 // Prices one parcel by a tariff, or says why it has no price.
 import ./bill { Bill }
 import ./charges { Facts, are_items_due, bill_for, total_due }
-import ./fraction { Fraction, Ratio }
+import ./fraction { Fraction, Ratio, at_most_in_turn }
 import ./rounding { Rounded, round_in_order, rounded_in_order }
-import ./sides { Sides }
+import ./sides { Sides, size_grows }
 import ./tariff { Band, SizeRule, Tariff, WeightRule }
 
 // `marks` are lower-case words such as "residential", which call for surcharges.
@@ -167,4 +167,18 @@ pub fn rate(tariff: Tariff, parcel: Parcel) -> Outcome {
   band = zone.band_for(billable) else return :refused(:too_heavy(billable))
   bill = bill_for(tariff, band.rate, facts_about(tariff, parcel, weights))
   :priced(Price { size, weights, band, bill })
+}
+
+// However the tariff rounds, a parcel that's over the limit as it was typed is refused as too big.
+pub proof fn oversize_is_refused(tariff: Tariff, parcel: Parcel, size: Fraction) {
+  require parcel.sides.have_length_plus_girth(size)
+  require not size.value().at_most(tariff.size.limit.value())
+  claim rate(tariff, parcel) is :refused(:too_big(_))
+
+  rounded = parcel.sides.rounded(tariff.size.side_steps)
+  rounded_size = rounded.length_plus_girth()
+  size_grows(parcel.sides, size, rounded, rounded_size)
+  if rounded_size.value().at_most(tariff.size.limit.value()) {
+    at_most_in_turn(size.value(), rounded_size.value(), tariff.size.limit.value())
+  }
 }

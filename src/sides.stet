@@ -1,5 +1,7 @@
 // A parcel's three sides, and the measures that carriers take from them.
-import ./fraction { Fraction, Positive, Ratio, equal_in_sum }
+part proofs/sides
+
+import ./fraction { Fraction, Positive, Ratio, at_most_in_turn, equal_in_sum, sums_grow }
 import ./rounding { round_in_order, rounded_in_order }
 
 // The sides as the clerk typed them, in any order.
@@ -11,8 +13,15 @@ pub spec fn Sides.are_rounded_from(self, typed: Sides, steps: [Positive]) -> Boo
     and @third.value() == rounded_in_order(typed.third.value(), steps)
 }
 
+pub spec fn Sides.fit_in(self, other: Sides) -> Bool {
+  @first.value().at_most(other.first.value())
+    and @second.value().at_most(other.second.value())
+    and @third.value().at_most(other.third.value())
+}
+
 pub fn Sides.rounded(self, steps: [Positive]) -> Sides {
   claim result.are_rounded_from(self, steps)
+  claim @fit_in(result)
 
   Sides {
     first: round_in_order(@first, steps).after,
