@@ -146,12 +146,10 @@ pub fn bill_for(tariff: Tariff, rate: Fraction, facts: Facts) -> Bill {
   var bill = Bill.new()
   bill.charge(:base_rate, rate, tariff.base_rate_steps)
   base_rate = bill.total
-  spec base_item = bill.items[0]
   spec base = rounded_in_order(rate.value(), tariff.base_rate_steps)
   prove base_rate.value().equals(base)
   for at, adjustment in tariff.adjustments {
     invariant bill.total.value().equals(total_after(tariff.adjustments[..at], base, facts))
-    invariant bill.items.size > 0 and bill.items[0] == base_item
     invariant itemizes(bill.items[1..], tariff.adjustments[..at], base, facts)
     invariant rate.value().at_most(bill.total.value())
 
@@ -172,6 +170,7 @@ pub fn bill_for(tariff: Tariff, rate: Fraction, facts: Facts) -> Bill {
       }
     }
 
+    // No adjustment lowers the total.
     proof at_most_in_turn(rate.value(), before, bill.total.value())
   }
 

@@ -79,8 +79,8 @@ pub fn Draft.add(edit self, rule: Rule) {
 
   @rules = proof_only(@rules + [rule])
   prove @rules[..@rules.size - 1] == before.rules
-  prove is_rate_table(@zones, @rules) by { cases rule }
-  prove written_out(@adjustments) == charge_lines(@rules) by { cases rule }
+  prove is_rate_table(@zones, @rules)
+  prove written_out(@adjustments) == charge_lines(@rules)
 }
 
 fn Draft.add_rounding(edit self, subject: Subject, step: Positive) {
@@ -176,17 +176,7 @@ fn Draft.add_band(edit self, up_to: Positive, rates: [Fraction]) {
     reject("the weight has to be more than {previous.up_to.text()}, which is on the row above")
   }
 
-  for at, rate in rates {
-    invariant @zones.size == rates.size
-    invariant every column in 0..rates.size {
-      was = (old @zones)[column]
-      @zones[column].name == was.name
-        and @zones[column].bands
-          == if column < at { was.bands + [Band { up_to, rate: rates[column] }] } else { was.bands }
-    }
-
-    @zones[at].bands.push(Band { up_to, rate })
-  }
+  for at, rate in rates { @zones[at].bands.push(Band { up_to, rate }) }
 }
 
 fn Draft.add_surcharge(edit self, surcharge: Surcharge) {

@@ -76,7 +76,12 @@ fn weigh(rule: WeightRule, parcel: Parcel) -> Weights {
   actual = round_in_order(parcel.weight, rule.actual_steps)
   dimensional = round_in_order(sides.volume().over(rule.divisor), rule.dimensional_steps)
   heavier = if dimensional.after.exceeds(actual.after) { dimensional.after } else { actual.after }
-  Weights { sides, actual, dimensional, billable: round_in_order(heavier, rule.billable_steps) }
+  billable = round_in_order(heavier, rule.billable_steps)
+
+  // Neither taking the greater weight nor rounding it goes down.
+  proof at_most_in_turn(parcel.weight.value(), actual.after.value(), heavier.value())
+  proof at_most_in_turn(parcel.weight.value(), heavier.value(), billable.after.value())
+  Weights { sides, actual, dimensional, billable }
 }
 
 fn facts_about(tariff: Tariff, parcel: Parcel, weights: Weights) -> Facts {

@@ -81,6 +81,7 @@ pub fn write_report<E>(tariff: Tariff, rows: [Row], print: fn([u8]) fails E) -> 
 
   var report = Report.new()
   for at, row in rows {
+    // The tally is right for the rows so far.
     invariant report.tallies(tariff, rows[..at])
 
     spec before = report

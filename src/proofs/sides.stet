@@ -9,6 +9,8 @@ pub proof fn size_grows(small: Sides, small_size: Fraction, large: Sides, large_
 
   Sides { first, second, third } = small
   longest_gives_least(small, small_size)
+
+  // Measure both boxes along the side that's longest in the large one.
   if measures(large_size, large.first, large.second, large.third) {
     grows_along(small_size, small, large_size, large)
   } else if measures(large_size, large.second, large.first, large.third) {
@@ -53,6 +55,8 @@ proof fn least_along(size: Fraction, length: Fraction, width: Fraction, height: 
 
   along = size_along(length, width, height)
   prove along == size_along(length, height, width)
+
+  // Either of the other sides could take the length's place.
   swapping_adds(length, width, height)
   swapping_adds(length, height, width)
   at_most_in_turn(size.value(), along, size_along(width, length, height))
@@ -75,6 +79,8 @@ proof fn grows_along(small_size: Fraction, small: Sides, large_size: Fraction, l
   large_girth = girth_of(large.second, large.third)
   sums_grow(small.first.value(), small_girth, large.first.value(), large_girth)
   along = size_along(large.first, large.second, large.third)
+
+  // The small size is at most the small box along this side, which is at most the large box.
   at_most_in_turn(small_size.value(), size_along(small.first, small.second, small.third), along)
   at_most_in_turn(small_size.value(), along, large_size.value())
 }
