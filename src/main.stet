@@ -67,6 +67,11 @@ fn run(options: Options) -> u8 {
     read_tariff returned tariff and read_parcels returned rows
   }
 
+  // The marks column is required just when a surcharge asks about a mark.
+  claim before read_parcels(_, is_required) {
+    any read_tariff(_) returned read { is_required == not read.marks().is_empty() }
+  }
+
   tariff = read_tariff(read_text(options.tariff)) catch TariffError(e) {
     fail mistake_in(options.tariff, e.line, e.message)
   }

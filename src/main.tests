@@ -207,5 +207,9 @@ test "every mark is checked, and one that's only beside `and` or `or` is known" 
       3 priced, 1 refused. Total postage: 40.00
 
       """)
+
+    expect run_command("marked fees").exit_code == 1
+    expect run_command("parcels fees")
+      == stopped(`parcels, line 1: the header has no "marks" column`)
   })
 }
