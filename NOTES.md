@@ -8,6 +8,9 @@
   chart, so the clerk writes each parcel's zone. Postcodes aren't looked up.
 - **What if the tariff leaves a fraction of a cent?** The clerk supplies every rounding step, so the
   program adds none, and prints the price with all of its digits.
+- **Should a quoted cell be allowed to span lines?** CSV allows it, and addresses need it, so it's
+  accepted. But if a stray quote opens a cell and another on a later row closes it, the rows between
+  them become part of that cell, and aren't reported.
 
 ## Rules that must always hold
 1. Sides, weights and charges are rounded up in exactly the order that my tariff gives, and nowhere
@@ -27,6 +30,7 @@
   in capitals, and compare as words, so 02 isn't 2.
 - A refused parcel gets one reason, the first of: a mistake in its row, too big, an unknown mark, an
   unknown zone, too heavy.
+- Only a tariff's first mistake is reported. If a line is both mistyped and misplaced, that's its typo.
 - To accept a mark that a carrier doesn't charge for, give it a surcharge of 0.
 - A surcharge is charged once, however many of its conditions are met. "Over" excludes the number.
 - Parcels are reported in the file's order. Ids are only labels, and may be blank or repeated.

@@ -76,22 +76,49 @@ surcharge Remote home: 6 if marked residential and zone 8 or marked island
 ```
 
 ## What's proved, and what's only tested
-Proved, for any tariff and parcel once they've been read:
+**Reading.** Proved, for the text of any file that's accepted:
+- A number is read with its exact value, and only a plain decimal is taken for one.
+- Each tariff line is read as what its words say, and lands in its place, in the order written. The
+  size limit and the divisor see just the roundings of the sides that are above them, and each zone
+  gets its own column of rates.
+- A line that's worded correctly is accepted exactly when it can take effect where it stands, and
+  doesn't contradict the lines above it.
+- Each row of parcels that isn't empty is kept, in order. It becomes a parcel with just what's in its
+  columns, unless it has the wrong number of cells, a blank zone, or a weight or a side that isn't a
+  number above 0. The marks column is required if a surcharge asks about a mark.
+
+**Pricing.** Proved, for any tariff and parcel:
 - Rounding lands on a step, never goes down, and adds less than one step. A value that's already on
   a step stays there. Several steps are taken in their order.
 - Length plus girth is a longest side plus twice the sum of the other two, whichever was typed
-  first. A parcel is refused as too big exactly when that's over the limit.
+  first. A parcel is refused as too big exactly when that's over the limit, after the roundings that
+  the limit sees. No rounding lets through a parcel that's over it as typed.
 - The billable weight is the greater of the actual and the dimensional weight, with each rounding in
-  its place, and is never below what the parcel weighs.
-- The base rate is from the first band in the parcel's zone that's heavy enough. A parcel that fits
-  is refused only for a zone or a weight that the table lacks, or a mark that isn't on the tariff's
-  list of marks.
-- The total is the base rate with the surcharges and roundings taken in order. The items add up to
-  it, and it's never below the rate in the table.
+  its place, and is never below what the parcel weighs. The sizes and weights that are kept for the
+  working are right, before and after their roundings.
+- The base rate is from the first band in the parcel's zone that's heavy enough.
+- A parcel has no price if any of its marks is one that no surcharge asks about. One that fits is
+  refused only for that, or for a zone or a weight that the table lacks.
+- A surcharge is charged, once, exactly when its condition is met by the parcel's marks, zone, and
+  rounded sides and weights.
+- The total is the base rate with the surcharges and roundings taken in order. Each has an item with
+  its own name and amount. The items add up to the total, which is never below the rate in the table.
 
-Only tested: reading the two files (which includes putting each tariff line in its place, and
-listing its marks), whether a parcel meets a surcharge's condition, and printing the report and its
-grand total. One test follows generated tariffs and parcels from their text to the printed amounts,
-and compares those with a separate model.
+**Reporting.** Proved:
+- Each row is counted once, as priced or as refused, and the grand total is the sum of the prices.
+  The choice between exit codes 0 and 1 goes by whether any row was refused.
+- A number is written with its exact value, unless it ends with `...`.
+
+**Where the proofs stop.** They're about runs that finish, and don't rule out a crash, such as from
+running out of memory. They rely on the claims of Stet's libraries for big numbers, text and CSV,
+which decide where a row ends. These are only tested:
+- Opening and decoding the files, and that a well-formed tariff line, header or CSV file is accepted.
+- The wording of messages, the line numbers in them, and the exit codes as the shell sees them.
+- The report's text: that each row's part is printed, that each figure is beside the right label,
+  and that `...` is only for decimals that never end.
+
+One test generates a tariff and a file of up to six rows, and compares every word of the report with
+a separate model. It has each kind of rounding, fee and condition, `and` and `or`, and parcels that
+are too big or too heavy, or have a blank weight, an unknown zone or an unknown mark.
 
 A million parcels took about 10 seconds and 600 MB.
