@@ -30,7 +30,7 @@
   in capitals, and compare as words, so 02 isn't 2.
 - A refused parcel gets one reason, the first of: a mistake in its row, too big, an unknown mark, an
   unknown zone, too heavy.
-- Only a tariff's first mistake is reported. If a line is both mistyped and misplaced, that's its typo.
+- Only a tariff's first mistake is reported. On one line, a typo comes before being out of place.
 - To accept a mark that a carrier doesn't charge for, give it a surcharge of 0.
 - A surcharge is charged once, however many of its conditions are met. "Over" excludes the number.
 - Parcels are reported in the file's order. Ids are only labels, and may be blank or repeated.

@@ -83,9 +83,9 @@ surcharge Remote home: 6 if marked residential and zone 8 or marked island
   gets its own column of rates.
 - A line that's worded correctly is accepted exactly when it can take effect where it stands, and
   doesn't contradict the lines above it.
-- Each row of parcels that isn't empty is kept, in order. It becomes a parcel with just what's in its
-  columns, unless it has the wrong number of cells, a blank zone, or a weight or a side that isn't a
-  number above 0. The marks column is required if a surcharge asks about a mark.
+- Each row of parcels that isn't empty is kept, in order. It becomes a parcel with just what's in
+  its columns, unless it has the wrong number of cells, a blank zone, or a weight or a side that
+  isn't a number above 0. The marks column is required if a surcharge asks about a mark.
 
 **Pricing.** Proved, for any tariff and parcel:
 - Rounding lands on a step, never goes down, and adds less than one step. A value that's already on
@@ -102,7 +102,7 @@ surcharge Remote home: 6 if marked residential and zone 8 or marked island
 - A surcharge is charged, once, exactly when its condition is met by the parcel's marks, zone, and
   rounded sides and weights.
 - The total is the base rate with the surcharges and roundings taken in order. Each has an item with
-  its own name and amount. The items add up to the total, which is never below the rate in the table.
+  its own name and amount. The items add up to the total, which is never below the table's rate.
 
 **Reporting.** Proved:
 - Each row is counted once, as priced or as refused, and the grand total is the sum of the prices.
@@ -112,7 +112,7 @@ surcharge Remote home: 6 if marked residential and zone 8 or marked island
 **Where the proofs stop.** They're about runs that finish, and don't rule out a crash, such as from
 running out of memory. They rely on the claims of Stet's libraries for big numbers, text and CSV,
 which decide where a row ends. These are only tested:
-- Opening and decoding the files, and that a well-formed tariff line, header or CSV file is accepted.
+- Opening and decoding the files, and that a well-formed tariff line, header or CSV is accepted.
 - The wording of messages, the line numbers in them, and the exit codes as the shell sees them.
 - The report's text: that each row's part is printed, that each figure is beside the right label,
   and that `...` is only for decimals that never end.

@@ -157,11 +157,12 @@ fn model_parcel(rules: Rules, limit: Int, shipment: Shipment, zone: Str) -> Expe
 
   listed = (if shipment.is_far { far } else { near }) * cent
   base = raised(listed, rules.base_steps, cent)
+  division = "{box_text(sides)} / {rules.divisor}"
   var lines: List<Text> = [
     "Sides {box_text(shipment.sides.map(side => Int(side)))}",
     "Length + girth {measured}, limit {written(limit, 10)}",
     "Actual weight {change_text(shipment.weight * tenth, actual, whole)}",
-    "Dimensional weight {box_text(sides)} / {rules.divisor} = {change_text(volume, dimensional, whole)}",
+    "Dimensional weight {division} = {change_text(volume, dimensional, whole)}",
     "Billable weight {change_text(max(actual, dimensional), billable, whole)}",
     item_text("Base rate (zone {zone}, up to {up_to})", listed, base),
   ]
