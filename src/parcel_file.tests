@@ -60,3 +60,9 @@ test "marks are words, in any case" {
   expect rows[0].contents is :parcel(parcel) and parcel.marks == ["home", "signed"]
   expect rows[1].contents is :parcel(parcel) and parcel.marks.is_empty()
 }
+
+test "two ditto marks don't swallow a parcel" {
+  expect read_parcels(
+    "note,{header}glass,A,1,2,3,4,5\n\",B,1,2,3,4,5\n\",C,9,2,3,4,5\n"
+  ) fails ParcelFileError { line: 3, .. }
+}
