@@ -66,3 +66,47 @@ test "two ditto marks don't swallow a parcel" {
     "note,{header}glass,A,1,2,3,4,5\n\",B,1,2,3,4,5\n\",C,9,2,3,4,5\n"
   ) fails ParcelFileError { line: 3, .. }
 }
+
+type Place = Int where 0 <= it < 8
+type Slip = before | after | instead
+data StrayQuote { line: Place, column: Place, slip: Slip }
+
+// A header and three parcels, with two columns that are ignored.
+fn sheet() -> List<List<Text>> {
+  [
+    "id,weight,length,width,height,zone,name,note", "A,1,2,3,4,5,x,", "B,1,2,3,4,5,,y",
+    "C,1,2,3,4,5,,",
+  ].map(line => line.split(',').map(cell => Text(cell)))
+}
+
+test "wherever stray quotes are, each line gets a row or the file is refused" (
+  first: StrayQuote,
+  others: List<StrayQuote>,
+) {
+  var lines = sheet()
+  for quote in [first] + others.first_items(3) {
+    edit cell = lines[quote.line % 4][quote.column]
+    cell = match quote.slip {
+      :before => "\"{cell}"
+      :after => "{cell}\""
+      :instead => "\""
+    }
+  }
+
+  text = lines.map(cells => cells.join(",")).join(each("\n", "\r\n"))
+  rows = read_parcels(text) catch _ { return }
+  expect rows.map(row => row.line) == [2, 3, 4]
+}
+
+test "an address can span lines, in any column" {
+  column = each(0..=8)
+  address = each("Ann Lee\n12 High St\nLeeds", "Lee, Ann,\r\nFlat 2, 12 High St,\r\nLeeds, UK\r\n")
+  var lines = sheet()
+  for at, edit cells in lines {
+    cells.insert(column, if at == 0 { "to" } else { "\"{address}\"" })
+  }
+
+  rows = read_parcels(lines.map(cells => cells.join(",")).join("\n"))
+  expect rows.map(row => row.id) == ["A", "B", "C"]
+  expect rows.all(row => row.contents is :parcel(_))
+}
