@@ -8,9 +8,10 @@
   chart, so the clerk writes each parcel's zone. Postcodes aren't looked up.
 - **What if the tariff leaves a fraction of a cent?** The clerk supplies every rounding step, so the
   program adds none, and prints the price with all of its digits.
-- **Should a quoted cell be allowed to span lines?** CSV allows it, and addresses need it, so it's
-  accepted. But if a stray quote opens a cell and another on a later row closes it, the rows between
-  them become part of that cell, and aren't reported.
+- **Should a quoted cell be allowed to span lines?** Addresses need it, but two stray quotes look the
+  same. It's accepted unless it's a heading, or two of the row's lines each have a whole row's
+  commas. So stray quotes can still hide a row that's also short of cells, and an address with that
+  many commas on a line stops the run. Refusing every such cell would hide nothing.
 
 ## Rules that must always hold
 1. Sides, weights and charges are rounded up in exactly the order that my tariff gives, and nowhere

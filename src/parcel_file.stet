@@ -75,6 +75,10 @@ fn read_rows(text: Str, needs_marks: Bool) -> List<Row> {
     fail ParcelFileError { line: 1, message: "there's no header row" }
   }
 
+  if reader.row.any(heading => heading.find_in(line_breaks) is not none) {
+    fail ParcelFileError { line: reader.line, message: "a heading spans lines. {stray_quote_hint}" }
+  }
+
   columns = find_columns(reader.row, reader.line, needs_marks)
 
   spec records = records_in(text)
@@ -85,6 +89,11 @@ fn read_rows(text: Str, needs_marks: Bool) -> List<Row> {
     invariant reader.separator_byte() == ',' and not reader.is_exact()
     invariant 1 <= done <= records.size and csv.table_of(reader.remaining(), ',') == records[done..]
     invariant are_rows_for(rows, records[1..done], columns)
+
+    if hides_a_row(reader.row, columns.count) {
+      message = "a quoted cell runs on into another row. {stray_quote_hint}"
+      fail ParcelFileError { line: reader.line, message }
+    }
 
     prove reader.row == records[done]
     cells = reader.row.map(cell => Text(cell.trim()))
@@ -99,6 +108,16 @@ fn read_rows(text: Str, needs_marks: Bool) -> List<Row> {
   }
 
   rows
+}
+
+const line_breaks = ascii_set("\r\n")
+const stray_quote_hint = "Look for a stray \" mark"
+
+// A quoted cell may span lines, as an address does. But so does all that's between two stray
+// quotes, such as ditto marks, and then more than one of the lines has a whole row's commas.
+fn hides_a_row(record: [Text], column_count: Size) -> Bool {
+  text = record.join(",")
+  text.split_in(line_breaks).filter(line => line.count(",") + 1 >= column_count).size > 1
 }
 
 // Whether the column has this heading, and no other does.

@@ -110,3 +110,9 @@ test "an address can span lines, in any column" {
   expect rows.map(row => row.id) == ["A", "B", "C"]
   expect rows.all(row => row.contents is :parcel(_))
 }
+
+test "a stray quote in the header doesn't swallow the only parcel" {
+  expect read_parcels(
+    "id,weight,length,width,height,zone,\"note\nA\",1,2,3,4,5,x"
+  ) fails ParcelFileError { line: 1, message: `a heading spans lines. Look for a stray " mark` }
+}
