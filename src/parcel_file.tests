@@ -116,3 +116,7 @@ test "a stray quote in the header doesn't swallow the only parcel" {
     "id,weight,length,width,height,zone,\"note\nA\",1,2,3,4,5,x"
   ) fails ParcelFileError { line: 1, message: `a heading spans lines. Look for a stray " mark` }
 }
+
+test "a spreadsheet's empty first row isn't taken for the header" {
+  expect summaries(",,,,,\n{header}A,1,2,3,4,5") == ["3 A: 1, 2 x 3 x 4, 5"]
+}
