@@ -120,3 +120,24 @@ test "a stray quote in the header doesn't swallow the only parcel" {
 test "a spreadsheet's empty first row isn't taken for the header" {
   expect summaries(",,,,,\n{header}A,1,2,3,4,5") == ["3 A: 1, 2 x 3 x 4, 5"]
 }
+
+type EmptyRow = nothing | spaces | commas | quoted
+
+test "empty rows change only the line numbers, wherever they are" (added: List<(Place, EmptyRow)>) {
+  var lines = sheet().map(cells => cells.join(","))
+  for (place, row) in added {
+    lines.insert(place % (lines.size + 1), match row {
+      :nothing => ""
+      :spaces => " \t"
+      :commas => ",,, ,,,,"
+      :quoted => `"",""`
+    })
+  }
+
+  var expected = List<Text>()
+  for at, line in lines {
+    if line.contains(",1,2,3,4,5") { expected.push("{at + 1} {line[..1]}: 1, 2 x 3 x 4, 5") }
+  }
+
+  expect summaries(lines.join("\n")) == expected
+}
