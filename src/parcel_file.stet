@@ -51,28 +51,48 @@ spec fn is_row_for(row: Row, cells: [[u8]], columns: Columns) -> Bool {
 spec fn are_rows_for(rows: [Row], records: [[[u8]]], columns: Columns) -> Bool {
   record = records.last() else return rows.is_empty()
   earlier = records[..records.size - 1]
-  cells = trimmed(record)
-  if every cell in cells { cell.is_empty() } { return are_rows_for(rows, earlier, columns) }
+  if is_empty_record(record) { return are_rows_for(rows, earlier, columns) }
   row = rows.last() else return false
-  is_row_for(row, cells, columns) and are_rows_for(rows[..rows.size - 1], earlier, columns)
+  is_row_for(row, trimmed(record), columns)
+    and are_rows_for(rows[..rows.size - 1], earlier, columns)
 }
 
 spec fn trimmed(record: [[u8]]) -> [[u8]] { record.map(cell => cell.trim()) }
 
+spec fn is_empty_record(record: [[u8]]) -> Bool {
+  every cell in record { cell.trim().is_empty() }
+}
+
+// Whether the header is the first record that isn't empty, and the rows are those below it.
 spec fn are_read_from(rows: [Row], text: [u8], needs_marks: Bool) -> Bool {
   records = records_in(text)
-  header = records.first() else return false
-  any columns: Columns {
-    columns.are_from(header, needs_marks) and are_rows_for(rows, records[1..], columns)
+  any header in 0..records.size {
+    (every above in 0..header { is_empty_record(records[above]) }) and any columns: Columns {
+      columns.are_from(records[header], needs_marks)
+        and are_rows_for(rows, records[header + 1..], columns)
+    }
   }
 }
 
 fn read_rows(text: Str, needs_marks: Bool) -> List<Row> {
   claim if succeeds { are_read_from(result, text, needs_marks) }
 
+  spec records = records_in(text)
+  spec var header = 0
   var reader = csv.reader(text, ',')
-  if not reader.next() {
-    fail ParcelFileError { line: 1, message: "there's no header row" }
+  loop {
+    invariant reader.separator_byte() == ',' and not reader.is_exact()
+    invariant 0 <= header <= records.size
+    invariant csv.table_of(reader.remaining(), ',') == records[header..]
+    invariant every above in 0..header { is_empty_record(records[above]) }
+
+    if not reader.next() {
+      fail ParcelFileError { line: 1, message: "there's no header row" }
+    }
+
+    prove reader.row == records[header]
+    if not is_empty_row(reader.row) { break }
+    spec header += 1
   }
 
   if reader.row.any(heading => heading.find_in(line_breaks) is not none) {
@@ -81,14 +101,13 @@ fn read_rows(text: Str, needs_marks: Bool) -> List<Row> {
 
   columns = find_columns(reader.row, reader.line, needs_marks)
 
-  spec records = records_in(text)
-  prove reader.row == records[0]
-  spec var done = 1
+  spec var done = header + 1
   var rows = List<Row>()
   while reader.next() {
     invariant reader.separator_byte() == ',' and not reader.is_exact()
-    invariant 1 <= done <= records.size and csv.table_of(reader.remaining(), ',') == records[done..]
-    invariant are_rows_for(rows, records[1..done], columns)
+    invariant header < done <= records.size
+    invariant csv.table_of(reader.remaining(), ',') == records[done..]
+    invariant are_rows_for(rows, records[header + 1..done], columns)
 
     if hides_a_row(reader.row, columns.count) {
       message = "a quoted cell runs on into another row. {stray_quote_hint}"
@@ -99,7 +118,7 @@ fn read_rows(text: Str, needs_marks: Bool) -> List<Row> {
     cells = reader.row.map(cell => Text(cell.trim()))
     prove cells == trimmed(records[done])
     spec done += 1
-    if cells.all(cell => cell.is_empty()) { continue }  // Spreadsheets save empty rows as commas.
+    if is_empty_row(reader.row) { continue }
     contents = Contents.parcel(read_parcel(columns, cells)) catch bad {
       Contents.unreadable(bad.reason)
     }
@@ -109,6 +128,9 @@ fn read_rows(text: Str, needs_marks: Bool) -> List<Row> {
 
   rows
 }
+
+// Spreadsheets save an empty row as commas.
+fn is_empty_row(record: [Text]) -> Bool { record.all(cell => cell.trim().is_empty()) }
 
 const line_breaks = ascii_set("\r\n")
 const stray_quote_hint = "Look for a stray \" mark"
