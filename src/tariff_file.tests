@@ -118,3 +118,9 @@ test "a comment can't swallow the rule after a lone CR" {
     == "5: a CR isn't followed by an LF. Save the file with LF or CR LF line endings"
   expect mistake_in("{measuring}{rates}surcharge Home: 4 # per parcel\r") == ""
 }
+
+// A word processor's Shift+Enter is pasted as a vertical tab, or as U+2028.
+test "a comment can't swallow the rule after a soft line break" {
+  expect mistake_in("{measuring}{rates}# Surcharges\u{2028}surcharge Fuel: 5% of total")
+    .starts_with("5: ")
+}
