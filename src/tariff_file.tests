@@ -1,3 +1,5 @@
+import unicode
+
 const measuring = "size limit 165\ndivisor 139\n"
 const rates = "zones 2 3\nup to 5 9.45 10.10\n"
 
@@ -123,4 +125,24 @@ test "a comment can't swallow the rule after a lone CR" {
 test "a comment can't swallow the rule after a soft line break" {
   expect mistake_in("{measuring}{rates}# Surcharges\u{2028}surcharge Fuel: 5% of total")
     .starts_with("5: ")
+}
+
+// U+0085 is left out, since in a file from Windows it's an ellipsis.
+fn ends_a_line(char: Char) -> Bool {
+  char.is_space()
+    and char != '\t'
+    and char != '\u{85}'
+    and unicode.category(char) != :space_separator
+}
+
+test "a comment ends at any line break or is refused, and may hold any other character" {
+  for code in 1..=0x3000 {
+    char = Char.of(u32(code)) else panic("these are all characters")
+    tariff = read_tariff("{measuring}{rates}# Fees{char}surcharge Fuel: 5") catch _ {
+      expect ends_a_line(char)
+      continue
+    }
+
+    expect (code, tariff.adjustments.size) == (code, if ends_a_line(char) { 1 } else { 0 })
+  }
 }
