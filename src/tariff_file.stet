@@ -42,11 +42,7 @@ pub fn read_tariff(text: Str) -> Tariff {
 fn read_rule(line: Str) -> Rule {
   claim if succeeds { says(line, result) }
 
-  // What follows a lone CR looks like a line of its own, but would be lost in a comment.
-  if line.trim().has('\r') {
-    reject("a CR isn't followed by an LF. Save the file with LF or CR LF line endings")
-  }
-
+  reject_stray_breaks(line.trim())
   (rule, _) = line.cut('#')
   lowered = rule.lower_ascii()
   words = lowered.words().list()
@@ -61,6 +57,18 @@ fn read_rule(line: Str) -> Rule {
       :band(read_positive(weight), words[3..].map(rate => read_number(rate)))
     ["surcharge", ..] => read_surcharge(rule.trim()["surcharge".size..])
     else => reject("\"{rule.trim()}\" isn't a rule. The rules are: {rule_forms}")
+  }
+}
+
+// What follows one of these looks like a line of its own, but would be lost in a comment. U+0085
+// isn't among them, since a Windows ellipsis that's read as Latin-1 becomes that.
+fn reject_stray_breaks(line: Str) {
+  if line.has('\r') {
+    reject("a CR isn't followed by an LF. Save the file with LF or CR LF line endings")
+  }
+
+  if line.char_list().any(char => char is '\u{b}' | '\u{c}' | '\u{2028}' | '\u{2029}') {
+    reject("there's a soft line break or a page break in this line. Use a plain line break")
   }
 }
 
