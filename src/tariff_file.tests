@@ -146,3 +146,9 @@ test "a comment ends at any line break or is refused, and may hold any other cha
     expect (code, tariff.adjustments.size) == (code, if ends_a_line(char) { 1 } else { 0 })
   }
 }
+
+test "a surcharge for one zone and another at once is an error" {
+  expect mistake_in("{rates}surcharge Far: 5 if zone 2 and zone 3")
+    == `3: no parcel is in both zone 2 and zone 3. To charge for either, join them with "or"`
+  expect mistake_in("{measuring}{rates}surcharge Far: 5 if zone 2 and zone 2 or zone 3") == ""
+}
