@@ -5,8 +5,8 @@
 import ./fraction { Fraction, Positive }
 import ./rules {
   Rule, Subject, are_distinct, fits_below, has_divisor, has_limit, names_only, stage_reached,
-  bands_in, charge_lines, follows, is_rate_table, reject, sees_sides, steps_for, written_out,
-  zone_names,
+  bands_in, charge_lines, agree_on_zone, follows, is_rate_table, reject, sees_sides, steps_for,
+  written_out, zone_names,
 }
 import ./tariff { Adjustment, Band, SizeRule, Surcharge, Tariff, WeightRule, Zone }
 
@@ -185,7 +185,9 @@ fn Draft.add_surcharge(edit self, surcharge: Surcharge) {
       and @adjustments == old @adjustments + [Adjustment.surcharge(surcharge)]
   }
 
-  claim succeeds == names_only(surcharge.cases, @zones.map(zone => zone.name))
+  claim succeeds
+    == (names_only(surcharge.cases, @zones.map(zone => zone.name))
+      and every conditions in surcharge.cases { agree_on_zone(conditions) })
 
   @enter(:adjustments)
   for conditions in surcharge.cases {

@@ -151,6 +151,15 @@ pub spec fn names_only(cases: [List<Condition>], zones: [Text]) -> Bool {
   }
 }
 
+// Whether a parcel could be in all the zones that the conditions ask for.
+pub spec fn agree_on_zone(conditions: [Condition]) -> Bool {
+  every one in conditions {
+    every other in conditions {
+      if one is :in_zone(_) and other is :in_zone(_) { one == other }
+    }
+  }
+}
+
 // Whether the line can take effect below those, and contradicts none of them.
 pub spec fn fits_below(rule: Rule, above: [Rule]) -> Bool {
   if stage_of(rule) is some(stage) and stage < stage_reached(above) { return false }
@@ -170,6 +179,7 @@ pub spec fn fits_below(rule: Rule, above: [Rule]) -> Bool {
         not up_to.value().at_most(lighter.up_to.value())
       }
     :surcharge(_, _, cases) => names_only(cases, zones)
+      and every conditions in cases { agree_on_zone(conditions) }
   }
 }
 
