@@ -69,7 +69,8 @@ can be repeated with another step. A line that's placed where it couldn't take e
 
 A surcharge can end with `if` and a condition: `marked WORD`, `zone NAME`, `length over N`,
 `length plus girth over N`, `actual weight over N` or `billable weight over N`. Conditions see the
-rounded sides and weights. Join them with `and` and `or`, where `and` binds more tightly:
+rounded sides and weights. Join them with `and` and `or`, where `and` binds more tightly. Two
+different zones need `or`, since no parcel is in both:
 
 ```text
 surcharge Remote home: 6 if marked residential and zone 8 or marked island

@@ -8,7 +8,7 @@ import ./rules {
   bands_in, charge_lines, agree_on_zone, follows, is_rate_table, reject, sees_sides, steps_for,
   written_out, zone_names,
 }
-import ./tariff { Adjustment, Band, SizeRule, Surcharge, Tariff, WeightRule, Zone }
+import ./tariff { Adjustment, Band, Condition, SizeRule, Surcharge, Tariff, WeightRule, Zone }
 
 // The parts of a tariff, in the order that they have to come.
 table Part    | title: Str {
@@ -196,9 +196,24 @@ fn Draft.add_surcharge(edit self, surcharge: Surcharge) {
         reject("the rate table has no zone {name}")
       }
     }
+
+    reject_two_zones(conditions)
   }
 
   @adjustments.push(:surcharge(surcharge))
+}
+
+// A carrier's "in zones 2 and 3" means either, but here it would never be charged.
+fn reject_two_zones(conditions: [Condition]) {
+  claim succeeds == agree_on_zone(conditions)
+
+  some(:in_zone(first)) = conditions.first_where(condition => condition is :in_zone(_)) else return
+  for condition in conditions {
+    if condition is :in_zone(other) and other != first {
+      both = "zone {first} and zone {other}"
+      reject("no parcel is in both {both}. To charge for either, join them with \"or\"")
+    }
+  }
 }
 
 fn Draft.round_last_surcharge(edit self, step: Positive) {

@@ -115,12 +115,16 @@ fn item_text(label: Str, before: Int, after: Int) -> Text {
   "{label}{note} {dollars(after)}"
 }
 
-fn knows(rules: Rules, mark: Mark) -> Bool {
-  mark == :home or rules.lines.any(line => match line {
+fn has_case(rules: Rules, is_wanted: fn([Test]) -> Bool) -> Bool {
+  rules.lines.any(line => match line {
     :flat(_, when, _) | :of_base(_, when, _) | :of_total(_, when, _) =>
-      when.any(tests => tests.has(:marked(mark)))
+      when.any(tests => is_wanted(tests))
     :round_total(_) => false
   })
+}
+
+fn knows(rules: Rules, mark: Mark) -> Bool {
+  mark == :home or has_case(rules, tests => tests.has(:marked(mark)))
 }
 
 // A parcel's lines in the report, and its total if it has one.
@@ -321,8 +325,11 @@ test "matches a simple model" (rules: Rules, first: Shipment, others: Entries) {
   sizes = shipments.map(shipment => size_of(rules, shipment, not rules.is_limit_first))
   limit = (sizes.max() else panic("there's a first parcel")) + rules.slack
 
+  accepted = some(read_tariff(tariff_text(rules, limit))) catch _ { none }
+  expect (accepted is none) == has_case(rules, tests => tests.has(:near) and tests.has(:far))
+  tariff = accepted else return
+
   var printed = List<u8>()
-  tariff = read_tariff(tariff_text(rules, limit))
   _ = write_report(tariff, read_parcels(parcels_text(entries)), part => printed.extend(part))
 
   // The model leaves out the padding that lines up the columns.
