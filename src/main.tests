@@ -213,3 +213,11 @@ test "every mark is checked, and one that's only beside `and` or `or` is known" 
       == stopped(`parcels, line 1: the header has no "marks" column`)
   })
 }
+
+test "one Latin-1 byte doesn't spoil a spreadsheet's UTF-8" with scenarios {
+  with_tool(() => {
+    write_file("parcels", concat(["\u{feff}{one_parcel}Caf", [0xe9], ",1,1,1,1,2"]))
+    expect run_command("parcels ground").stdout
+      .ends_with("2 priced, 0 refused. Total postage: 17.00\n")
+  })
+}
