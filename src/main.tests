@@ -221,3 +221,22 @@ test "one Latin-1 byte doesn't spoil a spreadsheet's UTF-8" with scenarios {
       .ends_with("2 priced, 0 refused. Total postage: 17.00\n")
   })
 }
+
+type HighByte = u8 where it >= 0x80
+
+test "no byte in a comment or an ignored column changes the report" (byte: HighByte, has_bom: Bool)
+    with scenarios {
+  with_tool(() => {
+    bom = if has_bom { "\u{feff}" } else { "" }
+    tariff = "{bom}size limit 108\ndivisor 139\nzones Île\nup to 10 8\nsurcharge Dépôt: 1 # "
+    parcels = "{bom}id,weight,length,width,height,zone,note\nZoë 📦,1,1,1,1,Île,"
+    write_file("tariff", tariff)
+    write_file("parcels", parcels)
+    plain = run_command("parcels tariff")
+    expect plain.exit_code == 0
+
+    write_file("tariff", concat([tariff, [byte], " more"]))
+    write_file("parcels", concat([parcels, [byte]]))
+    expect run_command("parcels tariff") == plain
+  })
+}
