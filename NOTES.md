@@ -37,6 +37,6 @@
 - Parcels are reported in the file's order. Ids are only labels, and may be blank or repeated.
 - Empty rows are skipped. A row with more or fewer cells than the header is refused. Broken CSV
   quoting stops the whole run, since it's then unclear where the rows end.
-- Files are read as UTF-8, or else as Latin-1. UTF-16 and workbooks are refused, and so is a file
-  whose lines are separated by a CR alone, or a tariff with a soft line break or a page break inside
-  a line.
+- Files are read as UTF-8, and any byte that isn't UTF-8 as Latin-1. UTF-16 and workbooks are
+  refused, and so is a file whose lines are separated by a CR alone, or a tariff with a soft line
+  break or a page break inside a line.

@@ -24,8 +24,7 @@ const output_lost: u8 = 3
 
 type Failure { exit_code: u8, message: Text }
 
-// Some spreadsheets save accents in Latin-1, and a name in a column that's ignored shouldn't stop
-// the run. UTF-16 and workbooks are told by their zero bytes.
+// UTF-16 and workbooks are told by their zero bytes.
 fn read_text(file: cli.File) -> Text {
   bytes = io.read(file.path()) catch e {
     fail Failure { exit_code: bad_input, message: e.unquoted() }
@@ -35,7 +34,20 @@ fn read_text(file: cli.File) -> Text {
     fail mistake_in(file, none, "this isn't plain text. Save it as UTF-8")
   }
 
-  if bytes.utf8() is some(text) { text } else { Text.from_latin1(bytes) }
+  decode(bytes)
+}
+
+// Some spreadsheets save accents in Latin-1, and a name in a column that's ignored shouldn't stop
+// the run or change how the rest is read. So only a byte that isn't UTF-8 is taken for Latin-1.
+fn decode(bytes: [u8]) -> Text {
+  var text = "", at = 0
+  while at < bytes.size {
+    (char, size) = bytes.decode_char(at) else (Char(bytes[at]), 1)
+    text.push_char(char)
+    at += size
+  }
+
+  text
 }
 
 fn mistake_in(file: cli.File, line: Int?, message: Str) -> Failure {
