@@ -1,18 +1,31 @@
 #!/bin/sh
-# Prices parcels by a tariff that lists 20,000 remote postcodes as marks.
+# Prices 1,000 parcels by tariffs that are long in each way that a tariff can be. Each takes a few
+# seconds at most, but minutes if a parcel's work grows with the square of the tariff's length.
 set -eu
 
-awk 'BEGIN {
-  print "size limit 108\ndivisor 139\nzones 2\nup to 10 8"
-  printf "surcharge Remote: 6 if marked 10000"
-  for (i = 10001; i < 30000; i++) printf " or marked %d", i
-  print ""
-}' > tariff
+# Takes a tariff, each parcel's weight, zone and marks, and the total postage.
+expect_total() {
+  printf 'size limit 108\ndivisor 139\n' | cat - "$1" > tariff
+  echo 'id,length,width,height,weight,zone,marks' > parcels
+  seq 1000 | sed "s/$/,1,1,1,$2/" >> parcels
+  timeout 60 "$PROGRAM" parcels tariff > out || { echo "$1: exit code $?"; exit 1; }
+  test "$(tail -n 1 out)" = "1000 priced, 0 refused. Total postage: $3"
+}
 
-awk 'BEGIN {
-  print "id,weight,length,width,height,zone,marks"
-  for (i = 0; i < 1000; i++) print "A" i ",1,1,1,1,2," (29000 + i)
-}' > parcels
+# Writes the text 20,000 times, with a count in place of its &.
+repeat() { seq 20000 | sed "s/.*/$1/"; }
+one_line() { tr '\n' ' '; echo; }
 
-timeout 60 "$PROGRAM" parcels tariff > out
-test "$(tail -n 1 out)" = '1000 priced, 0 refused. Total postage: 14000.00'
+{ echo 'zones 2'; repeat 'up to & 8'; } > bands
+expect_total bands 20000,2, 8000.00
+
+{ echo zones; repeat '&'; } | one_line > zones
+{ echo 'up to 10'; repeat 8; } | one_line >> zones
+expect_total zones 1,20000, 8000.00
+
+printf 'zones 2\nup to 10 8\n' | tee surcharges > postcodes
+repeat 'surcharge Remote: 6 if marked &' >> surcharges
+expect_total surcharges 1,2,20000 14000.00
+
+{ echo 'surcharge Remote: 6 if marked 0'; repeat 'or marked &'; } | one_line >> postcodes
+expect_total postcodes 1,2,20000 14000.00
