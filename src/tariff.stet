@@ -69,6 +69,7 @@ pub spec fn Tariff.knows_mark(self, mark: Text) -> Bool {
 }
 
 // The marks that the surcharges ask about, which are the only ones that a parcel may have.
+// A mark may be repeated: this is called for each parcel, so it mustn't search the list as it goes.
 pub fn Tariff.marks(self) -> List<Text> {
   claim every mark: Text { result.has(mark) == @knows_mark(mark) }
 
@@ -77,7 +78,7 @@ pub fn Tariff.marks(self) -> List<Text> {
     :surcharge(surcharge) = adjustment else continue
     for conditions in surcharge.cases {
       for condition in conditions {
-        if condition is :marked(mark) { marks.push_unique(mark) }
+        if condition is :marked(mark) { marks.push(mark) }
       }
     }
   }
