@@ -42,3 +42,12 @@ test "any count of thousandths is written as it was read" (count: u32) {
   text = "{count / 1000}.{Int(count % 1000).zero_pad(3)}"
   expect number(text).text(min_places: 3) == text
 }
+
+// The claim on `text` would let any number be cut off with "...".
+test "decimals that end are never cut off, however many there are" (twos: u8, fives: u8) {
+  var share = number("1")
+  for _ in 0..twos { share = share.over(positive("2")) }
+  for _ in 0..fives { share = share.over(positive("5")) }
+  expect not share.text().ends_with("...")
+  expect share.over(positive("3")).text().ends_with("...")
+}

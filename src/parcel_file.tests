@@ -109,6 +109,9 @@ test "an address can span lines, in any column" {
   rows = read_parcels(lines.map(cells => cells.join(",")).join("\n"))
   expect rows.map(row => row.id) == ["A", "B", "C"]
   expect rows.all(row => row.contents is :parcel(_))
+
+  height = address.count("\n") + 1
+  expect rows.map(row => row.line) == [2, 2 + height, 2 + 2 * height]
 }
 
 test "a stray quote in the header doesn't swallow the only parcel" {
