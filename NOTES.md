@@ -8,10 +8,19 @@
   chart, so the clerk writes each parcel's zone. Postcodes aren't looked up.
 - **What if the tariff leaves a fraction of a cent?** The clerk supplies every rounding step, so the
   program adds none, and prints the price with all of its digits.
-- **Should a quoted cell be allowed to span lines?** Addresses need it, but two stray quotes look the
-  same. It's accepted unless it's a heading, or two of the row's lines each have a whole row's
+- **Should a quoted cell be allowed to span lines?** Addresses need it, but two stray quotes look
+  the same. It's accepted unless it's a heading, or two of the row's lines each have a whole row's
   commas. So stray quotes can still hide a row that's also short of cells, and an address with that
   many commas on a line stops the run. Refusing every such cell would hide nothing.
+- **Should an inch mark, as in `12" tall`, be allowed in a cell without quotes?** It stops the run,
+  with its line number, even in a column that's ignored. A spreadsheet quotes such a cell, so only a
+  hand-typed file has one. It could be read as text, but it's also the sign of a lost opening quote.
+- **Does a zone or a mark need to be called `or` or `and`, as Oregon might be?** Such a zone is
+  priced, but a condition that names it is an error, since those words join conditions. Quoting
+  would allow it.
+- **Can a file be two exports joined together?** Only the first header counts. A second is refused
+  as a bad row, and the rows below it are still read by the first one's columns, which misprices
+  them if the order differs. It could stop the run instead.
 
 ## Rules that must always hold
 1. Sides, weights and charges are rounded up in exactly the order that my tariff gives, and nowhere

@@ -29,7 +29,8 @@ A-101 (line 3)
 `->` shows a rounding, and `...` marks decimals that never end.
 
 It exits with 0 if every parcel was priced, 1 if any was refused, 2 if the arguments or a file can't
-be used (then nothing is priced), and 3 if the report couldn't be written.
+be used (then nothing is priced), and 3 if the report couldn't be written. A closed pipe, as with
+`| head`, gives 141.
 
 ## The parcels
 A CSV file with these columns, in any order. Other columns are ignored.
@@ -48,7 +49,8 @@ A-100,4.2,12.2,10,8.5,5,residential
 ## The tariff
 A text file with one rule on each line, such as [examples/ground.tariff](examples/ground.tariff).
 `#` starts a comment. **The rules take effect from top to bottom.** A `round` line is optional, and
-can be repeated with another step. A line that's placed where it couldn't take effect is an error.
+can be repeated with another step. A line that's placed where it couldn't take effect is an error,
+and so is rounding the sides below both the size limit and the divisor.
 
 | Line | What it does |
 |-|-|
@@ -82,11 +84,13 @@ surcharge Remote home: 6 if marked residential and zone 8 or marked island
 - Each tariff line is read as what its words say, and lands in its place, in the order written. The
   size limit and the divisor see just the roundings of the sides that are above them, and each zone
   gets its own column of rates.
-- A line that's worded correctly is accepted exactly when it can take effect where it stands, and
-  doesn't contradict the lines above it.
-- Each row of parcels that isn't empty is kept, in order. It becomes a parcel with just what's in
-  its columns, unless it has the wrong number of cells, a blank zone, or a weight or a side that
-  isn't a number above 0. The marks column is required if a surcharge asks about a mark.
+- Once a line has been read, it's refused exactly when it's out of order, repeats the limit, the
+  divisor or a zone, doesn't fit the rate table, or asks for two zones at once. A threshold that no
+  parcel can reach is accepted.
+- The first row that isn't empty is the header. Each later one is kept, in order. It becomes a
+  parcel with just what's in its columns, unless it has the wrong number of cells, a blank zone, or
+  a weight or a side that isn't a number above 0. The marks column is required if a surcharge asks
+  about a mark.
 
 **Pricing.** Proved, for any tariff and parcel:
 - Rounding lands on a step, never goes down, and adds less than one step. A value that's already on
@@ -114,6 +118,8 @@ surcharge Remote home: 6 if marked residential and zone 8 or marked island
 running out of memory. They rely on the claims of Stet's libraries for big numbers, text and CSV,
 which decide where a row ends. These are only tested:
 - Opening and decoding the files, and that a well-formed tariff line, header or CSV is accepted.
+- That stray quotes can't join two full rows into one, and that an odd line break can't hide a rule
+  in a comment.
 - The wording of messages, the line numbers in them, and the exit codes as the shell sees them.
 - The report's text: that each row's part is printed, that each figure is beside the right label,
   and that `...` is only for decimals that never end.
