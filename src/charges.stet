@@ -150,7 +150,11 @@ pub fn bill_for(tariff: Tariff, rate: Fraction, facts: Facts) -> Bill {
   prove base_rate.value().equals(base)
   for at, adjustment in tariff.adjustments {
     invariant bill.total.value().equals(total_after(tariff.adjustments[..at], base, facts))
+
+    // The items so far are those of the adjustments so far.
     invariant itemizes(bill.items[1..], tariff.adjustments[..at], base, facts)
+
+    // The total is still no less than the table's rate.
     invariant rate.value().at_most(bill.total.value())
 
     spec before = bill.total.value()

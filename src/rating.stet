@@ -78,8 +78,10 @@ fn weigh(rule: WeightRule, parcel: Parcel) -> Weights {
   heavier = if dimensional.after.exceeds(actual.after) { dimensional.after } else { actual.after }
   billable = round_in_order(heavier, rule.billable_steps)
 
-  // Neither taking the greater weight nor rounding it goes down.
+  // Taking the greater weight doesn't go down.
   proof at_most_in_turn(parcel.weight.value(), actual.after.value(), heavier.value())
+
+  // Nor does rounding it.
   proof at_most_in_turn(parcel.weight.value(), heavier.value(), billable.after.value())
   Weights { sides, actual, dimensional, billable }
 }

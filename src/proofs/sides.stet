@@ -60,6 +60,8 @@ proof fn least_along(size: Fraction, length: Fraction, width: Fraction, height: 
   swapping_adds(length, width, height)
   swapping_adds(length, height, width)
   at_most_in_turn(size.value(), along, size_along(width, length, height))
+
+  // The same goes for taking the height as the length.
   at_most_in_turn(size.value(), along, size_along(height, length, width))
 }
 
