@@ -1,23 +1,10 @@
 # Notes
 
 ## Open questions about the spec
-- **Is the size limit tested before or after the sides are rounded?** The spec doesn't say, and
-  carriers differ, so the tariff decides: the limit sees the roundings that are written above it.
-  The same goes for the divisor.
-- **How does a destination become a zone?** The spec calls a zone "a destination band" and gives no
-  chart, so the clerk writes each parcel's zone. Postcodes aren't looked up.
-- **What if the tariff leaves a fraction of a cent?** The clerk supplies every rounding step, so the
-  program adds none, and prints the price with all of its digits.
 - **Should a quoted cell be allowed to span lines?** Addresses need it, but two stray quotes look
   the same. It's accepted unless it's a heading, or two of the row's lines each have a whole row's
   commas. So stray quotes can still hide a row that's also short of cells, and an address with that
   many commas on a line stops the run. Refusing every such cell would hide nothing.
-- **Should an inch mark, as in `12" tall`, be allowed in a cell without quotes?** It stops the run,
-  with its line number, even in a column that's ignored. A spreadsheet quotes such a cell, so only a
-  hand-typed file has one. It could be read as text, but it's also the sign of a lost opening quote.
-- **Does a zone or a mark need to be called `or` or `and`, as Oregon might be?** Such a zone is
-  priced, but a condition that names it is an error, since those words join conditions. Quoting
-  would allow it.
 - **Can a file be two exports joined together?** Only the first header counts. A second is refused
   as a bad row, and the rows below it are still read by the first one's columns, which misprices
   them if the order differs. It could stop the run instead.
@@ -36,6 +23,9 @@
 - Numbers are plain decimals with a point, of any length. A sign, an exponent, a comma or a unit is
   a mistake. Weights, sides, steps, the limit and the divisor have to be above 0. Rates and fees may
   be 0, and there are no discounts.
+- The size limit and the divisor each see the roundings that are written above them.
+- The clerk gives each parcel's zone. Postcodes aren't looked up.
+- A fraction of a cent is printed in full, since only the tariff may round it away.
 - Capitals don't matter in rules, headings, zones or marks, for the letters A to Z. Zones are shown
   in capitals, and compare as words, so 02 isn't 2.
 - A refused parcel gets one reason, the first of: a mistake in its row, too big, an unknown mark, an
@@ -43,9 +33,13 @@
 - Only a tariff's first mistake is reported. On one line, a typo comes before being out of place.
 - To accept a mark that a carrier doesn't charge for, give it a surcharge of 0.
 - A surcharge is charged once, however many of its conditions are met. "Over" excludes the number.
+- A condition can't name a zone or a mark called `or` or `and`, since those words join conditions.
+  Such a zone is still priced.
 - Parcels are reported in the file's order. Ids are only labels, and may be blank or repeated.
 - Empty rows are skipped. A row with more or fewer cells than the header is refused. Broken CSV
   quoting stops the whole run, since it's then unclear where the rows end.
+- An inch mark, as in `12" tall`, in a cell without quotes stops the run, with its line, even in a
+  column that's ignored.
 - Files are read as UTF-8, and any byte that isn't UTF-8 as Latin-1. UTF-16 and workbooks are
   refused, and so is a file whose lines are separated by a CR alone, or a tariff with a soft line
   break or a page break inside a line.
