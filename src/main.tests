@@ -240,3 +240,76 @@ test "no byte in a comment or an ignored column changes the report" (byte: HighB
     expect run_command("parcels tariff") == plain
   })
 }
+
+const flat = """
+  size limit 108
+  divisor 100
+  zones 2 5
+  up to 5 8 10
+  up to 20 15 19
+  up to 70 40 55
+  """
+
+// Prices the parcels by a tariff that rounds nothing.
+fn run_flat(parcels: Str) -> CommandResult {
+  write_file("flat", flat)
+  write_file("parcels", parcels)
+  run_command("parcels flat")
+}
+
+// The report's parts for some parcels by that tariff, below their headings.
+const small_box = """
+    Sides               10 x 5 x 4
+    Length + girth      28 (10 x 5 x 4), limit 108
+    Actual weight       3
+    Dimensional weight  10 x 5 x 4 / 100 = 2
+    Billable weight     3
+    Base rate (zone 2, up to 5)  8.00
+    Total                        8.00
+
+  """
+
+const heavy_cube = """
+    Sides               4 x 4 x 4
+    Length + girth      20 (4 x 4 x 4), limit 108
+    Actual weight       30
+    Dimensional weight  4 x 4 x 4 / 100 = 0.64
+    Billable weight     30
+    Base rate (zone 2, up to 70)  40.00
+    Total                         40.00
+
+  """
+
+test "a different header stops the run" with scenarios {
+  (parcels, line) = each(
+    ("{header}A,3,10,5,4,2\nid,length,width,height,weight,zone\nB,4,4,4,30,2\n", 3),
+    ("{header}A,3,10,5,4,2\n\nRef,Length,Width,Height,Lb,Zn\nB,4,4,4,30,2\n", 4),
+    // The first export has no line break at its end.
+    ("date,{header}6 Jan,A,3,10,5,4,2date,{header}6 Jan,B,30,4,4,4,2\n", 2),
+  )
+
+  with_tool(() => {
+    expect run_flat(parcels) == stopped(
+      "parcels, line {line}: this looks like a different header. Price each export by itself"
+    )
+  })
+}
+
+test "a repeat of the header is skipped" with scenarios {
+  with_tool(() => {
+    repeat = "\u{feff}ID, Weight ,length,width,height,ZONE\n"
+    expect run_flat("{header}A,3,10,5,4,2\n{repeat}B,30,4,4,4,2\n{header}") == CommandResult {
+      stdout: "A (line 2)\n{small_box}\nB (line 4)\n{heavy_cube}\n"
+        + "2 priced, 0 refused. Total postage: 48.00\n",
+    }
+  })
+}
+
+test "a row with only two different headings in it is a parcel" with scenarios {
+  with_tool(() => {
+    expect run_flat("id,weight,length,width,height,zone,note,dock\nid,3,10,5,4,2,weight,Weight\n")
+      == CommandResult {
+        stdout: "id (line 2)\n{small_box}\n1 priced, 0 refused. Total postage: 8.00\n",
+      }
+  })
+}
