@@ -29,7 +29,7 @@ type Columns {
 // If the tariff charges for marks, pass `needs_marks`, so that a misspelled heading is an error and
 // doesn't drop every parcel's surcharges.
 pub fn read_parcels(text: Str, needs_marks: Bool = false) -> List<Row> {
-  // No parcel goes missing.
+  // No parcel goes missing, and none is read from below a different header.
   claim if succeeds { are_read_from(result, text, needs_marks) }
 
   read_rows(text, needs_marks) catch csv.ParseError(e) {
@@ -47,14 +47,19 @@ spec fn is_row_for(row: Row, cells: [[u8]], columns: Columns) -> Bool {
   }
 }
 
-// Whether there's a row for each record that isn't empty, in order, and no other row.
-spec fn are_rows_for(rows: [Row], records: [[[u8]]], columns: Columns) -> Bool {
+// Whether there's a row for each record that isn't empty or a repeat of the header, in order, and
+// no other row, and none of those records looks like a header.
+spec fn are_rows_for(rows: [Row], records: [[[u8]]], header: [[u8]], columns: Columns) -> Bool {
   record = records.last() else return rows.is_empty()
   earlier = records[..records.size - 1]
-  if is_empty_record(record) { return are_rows_for(rows, earlier, columns) }
+  if is_empty_record(record) or compared(record) == compared(header) {
+    return are_rows_for(rows, earlier, header, columns)
+  }
+
   row = rows.last() else return false
-  is_row_for(row, trimmed(record), columns)
-    and are_rows_for(rows[..rows.size - 1], earlier, columns)
+  not has_three_headings(record)
+    and is_row_for(row, trimmed(record), columns)
+    and are_rows_for(rows[..rows.size - 1], earlier, header, columns)
 }
 
 spec fn trimmed(record: [[u8]]) -> [[u8]] { record.map(cell => cell.trim()) }
@@ -63,13 +68,24 @@ spec fn is_empty_record(record: [[u8]]) -> Bool {
   every cell in record { cell.trim().is_empty() }
 }
 
+// The cells without capitals, spaces around them, or a byte-order mark at the start of the row.
+spec fn compared(record: [[u8]]) -> [[u8]] {
+  first = record.first() else return []
+  ([csv.without_bom(first, true)] + record[1..]).map(cell => cell.trim().lower_ascii())
+}
+
+spec fn has_three_headings(record: [[u8]]) -> Bool {
+  names: [[u8]] = ["id", "weight", "length", "width", "height", "zone", "marks"]
+  names.count(name => compared(record).has(name)) >= 3
+}
+
 // Whether the header is the first record that isn't empty, and the rows are those below it.
 spec fn are_read_from(rows: [Row], text: [u8], needs_marks: Bool) -> Bool {
   records = records_in(text)
   any header in 0..records.size {
     (every above in 0..header { is_empty_record(records[above]) }) and any columns: Columns {
       columns.are_from(records[header], needs_marks)
-        and are_rows_for(rows, records[header + 1..], columns)
+        and are_rows_for(rows, records[header + 1..], records[header], columns)
     }
   }
 }
@@ -107,7 +123,7 @@ fn read_rows(text: Str, needs_marks: Bool) -> List<Row> {
     invariant reader.separator_byte() == ',' and not reader.is_exact()
     invariant header < done <= records.size
     invariant csv.table_of(reader.remaining(), ',') == records[done..]
-    invariant are_rows_for(rows, records[header + 1..done], columns)
+    invariant are_rows_for(rows, records[header + 1..done], records[header], columns)
 
     if hides_a_row(reader.row, columns.count) {
       message = "a quoted cell runs on into another row. {stray_quote_hint}"

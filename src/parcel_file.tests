@@ -144,3 +144,87 @@ test "empty rows change only the line numbers, wherever they are" (added: List<(
 
   expect summaries(lines.join("\n")) == expected
 }
+
+type Dress = plain | capitals | spaces | quotes
+data Style { has_bom: Bool, dresses: List<Dress> }
+
+// Writes a header in any of the ways that make no difference to it.
+fn dressed(cells: [Text], style: Style) -> Text {
+  var written = List<Text>()
+  for at, cell in cells {
+    written.push(match style.dresses.get(at) else :plain {
+      :plain => cell
+      :capitals => cell.upper_ascii()
+      :spaces => " {cell}\t"
+      :quotes => if at == 0 { cell } else { "\"{cell}\"" }
+    })
+  }
+
+  "{if style.has_bom { "\u{feff}" } else { "" }}{written.join(",")}"
+}
+
+test "repeats of the header change only the line numbers" (added: List<(Place, Style)>) {
+  var lines = sheet().map(cells => cells.join(","))
+  for (place, style) in added {
+    lines.insert(1 + place % lines.size, dressed(sheet()[0], style))
+  }
+
+  var expected = List<Text>()
+  for at, line in lines {
+    if line.contains(",1,2,3,4,5") { expected.push("{at + 1} {line[..1]}: 1, 2 x 3 x 4, 5") }
+  }
+
+  expect summaries(lines.join(each("\n", "\r\n"))) == expected
+}
+
+fn stops_at_header(text: Str, line: Int) -> Bool {
+  _ = read_parcels(text) catch e {
+    return e.line == line and e.message.contains("different header")
+  }
+
+  false
+}
+
+test "no parcel is read by the columns of another export" (
+  swaps: List<(Place, Place)>,
+  style: Style,
+) {
+  var second = sheet()
+  for edit cells in second {
+    for (one, other) in swaps { cells.swap(one, other) }
+  }
+
+  lines = (sheet() + second).map(cells => cells.join(","))
+  text = (lines[..4] + [dressed(second[0], style)] + lines[5..]).join(each("\n", "\r\n"))
+  if second == sheet() {
+    expect summaries(text)
+      == ["2 A", "3 B", "4 C", "6 A", "7 B", "8 C"].map(row => "{row}: 1, 2 x 3 x 4, 5")
+  } else {
+    expect stops_at_header(text, 5)
+  }
+}
+
+type Word = id | weight | length | width | height | zone | marks | note | ids | nothing
+
+test "three different headings stop the run, and fewer make a row" (
+  words: List<Word>,
+  style: Style,
+) {
+  cells: List<Text> = words.map(word => if word is :nothing { "" } else { Text(word.name) }) + ["x"]
+  text = "{header}{dressed(cells, style)}\nB,1,2,3,4,5"
+  if Set.of(words.filter(word => word is not :note | :ids | :nothing)).size >= 3 {
+    expect stops_at_header(text, 2)
+  } else {
+    expect read_parcels(text).map(row => row.line) == [2, 3]
+  }
+}
+
+test "a header with a cell more or less isn't a repeat" {
+  later = each(
+    "{header.trim()},",
+    ",{header}",
+    "id,weight,length,width,height",
+    "id,\u{feff}{header[3..]}",
+  )
+  expect stops_at_header("{header}{later}", 2)
+}
