@@ -5,9 +5,6 @@
   the same. It's accepted unless it's a heading, or two of the row's lines each have a whole row's
   commas. So stray quotes can still hide a row that's also short of cells, and an address with that
   many commas on a line stops the run. Refusing every such cell would hide nothing.
-- **Can a file be two exports joined together?** Only the first header counts. A second is refused
-  as a bad row, and the rows below it are still read by the first one's columns, which misprices
-  them if the order differs. It could stop the run instead.
 
 ## Rules that must always hold
 1. Sides, weights and charges are rounded up in exactly the order that my tariff gives, and nowhere
@@ -18,6 +15,8 @@
 4. I'm billed for the greater of the actual and the dimensional weight, at my zone's rate for it.
 5. The items of a price add up to its total.
 6. No parcel goes missing, and a typo is never priced as a guess: each gets a price or a reason.
+7. No parcel is priced from below a different header.
+8. Putting a repeat of the header between rows changes nothing but the line numbers.
 
 ## Other rules
 - Numbers are plain decimals with a point, of any length. A sign, an exponent, a comma or a unit is
@@ -38,6 +37,8 @@
 - Parcels are reported in the file's order. Ids are only labels, and may be blank or repeated.
 - Empty rows are skipped. A row with more or fewer cells than the header is refused. Broken CSV
   quoting stops the whole run, since it's then unclear where the rows end.
+- A later row that repeats the header is skipped. Any other with three or more different headings
+  stops the run, however many cells it has, so a header with one more blank cell does too.
 - An inch mark, as in `12" tall`, in a cell without quotes stops the run, with its line, even in a
   column that's ignored.
 - Files are read as UTF-8, and any byte that isn't UTF-8 as Latin-1. UTF-16 and workbooks are

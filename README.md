@@ -45,6 +45,12 @@ A-100,4.2,12.2,10,8.5,5,residential
   the tariff has a `marked` condition.
 - A parcel is refused if it's too big, if its billable weight is past the last row of rates, if the
   tariff doesn't know its zone or one of its marks, or if its row has a mistake.
+- Exports can be joined if their headers are alike. A later row with the header's cells in the same
+  order is skipped, whatever its capitals (A to Z), spaces around a cell or byte-order mark.
+- Any other row stops the run, as a different header, if its cells include three or more different
+  ones of the seven headings above. **A row with only one or two is an ordinary row,** so a header
+  such as `Ref,Lb,L,W,H,Zone` is refused as a parcel, and the rows below it are read by the first
+  header's columns.
 
 ## The tariff
 A text file with one rule on each line, such as [examples/ground.tariff](examples/ground.tariff).
@@ -87,10 +93,11 @@ surcharge Remote home: 6 if marked residential and zone 8 or marked island
 - Once a line has been read, it's refused exactly when it's out of order, repeats the limit, the
   divisor or a zone, doesn't fit the rate table, or asks for two zones at once. A threshold that no
   parcel can reach is accepted.
-- The first row that isn't empty is the header. Each later one is kept, in order. It becomes a
-  parcel with just what's in its columns, unless it has the wrong number of cells, a blank zone, or
-  a weight or a side that isn't a number above 0. The marks column is required if a surcharge asks
-  about a mark.
+- The first row that isn't empty is the header. Each later one is kept, in order, unless it repeats
+  the header. It becomes a parcel with just what's in its columns, unless it has the wrong number of
+  cells, a blank zone, or a weight or a side that isn't a number above 0. The marks column is
+  required if a surcharge asks about a mark.
+- No row below the header has three or more different headings, unless it's a repeat.
 
 **Pricing.** Proved, for any tariff and parcel:
 - Rounding lands on a step, never goes down, and adds less than one step. A value that's already on
@@ -118,6 +125,7 @@ surcharge Remote home: 6 if marked residential and zone 8 or marked island
 running out of memory. They rely on the claims of Stet's libraries for big numbers, text and CSV,
 which decide where a row ends. These are only tested:
 - Opening and decoding the files, and that a well-formed tariff line, header or CSV is accepted.
+- That a repeat of the header, or a row with only one or two headings, doesn't stop the run.
 - That stray quotes can't join two full rows into one, and that an odd line break can't hide a rule
   in a comment.
 - The wording of messages, the line numbers in them, and the exit codes as the shell sees them.

@@ -57,7 +57,7 @@ spec fn are_rows_for(rows: [Row], records: [[[u8]]], header: [[u8]], columns: Co
   }
 
   row = rows.last() else return false
-  not has_three_headings(record)
+  not has_three_headings(compared(record))
     and is_row_for(row, trimmed(record), columns)
     and are_rows_for(rows[..rows.size - 1], earlier, header, columns)
 }
@@ -74,9 +74,9 @@ spec fn compared(record: [[u8]]) -> [[u8]] {
   ([csv.without_bom(first, true)] + record[1..]).map(cell => cell.trim().lower_ascii())
 }
 
-spec fn has_three_headings(record: [[u8]]) -> Bool {
+spec fn has_three_headings(cells: [[u8]]) -> Bool {
   names: [[u8]] = ["id", "weight", "length", "width", "height", "zone", "marks"]
-  names.count(name => compared(record).has(name)) >= 3
+  names.count(name => cells.has(name)) >= 3
 }
 
 // Whether the header is the first record that isn't empty, and the rows are those below it.
@@ -116,6 +116,7 @@ fn read_rows(text: Str, needs_marks: Bool) -> List<Row> {
   }
 
   columns = find_columns(reader.row, reader.line, needs_marks)
+  first_header = as_headings(reader.row)
 
   spec var done = header + 1
   var rows = List<Row>()
@@ -125,16 +126,25 @@ fn read_rows(text: Str, needs_marks: Bool) -> List<Row> {
     invariant csv.table_of(reader.remaining(), ',') == records[done..]
     invariant are_rows_for(rows, records[header + 1..done], records[header], columns)
 
+    names = as_headings(reader.row)
+    is_repeat = names == first_header
+    if not is_repeat and looks_like_header(names) {
+      message = "this looks like a different header. Price each export by itself"
+      fail ParcelFileError { line: reader.line, message }
+    }
+
     if hides_a_row(reader.row, columns.count) {
       message = "a quoted cell runs on into another row. {stray_quote_hint}"
       fail ParcelFileError { line: reader.line, message }
     }
 
     prove reader.row == records[done]
+    prove is_repeat == (compared(records[done]) == compared(records[header]))
+    prove looks_like_header(names) == has_three_headings(compared(records[done]))
     cells = reader.row.map(cell => Text(cell.trim()))
     prove cells == trimmed(records[done])
     spec done += 1
-    if is_empty_row(reader.row) { continue }
+    if is_repeat or is_empty_row(reader.row) { continue }
     contents = Contents.parcel(read_parcel(columns, cells)) catch bad {
       Contents.unreadable(bad.reason)
     }
@@ -147,6 +157,25 @@ fn read_rows(text: Str, needs_marks: Bool) -> List<Row> {
 
 // Spreadsheets save an empty row as commas.
 fn is_empty_row(record: [Text]) -> Bool { record.all(cell => cell.trim().is_empty()) }
+
+const bom = "\u{feff}"
+const headings: List<Text> = ["id", "weight", "length", "width", "height", "zone", "marks"]
+
+// Each export in a joined file may bring its own byte-order mark.
+fn as_headings(record: [Text]) -> List<Text> {
+  claim result == compared(record)
+
+  var names = record.map(cell => cell.trim().lower_ascii())
+  if record.first() is some(first) { names[0] = first.trim_prefix(bom).trim().lower_ascii() }
+  names
+}
+
+// A parcel's id or note may happen to be a heading, so one or two don't make a header.
+fn looks_like_header(names: [Text]) -> Bool {
+  claim result == has_three_headings(names)
+
+  headings.count(heading => names.has(heading)) >= 3
+}
 
 const line_breaks = ascii_set("\r\n")
 const stray_quote_hint = "Look for a stray \" mark"
