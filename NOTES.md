@@ -39,6 +39,8 @@
   quoting stops the whole run, since it's then unclear where the rows end.
 - A later row that repeats the header is skipped. Any other with three or more different headings
   stops the run, however many cells it has, so a header with one more blank cell does too.
+- A byte-order mark may come before the opening quote of a later header. In any other row that's
+  broken quoting, and so is a space outside a cell's quotes, even in a header.
 - An inch mark, as in `12" tall`, in a cell without quotes stops the run, with its line, even in a
   column that's ignored.
 - Files are read as UTF-8, and any byte that isn't UTF-8 as Latin-1. UTF-16 and workbooks are

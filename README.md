@@ -98,6 +98,8 @@ surcharge Remote home: 6 if marked residential and zone 8 or marked island
   cells, a blank zone, or a weight or a side that isn't a number above 0. The marks column is
   required if a surcharge asks about a mark.
 - No row below the header has three or more different headings, unless it's a repeat.
+- Before the rows are read, nothing is done to the text but taking byte-order marks off the starts
+  of lines. Which lines lose one is only tested.
 
 **Pricing.** Proved, for any tariff and parcel:
 - Rounding lands on a step, never goes down, and adds less than one step. A value that's already on

@@ -30,11 +30,42 @@ type Columns {
 // doesn't drop every parcel's surcharges.
 pub fn read_parcels(text: Str, needs_marks: Bool = false) -> List<Row> {
   // No parcel goes missing, and none is read from below a different header.
-  claim if succeeds { are_read_from(result, text, needs_marks) }
+  claim if succeeds {
+    are_read_from(result, without_header_boms(text), needs_marks)
+  }
 
-  read_rows(text, needs_marks) catch csv.ParseError(e) {
+  read_rows(without_header_boms(text), needs_marks) catch csv.ParseError(e) {
     fail ParcelFileError { line: e.line, message: "{e.kind.message()}" }
   }
+}
+
+// An export that quotes its headings has its byte-order mark before the first quote. The CSV reader
+// allows that only at the top of the file, so this takes the mark off any later header.
+fn without_header_boms(text: Str) -> Text {
+  // It does nothing to the text but take marks off the starts of lines.
+  claim any lines: List<Text> { are_lines_of(lines, text) and result == lines.join("\n") }
+
+  var lines = text.split('\n').list()
+  first = lines.find_where(line => is_header_line(line)) else lines.size
+  for at, edit line in lines {
+    if at > first and line.starts_with("{bom}\"") and is_header_line(line) {
+      line = line.trim_prefix(bom)
+    }
+  }
+
+  lines.join("\n")
+}
+
+spec fn are_lines_of(lines: [[u8]], text: [u8]) -> Bool {
+  written = text.parts('\n')
+  lines.size == written.size and every at in 0..lines.size {
+    lines[at] == written[at] or lines[at] == csv.without_bom(written[at], true)
+  }
+}
+
+fn is_header_line(line: Str) -> Bool {
+  records = csv.rows(line.trim_suffix("\r"), ',') catch _ { return false }
+  records.any(record => looks_like_header(as_headings(record)))
 }
 
 // The cells of each line, as the CSV library defines them.
