@@ -26,10 +26,25 @@ type Line =
 
 type Lines = List<Line> where it.size <= 5
 
-data Shipment { sides: [Tenths; 3], weight: Tenths, is_far: Bool, marks: Marks }
+type Breaks = Int where 0 <= it <= 3
+
+data Shipment {
+  sides: [Tenths; 3],
+  weight: Tenths,
+  is_far: Bool,
+  marks: Marks,
+  note_breaks: Breaks,
+}
 
 // A row of the parcel file.
-type Entry = plain(Shipment) | unmarked(Shipment) | to_moon(Shipment) | unweighed(Shipment) | empty
+type Entry =
+  | plain(Shipment)
+  | unmarked(Shipment)
+  | to_moon(Shipment)
+  | unweighed(Shipment)
+  | empty
+  | header
+
 type Entries = List<Entry> where it.size <= 5
 
 data Rules {
@@ -212,7 +227,7 @@ fn Entry.shipment(self) -> Shipment? {
   match self {
     :plain(shipment) | :to_moon(shipment) | :unweighed(shipment) => shipment
     :unmarked(shipment) => Shipment { ..shipment, marks: [] }
-    :empty => none
+    :empty | :header => none
   }
 }
 
@@ -221,9 +236,15 @@ fn Entry.zone(self) -> Text {
   if @shipment()?.is_far == true { "FAR" } else { "NEAR" }
 }
 
+fn span_text(first: Int, last: Int) -> Text {
+  if last > first { "lines {first}-{last}" } else { "line {first}" }
+}
+
 fn model_report(rules: Rules, limit: Int, entries: [Entry]) -> List<Text> {
-  var lines = List<Text>(), priced = 0, refused = 0, postage = 0
+  var lines = List<Text>(), priced = 0, refused = 0, postage = 0, last_line = 1
   for at, entry in entries {
+    first_line = last_line + 1
+    last_line = first_line + (entry.shipment()?.note_breaks else 0)
     shipment = entry.shipment() else continue
     expected = if entry is :unweighed(_) {
       refusal("the weight is blank")
@@ -238,7 +259,7 @@ fn model_report(rules: Rules, limit: Int, entries: [Entry]) -> List<Text> {
       refused += 1
     }
 
-    lines.push("P{at / 2} (line {at + 2})")
+    lines.push("P{at / 2} ({span_text(first_line, last_line)})")
     lines.extend(expected.lines)
     lines.push("")
   }
@@ -299,17 +320,19 @@ fn tariff_text(rules: Rules, limit_tenths: Int) -> Text {
 
 // Ids repeat, since they're only labels.
 fn parcels_text(entries: [Entry]) -> Text {
-  var text = "id,weight,length,width,height,zone,marks\n"
+  header = "id,weight,length,width,height,zone,marks,note\n"
+  var text = Text(header)
   for at, entry in entries {
     shipment = entry.shipment() else {
-      text += ",,,,,,\n"
+      text += if entry is :header { header } else { ",,,,,,\n" }
       continue
     }
 
     weight = if entry is :unweighed(_) { "" } else { decimal(shipment.weight, 1) }
     sides = shipment.sides.map(side => decimal(side, 1)).join(",")
     marks = shipment.marks.map(mark => mark.name).join(" ")
-    text += "P{at / 2},{weight},{sides},{entry.zone().lower_ascii()},{marks}\n"
+    note = "\"{"\n".repeat(shipment.note_breaks)}\""
+    text += "P{at / 2},{weight},{sides},{entry.zone().lower_ascii()},{marks},{note}\n"
   }
 
   text
@@ -335,4 +358,48 @@ test "matches a simple model" (rules: Rules, first: Shipment, others: Entries) {
   // The model leaves out the padding that lines up the columns.
   lines = printed.utf8_lossy().lines().map(line => line.words().list().join(" "))
   expect lines == model_report(rules, limit, entries)
+}
+
+type FileLine = parcel | ditto | nothing | commas | header
+type Ending = lf | cr_lf
+
+// The header has so many columns that all between two ditto marks can pass for one cell.
+test "each line is the header, an empty row, or in the heading of just one row" (
+  drawn: List<(FileLine, Ending)>,
+  is_last_ended: Bool,
+) {
+  var lines = copy drawn
+  if lines.count(line => line.0 is :ditto) % 2 == 1 { lines.push((:ditto, :lf)) }
+
+  header = "id,weight,length,width,height,zone,note,dock"
+  var text = Text(header), expected = List<Text>(), opened: Int? = none
+  for at, (line, ending) in lines {
+    number = at + 2
+    text += if ending is :lf { "\n" } else { "\r\n" }
+    text += match line {
+      :parcel => "P{number},1,1,1,1,2"
+      :ditto => "P{number},1,1,1,1,2,\""
+      :nothing => ""
+      :commas => ",,"
+      // Inside quotes, two lines with a whole row's commas would stop the run.
+      :header => if opened is none { header } else { "id,weight,zone" }
+    }
+
+    match (line, opened) {
+      (:parcel, none) => expected.push("P{number} (line {number})")
+      (:ditto, none) => opened = number
+      (:ditto, some(first)) => {
+        expected.push("P{first} (lines {first}-{number})")
+        opened = none
+      }
+      else => {}
+    }
+  }
+
+  if is_last_ended { text += "\n" }
+  var printed = List<u8>()
+  tariff = read_tariff("size limit 9\ndivisor 9\nzones 2\nup to 9 9")
+  _ = write_report(tariff, read_parcels(text), part => printed.extend(part))
+  report = printed.utf8_lossy()
+  expect report.lines().filter(line => line.starts_with("P")).map(line => Text(line)) == expected
 }
