@@ -1,10 +1,7 @@
 # Notes
 
 ## Open questions about the spec
-- **Should a quoted cell be allowed to span lines?** Addresses need it, but two stray quotes look
-  the same. It's accepted unless it's a heading, or two of the row's lines each have a whole row's
-  commas. So stray quotes can still hide a row that's also short of cells, and an address with that
-  many commas on a line stops the run. Refusing every such cell would hide nothing.
+None.
 
 ## Rules that must always hold
 1. Sides, weights and charges are rounded up in exactly the order that my tariff gives, and nowhere
@@ -17,6 +14,8 @@
 6. No parcel goes missing, and a typo is never priced as a guess: each gets a price or a reason.
 7. No parcel is priced from below a different header.
 8. Putting a repeat of the header between rows changes nothing but the line numbers.
+9. When there's a report, every line of my file belongs to the header, a repeat of it, an empty row,
+   or just one reported row, whose heading takes in that line.
 
 ## Other rules
 - Numbers are plain decimals with a point, of any length. A sign, an exponent, a comma or a unit is
@@ -37,6 +36,9 @@
 - Parcels are reported in the file's order. Ids are only labels, and may be blank or repeated.
 - Empty rows are skipped. A row with more or fewer cells than the header is refused. Broken CSV
   quoting stops the whole run, since it's then unclear where the rows end.
+- A quoted cell may span lines, and its row is headed with its first and last. The run stops if it's
+  a heading, or if two of the row's lines each have a whole row's commas, even in an address. A line
+  ends at LF or CR LF, so a CR alone inside quotes doesn't count as one in a row's heading.
 - A later row that repeats the header is skipped. Any other with three or more different headings
   stops the run, however many cells it has, so a header with one more blank cell does too.
 - A byte-order mark may come before the opening quote of a later header. In any other row that's

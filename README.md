@@ -45,6 +45,10 @@ A-100,4.2,12.2,10,8.5,5,residential
   the tariff has a `marked` condition.
 - A parcel is refused if it's too big, if its billable weight is past the last row of rates, if the
   tariff doesn't know its zone or one of its marks, or if its row has a mistake.
+- A quoted cell, such as an address, may span lines. Its row is then headed with its first and last,
+  as `A (lines 2-3)`. **Stray quotes, such as ditto marks, can join rows that are short of cells**
+  into one, and the later ones get no price. That heading is how to spot it, so check any that you
+  didn't expect.
 - Exports can be joined if their headers are alike. A later row with the header's cells in the same
   order is skipped, whatever its capitals (A to Z), spaces around a cell or byte-order mark.
 - Any other row stops the run, as a different header, if its cells include three or more different
@@ -97,6 +101,7 @@ surcharge Remote home: 6 if marked residential and zone 8 or marked island
   the header. It becomes a parcel with just what's in its columns, unless it has the wrong number of
   cells, a blank zone, or a weight or a side that isn't a number above 0. The marks column is
   required if a surcharge asks about a mark.
+- A row's last line is as far below its first as there are line breaks in its cells.
 - No row below the header has three or more different headings, unless it's a repeat.
 - Before the rows are read, nothing is done to the text but taking byte-order marks off the starts
   of lines. Which lines lose one is only tested.
@@ -130,12 +135,15 @@ which decide where a row ends. These are only tested:
 - That a repeat of the header, or a row with only one or two headings, doesn't stop the run.
 - That stray quotes can't join two full rows into one, and that an odd line break can't hide a rule
   in a comment.
+- The line on which a row starts, and so that each line of the file is a header, an empty row, or in
+  just one row's heading.
 - The wording of messages, the line numbers in them, and the exit codes as the shell sees them.
 - The report's text: that each row's part is printed, that each figure is beside the right label,
   and that `...` is only for decimals that never end.
 
 One test generates a tariff and a file of up to six rows, and compares every word of the report with
 a separate model. It has each kind of rounding, fee and condition, `and` and `or`, and parcels that
-are too big or too heavy, or have a blank weight, an unknown zone or an unknown mark.
+are too big or too heavy, or have a blank weight, an unknown zone or an unknown mark. Its files have
+notes that span lines, and repeats of the header.
 
 A million parcels took about 10 seconds and 600 MB.

@@ -151,7 +151,7 @@ test "a cell can't add a line to the report" with scenarios {
   with_tool(() => {
     write_file("parcels", header + "\"A\n  Total 1\",1,1,1,1,\"9\u{1b}[2J\"")
     expect run_command("parcels ground").stdout.lines()[..2]
-      == ["A\u{fffd}  Total 1 (line 2)", "  REFUSED: the tariff has no zone 9\u{fffd}[2J"]
+      == ["A\u{fffd}  Total 1 (lines 2-3)", "  REFUSED: the tariff has no zone 9\u{fffd}[2J"]
   })
 }
 
@@ -350,5 +350,12 @@ test "a row's heading counts the blank lines in its quotes, and CR LF once" with
       stdout: "(lines 2-4)\n  REFUSED: the tariff has no zone 9\n\nC (lines 6-7)\n{far_cube}\n"
         + "1 priced, 1 refused. Total postage: 10.00\n",
     }
+  })
+}
+
+test "a CR alone inside quotes doesn't start a line" with scenarios {
+  with_tool(() => {
+    expect run_flat("{header}\"A\r\",3,10,5,4,2\nC,1,2,2,2,5").stdout
+      .starts_with("A (line 2)\n{small_box}\nC (line 3)\n")
   })
 }

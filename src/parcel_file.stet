@@ -5,7 +5,8 @@ import ./rating { Parcel }
 import ./sides { Sides }
 import ./tariff { is_zone_name, zone_name }
 
-pub data Row { line: Int, id: Text, contents: Contents }
+// A row runs from `line` to `last_line`, which is later if a quoted cell has line breaks in it.
+pub data Row { line: Int, last_line: Int, id: Text, contents: Contents }
 
 pub type Contents = parcel(Parcel) | unreadable(reason: Text)
 
@@ -90,10 +91,14 @@ spec fn are_rows_for(rows: [Row], records: [[[u8]]], header: [[u8]], columns: Co
   row = rows.last() else return false
   not has_three_headings(compared(record))
     and is_row_for(row, trimmed(record), columns)
+    and row.last_line - row.line == line_breaks_in(record)
     and are_rows_for(rows[..rows.size - 1], earlier, header, columns)
 }
 
 spec fn trimmed(record: [[u8]]) -> [[u8]] { record.map(cell => cell.trim()) }
+
+// CR LF is one line break, like LF.
+spec fn line_breaks_in(record: [[u8]]) -> Int { record.sum(cell => cell.count_occurrences("\n")) }
 
 spec fn is_empty_record(record: [[u8]]) -> Bool {
   every cell in record { cell.trim().is_empty() }
@@ -180,7 +185,11 @@ fn read_rows(text: Str, needs_marks: Bool) -> List<Row> {
       Contents.unreadable(bad.reason)
     }
 
-    rows.push(Row { line: reader.line, id: cells.get(columns.id) else "", contents })
+    // Trimming drops the line breaks at either end of a cell, so they're counted in the row as
+    // read.
+    last_line = reader.line + reader.row.sum(cell => cell.count("\n"))
+    prove last_line - reader.line == line_breaks_in(records[done - 1])
+    rows.push(Row { line: reader.line, last_line, id: cells.get(columns.id) else "", contents })
   }
 
   rows

@@ -111,8 +111,13 @@ fn Report.add(edit self, tariff: Tariff, row: Row) -> Text {
     }
   }
 
-  heading = replace_control_chars("{row.id} (line {row.line})".trim())
+  heading = replace_control_chars("{row.id} ({lines_text(row)})".trim())
   "{heading}\n{body}\n"
+}
+
+// Stray quotes can join rows, and the last line is the clerk's only sign of that.
+fn lines_text(row: Row) -> Text {
+  if row.last_line == row.line { "line {row.line}" } else { "lines {row.line}-{row.last_line}" }
 }
 
 fn Report.refuse(edit self, reason: Str) -> Text {
