@@ -149,6 +149,7 @@ pub fn bill_for(tariff: Tariff, rate: Fraction, facts: Facts) -> Bill {
   spec base = rounded_in_order(rate.value(), tariff.base_rate_steps)
   prove base_rate.value().equals(base)
   for at, adjustment in tariff.adjustments {
+    // The total is the base rate with the adjustments so far.
     invariant bill.total.value().equals(total_after(tariff.adjustments[..at], base, facts))
 
     // The items so far are those of the adjustments so far.

@@ -185,8 +185,7 @@ fn read_rows(text: Str, needs_marks: Bool) -> List<Row> {
       Contents.unreadable(bad.reason)
     }
 
-    // Trimming drops the line breaks at either end of a cell, so they're counted in the row as
-    // read.
+    // This can't use `cells`, since trimming drops the line breaks at either end of one.
     last_line = reader.line + reader.row.sum(cell => cell.count("\n"))
     prove last_line - reader.line == line_breaks_in(records[done - 1])
     rows.push(Row { line: reader.line, last_line, id: cells.get(columns.id) else "", contents })
