@@ -146,4 +146,4 @@ a separate model. It has each kind of rounding, fee and condition, `and` and `or
 are too big or too heavy, or have a blank weight, an unknown zone or an unknown mark. Its files have
 notes that span lines, and repeats of the header.
 
-A million parcels took about 10 seconds and 600 MB.
+A million parcels took about 10 seconds and 650 MB.
