@@ -1,7 +1,9 @@
 # Notes
 
 ## Open questions about the spec
-None.
+- Should a chart's entry that's longer than every allowed postcode be a mistake? It isn't among the
+  mistakes that I listed, so it's accepted, and matches nothing. With `postcode digits 5`, a slip
+  such as 606144 for 60614 leaves that postcode to a shorter entry, such as 606.
 
 ## Rules that must always hold
 1. Sides, weights and charges are rounded up in exactly the order that my tariff gives, and nowhere
@@ -16,19 +18,31 @@ None.
 8. Putting a repeat of the header between rows changes nothing but the line numbers.
 9. When there's a report, every line of my file belongs to the header, a repeat of it, an empty row,
    or just one reported row, whose heading takes in that line.
+10. Each service gives a parcel just the price or the reason that it would give alone. I pay the
+    lowest of those prices, and a parcel is refused only if there's none.
+11. A parcel priced from its postcode costs just what it would with the chart's zone typed in. A
+    postcode that the chart doesn't cover gets no price from that tariff.
+12. The services' counts and postage add up to the last line's.
 
 ## Other rules
 - Numbers are plain decimals with a point, of any length. A sign, an exponent, a comma or a unit is
   a mistake. Weights, sides, steps, the limit and the divisor have to be above 0. Rates and fees may
   be 0, and there are no discounts.
 - The size limit and the divisor each see the roundings that are written above them.
-- The clerk gives each parcel's zone. Postcodes aren't looked up.
+- A chart ends its tariff, so any other rule below its first line is a mistake, even the size limit.
+  Its lengths are whole numbers above 0.
+- Two equally long entries can't overlap even if they give the same zone, or are on the same line.
+- Only a plain space and a plain hyphen are dropped from a postcode. A tab, a no-break space or a
+  dash inside one gets it refused.
+- A `zone` or `postcode` column that no given tariff needs is ignored, even if there are two of it.
+- Capitals matter in a service's name and in `.tariff`, so `Air` and `air` are two services.
 - A fraction of a cent is printed in full, since only the tariff may round it away.
 - Capitals don't matter in rules, headings, zones or marks, for the letters A to Z. Zones are shown
   in capitals, and compare as words, so 02 isn't 2.
-- A refused parcel gets one reason, the first of: a mistake in its row, too big, an unknown mark, an
-  unknown zone, too heavy.
-- Only a tariff's first mistake is reported. On one line, a typo comes before being out of place.
+- A service gives one reason for refusing a parcel, the first of: a mistake in its row, a blank zone
+  (unless it has a chart), too big, an unknown mark, an unknown zone or postcode, too heavy.
+- Only the first mistake in the tariffs is reported, in the order given. On one line, a typo comes
+  before being out of place.
 - To accept a mark that a carrier doesn't charge for, give it a surcharge of 0.
 - A surcharge is charged once, however many of its conditions are met. "Over" excludes the number.
 - A condition can't name a zone or a mark called `or` or `and`, since those words join conditions.
