@@ -46,6 +46,12 @@ pub type Chart {
     every other in @entries { one == other or not one.overlaps(other) }
   }
 
+pub Chart is Equal {
+  fn equals(self, other: Chart) -> Bool {
+    @lengths == other.lengths and @by_end.values() == other.by_end.values()
+  }
+}
+
 pub fn Chart.new(lengths: [Int]) -> Chart {
   claim result.lengths == lengths and result.entries.is_empty()
 

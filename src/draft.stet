@@ -2,11 +2,12 @@
 //
 // The rules take effect from top to bottom. A line that's placed where it couldn't take effect is
 // an error, so that the file never says one order while the prices follow another.
+import ./chart { Chart, Entry, Overlap }
 import ./fraction { Fraction, Positive }
 import ./rules {
   Rule, Subject, are_distinct, fits_below, has_divisor, has_limit, names_only, stage_reached,
   bands_in, charge_lines, agree_on_zone, follows, is_rate_table, reject, sees_sides, steps_for,
-  written_out, zone_names,
+  written_out, zone_names, entries_fit, has_half_a_chart, is_chart_of,
 }
 import ./tariff { Adjustment, Band, Condition, SizeRule, Surcharge, Tariff, WeightRule, Zone }
 
@@ -17,6 +18,7 @@ table Part    | title: Str {
   rates       | "the rate table"
   base_rate   | "rounding the base rate"
   adjustments | "the surcharges, and rounding the total"
+  chart       | "the postcode chart"
 }
 
 // What the lines have said so far.
@@ -33,6 +35,7 @@ pub type Draft {
   zones: List<Zone> = [],
   base_rate_steps: List<Positive> = [],
   adjustments: List<Adjustment> = [],
+  chart: Chart? = none,
 }
 
 // Whether each of the rules so far is in its place.
@@ -48,8 +51,10 @@ pub spec fn Draft.is_faithful(self) -> Bool {
     and is_rate_table(@zones, @rules)
     and @base_rate_steps == steps_for(@rules, :base_rate)
     and written_out(@adjustments) == charge_lines(@rules)
+    and is_chart_of(@chart, @rules)
     and Int(@current_part) == stage_reached(@rules)
-    and (@adjustments.is_empty() or @current_part == :adjustments)
+    and (@adjustments.is_empty() or @current_part is :adjustments | :chart)
+    and (@chart is not none) == (@current_part == :chart)
     and (@size is not none) == has_limit(@rules)
     and (@divisor is not none) == has_divisor(@rules)
 }
@@ -75,6 +80,8 @@ pub fn Draft.add(edit self, rule: Rule) {
     :zones(names) => @set_zones(names)
     :band(up_to, rates) => @add_band(up_to, rates)
     :surcharge(name, fee, cases) => @add_surcharge(Surcharge { name, fee, cases })
+    :postcode_digits(lengths) => @start_chart(lengths)
+    :entries(entries) => @add_entries(entries)
   }
 
   @rules = proof_only(@rules + [rule])
@@ -113,7 +120,10 @@ fn Draft.add_rounding(edit self, subject: Subject, step: Positive) {
       @enter(:base_rate)
       @base_rate_steps.push(step)
     }
-    :surcharge => @round_last_surcharge(step)
+    :surcharge => {
+      @enter(:adjustments)
+      @round_last_surcharge(step)
+    }
     :total => {
       @enter(:adjustments)
       @adjustments.push(:round_total(step))
@@ -123,6 +133,7 @@ fn Draft.add_rounding(edit self, subject: Subject, step: Positive) {
 
 fn Draft.set_size_limit(edit self, limit: Positive) {
   if @size is not none { reject("there's already a size limit") }
+  if @chart is not none { reject("this line has to come above {Part.chart.title}") }
   @size = SizeRule { side_steps: @side_steps, limit }
 }
 
@@ -186,21 +197,24 @@ fn Draft.add_surcharge(edit self, surcharge: Surcharge) {
   }
 
   claim succeeds
-    == (names_only(surcharge.cases, @zones.map(zone => zone.name))
+    == ((old self).allows(:adjustments)
+      and names_only(surcharge.cases, @zones.map(zone => zone.name))
       and every conditions in surcharge.cases { agree_on_zone(conditions) })
 
   @enter(:adjustments)
   for conditions in surcharge.cases {
     for condition in conditions {
-      if condition is :in_zone(name) and not @zones.any(zone => zone.name == name) {
-        reject("the rate table has no zone {name}")
-      }
+      if condition is :in_zone(name) { reject_unknown_zone(@zones, name) }
     }
 
     reject_two_zones(conditions)
   }
 
   @adjustments.push(:surcharge(surcharge))
+}
+
+fn reject_unknown_zone(zones: [Zone], name: Str) {
+  if not zones.any(zone => zone.name == name) { reject("the rate table has no zone {name}") }
 }
 
 // A carrier's "in zones 2 and 3" means either, but here it would never be charged.
@@ -227,6 +241,33 @@ fn Draft.round_last_surcharge(edit self, step: Positive) {
   surcharge.steps.push(step)
 }
 
+fn Draft.start_chart(edit self, lengths: [Int]) {
+  if @chart is not none { reject("there's already a line of postcode digits") }
+  @enter(:chart)
+  @chart = Chart.new(lengths)
+}
+
+fn Draft.add_entries(edit self, entries: [Entry]) {
+  claim identical(self, Draft { ..old self, chart: @chart })
+  claim succeeds
+    == (old @chart is some(before)
+      and entries_fit(entries, @zones.map(zone => zone.name), before.entries))
+  claim if succeeds and old @chart is some(before) {
+    @chart is some(after)
+      and after.lengths == before.lengths
+      and after.entries == before.entries + entries
+  }
+
+  edit chart = @chart
+    else reject("the chart's entries have to come below a line such as \"postcode digits 5\"")
+  for entry in entries {
+    reject_unknown_zone(@zones, entry.zone)
+    chart.add(entry) catch Overlap(overlap) {
+      reject("{entry.text()} overlaps {overlap.earlier.text()}, in zone {overlap.earlier.zone}")
+    }
+  }
+}
+
 spec fn Draft.allows(self, next: Part) -> Bool { Int(@current_part) <= Int(next) }
 
 fn Draft.enter(edit self, next: Part) {
@@ -238,12 +279,19 @@ pub fn Draft.finish(self) -> Tariff {
   proved require @is_faithful()
   claim if succeeds { follows(result, @rules) }
   claim succeeds
-    == (has_limit(@rules) and has_divisor(@rules) and not bands_in(@rules, 0).is_empty())
+    == (has_limit(@rules)
+      and has_divisor(@rules)
+      and not bands_in(@rules, 0).is_empty()
+      and not has_half_a_chart(@rules))
 
   size = @size else reject("there's no size limit. Add a line such as \"size limit 165\"")
   divisor = @divisor else reject("there's no divisor. Add a line such as \"divisor 139\"")
   if @zones.is_empty() or @zones[0].bands.is_empty() {
     reject("there are no rates. Add lines such as \"zones 2 3\" and \"up to 5 9.45 10.10\"")
+  }
+
+  if @chart is some(chart) and chart.is_empty() {
+    reject("the postcode chart has no entries. Add a line such as \"zone 2 for 100-149 606\"")
   }
 
   weight = WeightRule {
@@ -261,5 +309,6 @@ pub fn Draft.finish(self) -> Tariff {
     zones: @zones,
     base_rate_steps: @base_rate_steps,
     adjustments: @adjustments,
+    chart: @chart,
   }
 }

@@ -1,4 +1,5 @@
 // What each line of a tariff file says, and what a tariff has to hold to follow those lines.
+import ./chart { Chart, Entry }
 import ./fraction { Fraction, Positive }
 import ./tariff { Adjustment, Band, Condition, Fee, Tariff, Zone }
 
@@ -10,6 +11,8 @@ pub type Rule =
   | zones(names: List<Text>)
   | band(up_to: Positive, rates: List<Fraction>)
   | surcharge(name: Text, Fee, cases: List<List<Condition>>)
+  | postcode_digits(lengths: List<Int>)
+  | entries(List<Entry>)
 
 // What a `round` line rounds.
 pub type Subject =
@@ -86,9 +89,33 @@ pub spec fn written_out(adjustments: [Adjustment]) -> [Rule] {
   }
 }
 
+// The lengths that a postcode may have, or none if the lines don't start a chart.
+pub spec fn lengths_in(rules: [Rule]) -> [Int]? {
+  last = rules.last() else return none
+  if last is :postcode_digits(lengths) { lengths } else { lengths_in(rules[..rules.size - 1]) }
+}
+
+// The chart's entries, in the order written.
+pub spec fn entries_in(rules: [Rule]) -> [Entry] {
+  last = rules.last() else return []
+  earlier = entries_in(rules[..rules.size - 1])
+  if last is :entries(entries) { earlier + entries } else { earlier }
+}
+
+pub spec fn is_chart_of(chart: Chart?, rules: [Rule]) -> Bool {
+  found = chart else return lengths_in(rules) is none and entries_in(rules).is_empty()
+  lengths_in(rules) is some(lengths)
+    and found.lengths == lengths
+    and found.entries == entries_in(rules)
+}
+
+pub spec fn has_half_a_chart(rules: [Rule]) -> Bool {
+  (lengths_in(rules) is none) != entries_in(rules).is_empty()
+}
+
 // Whether each line is in its place in the tariff, in the order written, and nothing else is.
 pub spec fn follows(tariff: Tariff, rules: [Rule]) -> Bool {
-  Tariff { side_steps, size, weight, zones, base_rate_steps, adjustments } = tariff
+  Tariff { side_steps, size, weight, zones, base_rate_steps, adjustments, chart } = tariff
   side_steps == steps_for(rules, :sides)
     and sees_sides(rules, :size_limit(size.limit), size.side_steps)
     and sees_sides(rules, :divisor(weight.divisor), weight.side_steps)
@@ -98,6 +125,7 @@ pub spec fn follows(tariff: Tariff, rules: [Rule]) -> Bool {
     and is_rate_table(zones, rules)
     and base_rate_steps == steps_for(rules, :base_rate)
     and written_out(adjustments) == charge_lines(rules)
+    and is_chart_of(chart, rules)
 }
 
 pub spec fn is_rate_table(zones: [Zone], rules: [Rule]) -> Bool {
@@ -110,7 +138,7 @@ pub spec fn is_rate_table(zones: [Zone], rules: [Rule]) -> Bool {
 }
 
 // When a line takes effect in pricing a parcel. The size limit changes no value, so it has no
-// stage.
+// stage. The chart ends the file, so it has the last.
 spec fn stage_of(rule: Rule) -> Int? {
   match rule {
     :blank | :size_limit(_) => none
@@ -119,12 +147,13 @@ spec fn stage_of(rule: Rule) -> Int? {
     :zones(_) | :band(_, _) => 2
     :round(:base_rate, _) => 3
     :surcharge(_, _, _) | :round(:surcharge | :total, _) => 4
+    :postcode_digits(_) | :entries(_) => 5
   }
 }
 
 // The latest stage that any of the lines is in.
 pub spec fn stage_reached(rules: [Rule]) -> Int {
-  claim 0 <= result <= 4
+  claim 0 <= result <= 5
   claim every rule in rules { (stage_of(rule) else 0) <= result }
 
   last = rules.last() else return 0
@@ -160,6 +189,13 @@ pub spec fn agree_on_zone(conditions: [Condition]) -> Bool {
   }
 }
 
+// Whether each entry is for one of the zones, and overlaps none that's before it or in `above`.
+pub spec fn entries_fit(entries: [Entry], zones: [Text], above: [Entry]) -> Bool {
+  every at, entry in entries {
+    zones.has(entry.zone) and every earlier in above + entries[..at] { not earlier.overlaps(entry) }
+  }
+}
+
 // Whether the line can take effect below those, and contradicts none of them.
 pub spec fn fits_below(rule: Rule, above: [Rule]) -> Bool {
   if stage_of(rule) is some(stage) and stage < stage_reached(above) { return false }
@@ -170,7 +206,7 @@ pub spec fn fits_below(rule: Rule, above: [Rule]) -> Bool {
     :round(:surcharge, _) =>
       charge_lines(above).last() is some(:surcharge(_, _, _) | :round(:surcharge, _))
     :blank | :round(_, _) => true
-    :size_limit(_) => not has_limit(above)
+    :size_limit(_) => not has_limit(above) and lengths_in(above) is none
     :divisor(_) => not has_divisor(above)
     :zones(names) => zones.is_empty() and are_distinct(names)
     :band(up_to, rates) => 0 < zones.size
@@ -180,6 +216,9 @@ pub spec fn fits_below(rule: Rule, above: [Rule]) -> Bool {
       }
     :surcharge(_, _, cases) => names_only(cases, zones)
       and every conditions in cases { agree_on_zone(conditions) }
+    :postcode_digits(_) => lengths_in(above) is none
+    :entries(entries) =>
+      lengths_in(above) is not none and entries_fit(entries, zones, entries_in(above))
   }
 }
 

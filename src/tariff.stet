@@ -1,4 +1,5 @@
 // A carrier's pricing rules. Each list of steps is in the order that the tariff gives them.
+import ./chart { Chart }
 import ./fraction { Fraction, Positive }
 
 pub data Tariff {
@@ -8,6 +9,7 @@ pub data Tariff {
   zones: List<Zone>,
   base_rate_steps: List<Positive> = [],
   adjustments: List<Adjustment> = [],
+  chart: Chart? = none,  // without one, the clerk types each parcel's zone
 }
 
 // `side_steps` are the roundings that come before the limit is tested.

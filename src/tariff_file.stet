@@ -1,9 +1,13 @@
 // Reads a tariff file, which has one rule on each line. README.md gives the layout.
+import ./chart { Entry, is_digits }
 import ./draft { Draft }
 import ./fraction { Fraction, Positive }
-import ./rules { Mistake, Rule, Subject, are_in_order, follows, reject }
+import ./rules { Mistake, Rule, Subject, are_in_order, follows, has_half_a_chart, reject }
 import ./tariff { Basis, Condition, Fee, Tariff, zone_name }
-import ./wording { parts_between, say_all, say_cases, say_condition, say_fee, says, says_surcharge }
+import ./wording {
+  parts_between, say_all, say_cases, say_condition, say_fee, says, says_entry, says_length,
+  says_surcharge,
+}
 
 // `line` is none if the mistake is something that the file lacks.
 pub data TariffError { line: Int?, message: Text }
@@ -20,6 +24,7 @@ pub fn read_tariff(text: Str) -> Tariff {
       are_read_from(rules, text.trim_prefix("\u{feff}").lines())
         and follows(result, rules)
         and are_in_order(rules)
+        and not has_half_a_chart(rules)
     }
   }
 
@@ -56,6 +61,8 @@ fn read_rule(line: Str) -> Rule {
     ["up", "to", weight, ..] =>
       :band(read_positive(weight), words[3..].map(rate => read_number(rate)))
     ["surcharge", ..] => read_surcharge(rule.trim()["surcharge".size..])
+    ["postcode", "digits", _, ..] => :postcode_digits(words[2..].map(word => read_length(word)))
+    ["zone", zone, "for", _, ..] => :entries(words[3..].map(word => read_entry(word, zone)))
     else => reject("\"{rule.trim()}\" isn't a rule. The rules are: {rule_forms}")
   }
 }
@@ -74,7 +81,7 @@ fn reject_stray_breaks(line: Str) {
 
 const rule_forms =
   "round WHAT up to STEP; size limit N; divisor N; zones NAME...; up to WEIGHT RATE...; "
-    + "surcharge NAME: FEE [if CONDITION]"
+    + "surcharge NAME: FEE [if CONDITION]; postcode digits N...; zone NAME for ENTRY..."
 
 fn read_subject(words: [Str]) -> Subject {
   match words {
@@ -173,6 +180,27 @@ fn read_fee(words: [Str]) -> Fee {
 fn read_percent(word: Str, basis: Basis) -> Fee {
   percent = word.strip_suffix("%") else reject("expected a % after \"{word}\"")
   :percent(read_number(percent), basis)
+}
+
+fn read_length(word: Str) -> Int {
+  claim if succeeds { says_length(word, result) }
+
+  if word.parse_digits(10) is some(length) and length > 0 { return length }
+  reject("expected a number of digits such as 5, but found \"{word}\"")
+}
+
+fn read_entry(word: Str, zone: Str) -> Entry {
+  claim if succeeds { says_entry(word, zone, result) }
+
+  (low, after_hyphen) = word.cut('-')
+  high = after_hyphen else low
+  if low.is_empty() or high.is_empty() or not is_digits(low) or not is_digits(high) {
+    reject("expected an entry such as 606 or 100-149, but found \"{word}\"")
+  }
+
+  if low.size != high.size { reject("the two ends of {word} have to be equally long") }
+  if high < low { reject("the range {word} is backwards") }
+  Entry { low, high, zone: zone_name(zone) }
 }
 
 fn read_number(word: Str) -> Fraction {

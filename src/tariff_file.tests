@@ -152,3 +152,72 @@ test "a surcharge for one zone and another at once is an error" {
     == `3: no parcel is in both zone 2 and zone 3. To charge for either, join them with "or"`
   expect mistake_in("{measuring}{rates}surcharge Far: 5 if zone 2 and zone 2 or zone 3") == ""
 }
+
+// The chart's entries start on line 6.
+const charted = "{measuring}{rates}postcode digits 5 9\n"
+
+test "a chart is read, whatever its capitals and comments" {
+  tariff = read_tariff("""
+    {measuring}zones near for
+    up to 5 9 10
+    surcharge Fuel: 5
+    Postcode Digits 3 05
+    ZONE Near FOR 100-149 606  # 700
+
+    zone for for 021 60614-60614
+    # The end
+    """)
+
+  chart = tariff.chart else panic("the tariff has a chart")
+  expect ["149", "60615", "60614", "021", "700", "1000"].map(code => chart.zone_for(code) else "")
+    == ["NEAR", "NEAR", "FOR", "FOR", "", ""]
+  expect read_tariff("{measuring}{rates}").chart is none
+}
+
+test "an entry that's malformed, backwards or for an unknown zone is an error" {
+  expect mistake_in("{charted}zone 9 for 100") == "6: the rate table has no zone 9"
+  expect mistake_in("{charted}zone 2 for 149-100") == "6: the range 149-100 is backwards"
+  expect mistake_in("{charted}zone 2 for 21-149")
+    == "6: the two ends of 21-149 have to be equally long"
+  expect mistake_in("{charted}zone 2 for").starts_with(`6: "zone 2 for" isn't a rule.`)
+
+  word = each("-", "100-", "-100", "1-2-3", "1--2", "sw1", "100,", "1.5", "+1", "100–149")
+  expect mistake_in("{charted}zone 2 for 606 {word}")
+    == "6: expected an entry such as 606 or 100-149, but found \"{word}\""
+}
+
+test "a postcode's lengths are whole numbers above 0" {
+  expect mistake_in("postcode digits").starts_with(`1: "postcode digits" isn't a rule.`)
+
+  word = each("0", "5.5", "-5", "5-9", "five")
+  expect mistake_in("postcode digits 5 {word}")
+    == "1: expected a number of digits such as 5, but found \"{word}\""
+}
+
+test "equally long entries that overlap are an error, on the later line" {
+  entry = each("149-599", "000-100", "120", "000-999", "100-149")
+  expect mistake_in("{charted}zone 2 for 100-149\nzone 3 for 1 12 1200\nzone 3 for {entry}\ntypo")
+    == "8: {entry} overlaps 100-149, in zone 2"
+  expect mistake_in("{charted}zone 2 for 606 606") == "6: 606 overlaps 606, in zone 2"
+}
+
+test "half a chart, or a second one, is an error" {
+  expect mistake_in(charted).starts_with("the postcode chart has no entries.")
+  expect mistake_in("{measuring}{rates}zone 2 for 1\npostcode digits 5")
+    == `5: the chart's entries have to come below a line such as "postcode digits 5"`
+  expect mistake_in("{charted}zone 2 for 1\npostcode digits 6")
+    == "7: there's already a line of postcode digits"
+}
+
+test "no other rule can follow the chart" {
+  rule = each(
+    "size limit 165",
+    "divisor 139",
+    "up to 10 12 13",
+    "surcharge Home: 4",
+    "round surcharge up to 1",
+    "round total up to 1",
+  )
+  expect mistake_in("{rates}surcharge Fuel: 5\npostcode digits 5\nzone 2 for 1\n{rule}")
+    == "6: this line has to come above the postcode chart"
+}

@@ -1,5 +1,6 @@
 // How each rule is worded, as README.md gives it. These go from a rule to its words, the opposite
 // way from the code that reads them. All words are in lower case.
+import ./chart { Entry, are_digits }
 import ./fraction { Fraction }
 import ./rules { Rule, Subject }
 import ./tariff { Condition, Fee, Measure, is_zone_name }
@@ -78,6 +79,17 @@ pub spec fn says_surcharge(text: [u8], name: [u8], fee: Fee, cases: [List<Condit
     }
 }
 
+pub spec fn says_length(word: [u8], length: Int) -> Bool {
+  are_digits(word) and length == value_of_digits(word, 10) and length > 0
+}
+
+pub spec fn says_entry(word: [u8], zone: [u8], entry: Entry) -> Bool {
+  is_zone_name(entry.zone, zone)
+    and are_digits(entry.low)
+    and are_digits(entry.high)
+    and (word == entry.low.bytes + ['-'] + entry.high.bytes or word == entry.low == entry.high)
+}
+
 // Whether the line, apart from any comment, is this rule and nothing more.
 pub spec fn says(line: [u8], rule: Rule) -> Bool {
   (text, _) = line.cut('#')
@@ -100,5 +112,11 @@ pub spec fn says(line: [u8], rule: Rule) -> Bool {
         fee,
         cases,
       )
+    :postcode_digits(lengths) => words is ["postcode", "digits", _, ..]
+      and words.size == 2 + lengths.size
+      and every at in 0..lengths.size { says_length(words[2 + at], lengths[at]) }
+    :entries(entries) => words is ["zone", zone, "for", _, ..]
+      and words.size == 3 + entries.size
+      and every at in 0..entries.size { says_entry(words[3 + at], zone, entries[at]) }
   }
 }
