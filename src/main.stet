@@ -4,15 +4,16 @@
 import cli
 import io
 import system
-import ./parcel_file { ParcelFileError, Row, read_parcels }
+import ./parcel_file { Needs, ParcelFileError, Row, read_parcels }
 import ./report { Report, refused_count, write_report }
 import ./tariff { Tariff }
 import ./tariff_file { TariffError, read_tariff }
 
 // Prints an itemized price for each parcel, or the reason why it has none.
 data Options {
-  parcels: cli.File,  // a CSV file of id, weight, length, width, height, zone and marks
-  tariff: cli.File,   // the carrier's pricing rules, one on each line
+  // a CSV file of id, weight, length, width, height, zone or postcode, and marks
+  parcels: cli.File,
+  tariff: cli.File,  // the carrier's pricing rules, one on each line
 }
 
 Options is cli.Cli { parcels as "PARCELS", tariff as "TARIFF" }
@@ -79,17 +80,23 @@ fn run(options: Options) -> u8 {
     read_tariff returned tariff and read_parcels returned rows
   }
 
-  // The marks column is required just when a surcharge asks about a mark.
-  claim before read_parcels(_, is_required) {
-    any read_tariff(_) returned read { is_required == not read.marks().is_empty() }
+  // The marks column is required just when a surcharge asks about a mark, and the postcode in place
+  // of the zone just when there's a chart.
+  claim before read_parcels(_, needs) {
+    any read_tariff(_) returned read {
+      needs.marks == not read.marks().is_empty()
+        and needs.postcode == (read.chart is not none)
+        and needs.zone == (read.chart is none)
+    }
   }
 
   tariff = read_tariff(read_text(options.tariff)) catch TariffError(e) {
     fail mistake_in(options.tariff, e.line, e.message)
   }
 
-  needs_marks = not tariff.marks().is_empty()
-  rows = read_parcels(read_text(options.parcels), needs_marks) catch ParcelFileError(e) {
+  has_chart = tariff.chart is not none
+  needs = Needs { zone: not has_chart, postcode: has_chart, marks: not tariff.marks().is_empty() }
+  rows = read_parcels(read_text(options.parcels), needs) catch ParcelFileError(e) {
     fail mistake_in(options.parcels, e.line, e.message)
   }
 

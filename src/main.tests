@@ -359,3 +359,89 @@ test "a CR alone inside quotes doesn't start a line" with scenarios {
       .starts_with("A (line 2)\n{small_box}\nC (line 3)\n")
   })
 }
+
+test "a blank zone is refused" with scenarios {
+  with_tool(() => {
+    expect run_flat("{header}A,3,10,5,4, \nB,3,100,5,4,") == CommandResult {
+      exit_code: 1,
+      stdout: "A (line 2)\n  REFUSED: the zone is blank\n\n"
+        + "B (line 3)\n  REFUSED: the zone is blank\n\n0 priced, 2 refused. Total postage: 0.00\n",
+    }
+  })
+}
+
+const chart = """
+  postcode digits 5 9
+  zone 2 for 100-149 606
+  zone 5 for 021 150-599 60614
+  """
+
+const far_box = """
+    Sides               10 x 5 x 4
+    Length + girth      28 (10 x 5 x 4), limit 108
+    Actual weight       3
+    Dimensional weight  10 x 5 x 4 / 100 = 2
+    Billable weight     3
+    Base rate (zone 5, up to 5)  10.00
+    Far                           1.50
+    Total                        11.50
+
+  """
+
+test "a chart gives each postcode its zone, which surcharges see too" with scenarios {
+  with_tool(() => {
+    write_file("ground.tariff", "{flat}\nsurcharge Far: 1.50 if zone 5\n{chart}\n")
+    write_file(
+      "parcels.csv",
+      "id,weight,length,width,height,postcode\nA,3,10,5,4,14999\nB,3,10,5,4,15000\n"
+        + "C,3,10,5,4,60615\nD,3,10,5,4, 60614-1234 \nE,3,10,5,4,02134\nF,3,10,5,4,2134\n"
+        + "G,3,10,5,4,60000\nH,3,10,5,4,\nI,3,50,20,10,SW1A 1AA\n",
+    )
+    expect run_command("parcels.csv ground.tariff") == CommandResult {
+      exit_code: 1,
+      stdout: """
+        A (line 2)
+          Postcode            14999, zone 2
+        {small_box}
+        B (line 3)
+          Postcode            15000, zone 5
+        {far_box}
+        C (line 4)
+          Postcode            60615, zone 2
+        {small_box}
+        D (line 5)
+          Postcode            60614-1234, zone 5
+        {far_box}
+        E (line 6)
+          Postcode            02134, zone 5
+        {far_box}
+        F (line 7)
+          REFUSED: the tariff has no zone for the postcode "2134"
+
+        G (line 8)
+          REFUSED: the tariff has no zone for the postcode "60000"
+
+        H (line 9)
+          REFUSED: the tariff has no zone for the postcode ""
+
+        I (line 10)
+          REFUSED: too big: length + girth is 110 (50 x 20 x 10), over the limit of 108
+
+        5 priced, 4 refused. Total postage: 50.50
+
+        """,
+    }
+  })
+}
+
+test "entries that overlap stop the run" with scenarios {
+  with_tool(() => {
+    write_file("parcels.csv", "id,weight,length,width,height,postcode\nA,3,10,5,4,14999\n")
+    write_file(
+      "ground.tariff",
+      "{flat}\npostcode digits 5\nzone 2 for 100-149\nzone 5 for 149-599\n",
+    )
+    expect run_command("parcels.csv ground.tariff")
+      == stopped("ground.tariff, line 9: 149-599 overlaps 100-149, in zone 2")
+  })
+}

@@ -23,19 +23,21 @@ type Columns {
   length: Size,
   width: Size,
   height: Size,
-  zone: Size,
+  zone: Size?,
+  postcode: Size?,
   marks: Size?,
 }
 
-// If the tariff charges for marks, pass `needs_marks`, so that a misspelled heading is an error and
-// doesn't drop every parcel's surcharges.
-pub fn read_parcels(text: Str, needs_marks: Bool = false) -> List<Row> {
-  // No parcel goes missing, and none is read from below a different header.
-  claim if succeeds {
-    are_read_from(result, without_header_boms(text), needs_marks)
-  }
+// Which of these columns are required, so that a misspelled heading is an error and doesn't drop
+// every parcel's surcharges. A zone or a postcode that isn't needed is ignored, but marks are
+// always read.
+pub data Needs { zone: Bool = true, postcode: Bool = false, marks: Bool = false }
 
-  read_rows(without_header_boms(text), needs_marks) catch csv.ParseError(e) {
+pub fn read_parcels(text: Str, needs: Needs = Needs {}) -> List<Row> {
+  // No parcel goes missing, and none is read from below a different header.
+  claim if succeeds { are_read_from(result, without_header_boms(text), needs) }
+
+  read_rows(without_header_boms(text), needs) catch csv.ParseError(e) {
     fail ParcelFileError { line: e.line, message: "{e.kind.message()}" }
   }
 }
@@ -111,23 +113,23 @@ spec fn compared(record: [[u8]]) -> [[u8]] {
 }
 
 spec fn has_three_headings(cells: [[u8]]) -> Bool {
-  names: [[u8]] = ["id", "weight", "length", "width", "height", "zone", "marks"]
+  names: [[u8]] = ["id", "weight", "length", "width", "height", "zone", "postcode", "marks"]
   names.count(name => cells.has(name)) >= 3
 }
 
 // Whether the header is the first record that isn't empty, and the rows are those below it.
-spec fn are_read_from(rows: [Row], text: [u8], needs_marks: Bool) -> Bool {
+spec fn are_read_from(rows: [Row], text: [u8], needs: Needs) -> Bool {
   records = records_in(text)
   any header in 0..records.size {
     (every above in 0..header { is_empty_record(records[above]) }) and any columns: Columns {
-      columns.are_from(records[header], needs_marks)
+      columns.are_from(records[header], needs)
         and are_rows_for(rows, records[header + 1..], records[header], columns)
     }
   }
 }
 
-fn read_rows(text: Str, needs_marks: Bool) -> List<Row> {
-  claim if succeeds { are_read_from(result, text, needs_marks) }
+fn read_rows(text: Str, needs: Needs) -> List<Row> {
+  claim if succeeds { are_read_from(result, text, needs) }
 
   spec records = records_in(text)
   spec var header = 0
@@ -151,7 +153,7 @@ fn read_rows(text: Str, needs_marks: Bool) -> List<Row> {
     fail ParcelFileError { line: reader.line, message: "a heading spans lines. {stray_quote_hint}" }
   }
 
-  columns = find_columns(reader.row, reader.line, needs_marks)
+  columns = find_columns(reader.row, reader.line, needs)
   first_header = as_headings(reader.row)
 
   spec var done = header + 1
@@ -198,7 +200,10 @@ fn read_rows(text: Str, needs_marks: Bool) -> List<Row> {
 fn is_empty_row(record: [Text]) -> Bool { record.all(cell => cell.trim().is_empty()) }
 
 const bom = "\u{feff}"
-const headings: List<Text> = ["id", "weight", "length", "width", "height", "zone", "marks"]
+
+const headings: List<Text> = [
+  "id", "weight", "length", "width", "height", "zone", "postcode", "marks",
+]
 
 // Each export in a joined file may bring its own byte-order mark.
 fn as_headings(record: [Text]) -> List<Text> {
@@ -232,11 +237,15 @@ spec fn is_headed(header: [[u8]], column: Size, name: [u8]) -> Bool {
     and every at in 0..header.size { (header[at].trim().lower_ascii() == name) == (at == column) }
 }
 
-spec fn Columns.are_from(self, header: [[u8]], needs_marks: Bool) -> Bool {
+spec fn is_headed_if(is_needed: Bool, header: [[u8]], column: Size?, name: [u8]) -> Bool {
+  if column is some(at) { is_needed and is_headed(header, at, name) } else { not is_needed }
+}
+
+spec fn Columns.are_from(self, header: [[u8]], needs: Needs) -> Bool {
   has_marks_right = if @marks is some(column) {
     is_headed(header, column, "marks")
   } else {
-    not needs_marks and every name in header { name.trim().lower_ascii() != "marks" }
+    not needs.marks and every name in header { name.trim().lower_ascii() != "marks" }
   }
 
   @count == header.size
@@ -245,12 +254,13 @@ spec fn Columns.are_from(self, header: [[u8]], needs_marks: Bool) -> Bool {
     and is_headed(header, @length, "length")
     and is_headed(header, @width, "width")
     and is_headed(header, @height, "height")
-    and is_headed(header, @zone, "zone")
+    and is_headed_if(needs.zone, header, @zone, "zone")
+    and is_headed_if(needs.postcode, header, @postcode, "postcode")
     and has_marks_right
 }
 
-fn find_columns(header: [Text], line: Int, needs_marks: Bool) -> Columns {
-  claim if succeeds { result.are_from(header, needs_marks) }
+fn find_columns(header: [Text], line: Int, needs: Needs) -> Columns {
+  claim if succeeds { result.are_from(header, needs) }
 
   names = header.map(name => name.trim().lower_ascii())
   Columns {
@@ -260,8 +270,9 @@ fn find_columns(header: [Text], line: Int, needs_marks: Bool) -> Columns {
     length: find_column(names, "length", line),
     width: find_column(names, "width", line),
     height: find_column(names, "height", line),
-    zone: find_column(names, "zone", line),
-    marks: if needs_marks or names.has("marks") { find_column(names, "marks", line) } else { none },
+    zone: if needs.zone { find_column(names, "zone", line) } else { none },
+    postcode: if needs.postcode { find_column(names, "postcode", line) } else { none },
+    marks: if needs.marks or names.has("marks") { find_column(names, "marks", line) } else { none },
   }
 }
 
@@ -290,7 +301,6 @@ spec fn Columns.accept(self, cells: [[u8]]) -> Bool {
     and is_measure(cell_at(cells, @length))
     and is_measure(cell_at(cells, @width))
     and is_measure(cell_at(cells, @height))
-    and not cell_at(cells, @zone).is_empty()
 }
 
 // Whether each part of the parcel is just what's in its own column.
@@ -300,6 +310,7 @@ spec fn Columns.give(self, cells: [[u8]], parcel: Parcel) -> Bool {
     and parcel.sides.second.is_written(cell_at(cells, @width))
     and parcel.sides.third.is_written(cell_at(cells, @height))
     and is_zone_name(parcel.zone, cell_at(cells, @zone))
+    and parcel.postcode == cell_at(cells, @postcode)
     and are_marks_in(parcel.marks, cell_at(cells, @marks))
 }
 
@@ -326,9 +337,10 @@ fn read_parcel(columns: Columns, cells: [Text]) -> Parcel {
     third: read_measure("height", cells[columns.height]),
   }
 
-  if cells[columns.zone].is_empty() { fail BadRow { reason: "the zone is blank" } }
+  zone: Text = if columns.zone is some(column) { zone_name(cells[column]) } else { "" }
+  postcode: Text = if columns.postcode is some(column) { cells[column] } else { "" }
   marks: List<Text> = if columns.marks is some(column) { read_marks(cells[column]) } else { [] }
-  Parcel { sides, weight, zone: zone_name(cells[columns.zone]), marks }
+  Parcel { sides, weight, zone, postcode, marks }
 }
 
 fn read_marks(cell: Str) -> List<Text> {

@@ -27,7 +27,6 @@ test "a bad row gets a reason, and the next is still read" {
     ("A,1,-2,3,4,5", `the length "-2" isn't a number such as 12 or 0.5`),
     ("A,1,2,3in,4,5", `the width "3in" isn't a number such as 12 or 0.5`),
     ("A,1,2,3,0.00,5", "the height has to be more than 0"),
-    ("A,1,2,3,4,", "the zone is blank"),
   )
 
   expect summaries("{header}{row}\nB,1,2,3,4,5") == ["2 A: {reason}", "3 B: 1, 2 x 3 x 4, 5"]
@@ -204,7 +203,7 @@ test "no parcel is read by the columns of another export" (
   }
 }
 
-type Word = id | weight | length | width | height | zone | marks | note | ids | nothing
+type Word = id | weight | length | width | height | zone | postcode | marks | note | ids | nothing
 
 test "three different headings stop the run, and fewer make a row" (
   words: List<Word>,
@@ -248,4 +247,25 @@ test "a byte-order mark may come before a later header's quote, but not before a
 
 test "a byte-order mark inside a quoted cell is kept" {
   expect read_parcels("{header}\"A\n\u{feff}\",1,2,3,4,5").map(row => row.id) == ["A\n\u{feff}"]
+}
+
+test "a zone or postcode column is required if it's needed, and otherwise ignored" {
+  (needs, needed, other) = each(
+    (Needs {}, "zone", "postcode"),
+    (Needs { zone: false, postcode: true }, "postcode", "zone"),
+  )
+
+  start = "id,weight,length,width,height"
+  rows = read_parcels("{start},{other},{needed},{other}\nA,1,2,3,4,x, 02-1 ,y", needs)
+  expect rows[0].contents is :parcel(parcel)
+    and (parcel.zone, parcel.postcode) == if needs.zone { ("02-1", "") } else { ("", "02-1") }
+  expect read_parcels("{start},{other}", needs) fails ParcelFileError {
+    line: 1,
+    message: "the header has no \"{needed}\" column",
+  }
+
+  expect read_parcels("{start},{needed},{needed}", needs) fails ParcelFileError {
+    line: 1,
+    message: "the header has more than one \"{needed}\" column",
+  }
 }

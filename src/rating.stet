@@ -1,13 +1,21 @@
 // Prices one parcel by a tariff, or says why it has no price.
 import ./bill { Bill }
+import ./chart { bare }
 import ./charges { Facts, are_items_due, bill_for, total_due }
 import ./fraction { Fraction, Ratio, at_most_in_turn }
 import ./rounding { Rounded, round_in_order, rounded_in_order }
 import ./sides { Sides, size_grows }
 import ./tariff { Band, SizeRule, Tariff, WeightRule }
 
-// `marks` are lower-case words such as "residential", which call for surcharges.
-pub data Parcel { sides: Sides, weight: Fraction, zone: Text, marks: List<Text> = [] }
+// `marks` are lower-case words such as "residential", which call for surcharges. A tariff goes by
+// either `zone` or `postcode`, and both may be blank.
+pub data Parcel {
+  sides: Sides,
+  weight: Fraction,
+  zone: Text,
+  postcode: Text = "",
+  marks: List<Text> = [],
+}
 
 // `sides` are as they were rounded for the size limit.
 pub data Measurement { sides: Sides, length_plus_girth: Fraction }
@@ -15,12 +23,14 @@ pub data Measurement { sides: Sides, length_plus_girth: Fraction }
 // `sides` are as they were rounded for the volume.
 pub data Weights { sides: Sides, actual: Rounded, dimensional: Rounded, billable: Rounded }
 
-pub data Price { size: Measurement, weights: Weights, band: Band, bill: Bill }
+pub data Price { size: Measurement, weights: Weights, zone: Text, band: Band, bill: Bill }
 
 pub type Refusal =
+  | blank_zone
   | too_big(Measurement)
   | unknown_mark(Text)
-  | unknown_zone
+  | unknown_postcode
+  | unknown_zone(Text)
   | too_heavy(billable: Fraction)
 
 pub type Outcome = priced(Price) | refused(Refusal)
@@ -86,8 +96,22 @@ fn weigh(rule: WeightRule, parcel: Parcel) -> Weights {
   Weights { sides, actual, dimensional, billable }
 }
 
-fn facts_about(tariff: Tariff, parcel: Parcel, weights: Weights) -> Facts {
-  claim result.marks == parcel.marks and result.zone == parcel.zone
+spec fn lacks_zone(tariff: Tariff, parcel: Parcel) -> Bool {
+  tariff.chart is none and parcel.zone.is_empty()
+}
+
+// Whether the tariff's chart puts the parcel in this zone, or there's no chart and the clerk did.
+spec fn is_in_zone(tariff: Tariff, parcel: Parcel, zone: [u8]) -> Bool {
+  chart = tariff.chart else return zone == parcel.zone
+  chart.covers(bare(parcel.postcode)) and chart.gives(bare(parcel.postcode), zone)
+}
+
+fn zone_of(tariff: Tariff, parcel: Parcel) -> Text? {
+  if tariff.chart is some(chart) { chart.zone_for(parcel.postcode) } else { parcel.zone }
+}
+
+fn facts_about(tariff: Tariff, parcel: Parcel, zone: Str, weights: Weights) -> Facts {
+  claim result.marks == parcel.marks and result.zone == zone
 
   // Conditions see the sides after all of their roundings, and each weight after its own.
   claim result.length == parcel.sides.rounded(tariff.side_steps).length()
@@ -98,7 +122,7 @@ fn facts_about(tariff: Tariff, parcel: Parcel, weights: Weights) -> Facts {
   sides = parcel.sides.rounded(tariff.side_steps)
   Facts {
     marks: parcel.marks,
-    zone: parcel.zone,
+    zone,
     length: sides.length(),
     length_plus_girth: sides.length_plus_girth(),
     actual_weight: weights.actual.after,
@@ -107,9 +131,14 @@ fn facts_about(tariff: Tariff, parcel: Parcel, weights: Weights) -> Facts {
 }
 
 pub fn rate(tariff: Tariff, parcel: Parcel) -> Outcome {
-  // A parcel is refused as too big exactly when it's over the limit.
-  claim (result is :refused(:too_big(_)))
-    == parcel.sides.rounded(tariff.size.side_steps).length_plus_girth().exceeds(tariff.size.limit)
+  // A blank zone comes before any other reason, unless the tariff has a chart.
+  claim (result is :refused(:blank_zone)) == lacks_zone(tariff, parcel)
+
+  // Any other parcel is refused as too big exactly when it's over the limit.
+  claim if not lacks_zone(tariff, parcel) {
+    (result is :refused(:too_big(_)))
+      == parcel.sides.rounded(tariff.size.side_steps).length_plus_girth().exceeds(tariff.size.limit)
+  }
 
   // The size that's given, with a price or a refusal, is the one that was held against the limit.
   claim if result is :priced(price) { is_size_of(price.size, tariff.size, parcel) }
@@ -122,15 +151,15 @@ pub fn rate(tariff: Tariff, parcel: Parcel) -> Outcome {
   }
 
   claim if result is :priced(price) {
-    any zone in tariff.zones {
-      zone.name == parcel.zone and zone.band_for(price.weights.billable.after) == some(price.band)
+    is_in_zone(tariff, parcel, price.zone) and any zone in tariff.zones {
+      zone.name == price.zone and zone.band_for(price.weights.billable.after) == some(price.band)
     }
   }
 
   // Its total and its items are that rate, with the tariff's surcharges and roundings taken in
   // order.
   claim if result is :priced(price) {
-    facts = facts_about(tariff, parcel, price.weights)
+    facts = facts_about(tariff, parcel, price.zone, price.weights)
     price.bill.total.value().equals(total_due(tariff, price.band.rate, facts))
       and are_items_due(price.bill.items, tariff, price.band.rate, facts)
   }
@@ -140,25 +169,33 @@ pub fn rate(tariff: Tariff, parcel: Parcel) -> Outcome {
     every mark in parcel.marks { tariff.knows_mark(mark) }
   }
 
-  // An unknown mark is the reason that's given before an unknown zone or too much weight.
-  claim if result is :refused(:unknown_zone | :too_heavy(_)) {
+  // An unknown mark is the reason that's given before an unknown postcode or zone, or too much
+  // weight.
+  claim if result is :refused(:unknown_postcode | :unknown_zone(_) | :too_heavy(_)) {
     every mark in parcel.marks { tariff.knows_mark(mark) }
   }
 
-  // The only other reasons to refuse are that the tariff has no such mark, zone or weight.
+  // The only other reasons to refuse are that the tariff has no such mark, postcode, zone or
+  // weight.
   claim if result is :refused(:unknown_mark(mark)) {
     parcel.marks.has(mark) and not tariff.knows_mark(mark)
   }
 
-  claim if result is :refused(:unknown_zone) {
-    every zone in tariff.zones { zone.name != parcel.zone }
+  claim if result is :refused(:unknown_postcode) {
+    tariff.chart is some(chart) and not chart.covers(bare(parcel.postcode))
+  }
+
+  claim if result is :refused(:unknown_zone(name)) {
+    is_in_zone(tariff, parcel, name) and every zone in tariff.zones { zone.name != name }
   }
 
   claim if result is :refused(:too_heavy(billable)) {
-    billable.value() == billable_weight(tariff.weight, parcel)
-      and any zone in tariff.zones { zone.name == parcel.zone and zone.band_for(billable) is none }
+    billable.value() == billable_weight(tariff.weight, parcel) and any zone in tariff.zones {
+      is_in_zone(tariff, parcel, zone.name) and zone.band_for(billable) is none
+    }
   }
 
+  if tariff.chart is none and parcel.zone.is_empty() { return :refused(:blank_zone) }
   size = measure(tariff.size, parcel.sides)
   if size.length_plus_girth.exceeds(tariff.size.limit) { return :refused(:too_big(size)) }
 
@@ -167,25 +204,46 @@ pub fn rate(tariff: Tariff, parcel: Parcel) -> Outcome {
     return :refused(:unknown_mark(mark))
   }
 
+  name = zone_of(tariff, parcel) else return :refused(:unknown_postcode)
   zone =
-    tariff.zones.first_where(zone => zone.name == parcel.zone) else return :refused(:unknown_zone)
+    tariff.zones.first_where(zone => zone.name == name) else return :refused(:unknown_zone(name))
   weights = weigh(tariff.weight, parcel)
   billable = weights.billable.after
   band = zone.band_for(billable) else return :refused(:too_heavy(billable))
-  bill = bill_for(tariff, band.rate, facts_about(tariff, parcel, weights))
-  :priced(Price { size, weights, band, bill })
+  bill = bill_for(tariff, band.rate, facts_about(tariff, parcel, name, weights))
+  :priced(Price { size, weights, zone: name, band, bill })
 }
 
-// However the tariff rounds, a parcel that's over the limit as it was typed is refused as too big.
+// However the tariff rounds, a parcel that's over the limit as it was typed is refused as too big,
+// unless it's refused first for a blank zone.
 pub proof fn oversize_is_refused(tariff: Tariff, parcel: Parcel, size: Fraction) {
   require parcel.sides.have_length_plus_girth(size)
   require not size.value().at_most(tariff.size.limit.value())
-  claim rate(tariff, parcel) is :refused(:too_big(_))
+  claim rate(tariff, parcel) is :refused(:too_big(_) | :blank_zone)
 
   rounded = parcel.sides.rounded(tariff.size.side_steps)
   rounded_size = rounded.length_plus_girth()
   size_grows(parcel.sides, size, rounded, rounded_size)
   if rounded_size.value().at_most(tariff.size.limit.value()) {
     at_most_in_turn(size.value(), rounded_size.value(), tariff.size.limit.value())
+  }
+}
+
+// A parcel that's priced from its postcode gets the very price that it would from the same tariff
+// without its chart, with the chart's zone typed in.
+pub proof fn postcode_costs_what_its_zone_does(tariff: Tariff, parcel: Parcel, price: Price) {
+  require tariff.chart is not none, rate(tariff, parcel) == :priced(price)
+  require not price.zone.is_empty()
+  claim rate(Tariff { ..tariff, chart: none }, Parcel { ..parcel, zone: price.zone })
+    == :priced(price)
+}
+
+// A tariff with a chart ignores the zone, and one without ignores the postcode. So it makes no
+// difference to a service that a column was read for another one.
+pub proof fn other_column_is_ignored(tariff: Tariff, parcel: Parcel, cell: Text) {
+  claim if tariff.chart is none {
+    rate(tariff, Parcel { ..parcel, postcode: cell }) == rate(tariff, parcel)
+  } else {
+    rate(tariff, Parcel { ..parcel, zone: cell }) == rate(tariff, parcel)
   }
 }

@@ -1,3 +1,4 @@
+import ./chart { Chart, Entry }
 import ./helpers { number, positive }
 import ./tariff { Zone }
 
@@ -31,7 +32,9 @@ fn summary(outcome: Outcome) -> Text {
     :priced(price) => "{price.weights.billable.after.text()} for {price.bill.total.text()}"
     :refused(:too_big(size)) => "too big at {size.length_plus_girth.text()}"
     :refused(:unknown_mark(mark)) => "unknown mark {mark}"
-    :refused(:unknown_zone) => "unknown zone"
+    :refused(:blank_zone) => "blank zone"
+    :refused(:unknown_postcode) => "unknown postcode"
+    :refused(:unknown_zone(_)) => "unknown zone"
     :refused(:too_heavy(billable)) => "too heavy at {billable.text()}"
   }
 }
@@ -65,4 +68,21 @@ test "an unknown mark is the next reason, and then an unknown zone" {
   lost = parcel("999", "5", "5", "5", "moon")
   expect summary(rate(ground(), Parcel { ..lost, marks: ["odd"] })) == "unknown mark odd"
   expect summary(rate(ground(), lost)) == "unknown zone"
+}
+
+test "a blank zone still comes before being too big" {
+  expect summary(rate(ground(), parcel("1", "50", "50", "50", ""))) == "blank zone"
+}
+
+test "a chart ignores the zone, and an unknown postcode ranks as an unknown zone" {
+  var chart = Chart.new([2])
+  chart.add(Entry { low: "1", high: "4", zone: "far" })
+  tariff = Tariff { ..ground(), chart }
+  zone = each("", "near", "moon")
+  expect summary(rate(tariff, Parcel { ..parcel("1", "5", "5", "5", zone), postcode: "10" }))
+    == "1 for 11"
+
+  lost = Parcel { ..parcel("999", "5", "5", "5", zone), postcode: each("50", "") }
+  expect summary(rate(tariff, Parcel { ..lost, marks: ["odd"] })) == "unknown mark odd"
+  expect summary(rate(tariff, lost)) == "unknown postcode"
 }

@@ -106,7 +106,7 @@ fn Report.add(edit self, tariff: Tariff, row: Row) -> Text {
       :priced(price) => {
         @priced += 1
         @total = @total.plus(price.bill.total)
-        working(tariff, parcel, price) + itemized(parcel, price)
+        working(tariff, parcel, price) + itemized(price)
       }
     }
   }
@@ -131,10 +131,12 @@ fn Report.summary(self) -> Text {
 
 fn refusal_text(tariff: Tariff, parcel: Parcel, refusal: Refusal) -> Text {
   match refusal {
+    :blank_zone => "the zone is blank"
     :too_big(size) =>
       "too big: length + girth is {size_text(size)}, over the limit of {tariff.size.limit.text()}"
     :unknown_mark(mark) => "the tariff has no surcharge for the mark \"{mark}\""
-    :unknown_zone => "the tariff has no zone {parcel.zone}"
+    :unknown_postcode => "the tariff has no zone for the postcode \"{parcel.postcode}\""
+    :unknown_zone(zone) => "the tariff has no zone {zone}"
     :too_heavy(billable) =>
       "too heavy: the tariff has no rate for a billable weight of {billable.text()}"
   }
@@ -145,13 +147,20 @@ fn size_text(size: Measurement) -> Text { "{size.length_plus_girth.text()} ({siz
 fn working(tariff: Tariff, parcel: Parcel, price: Price) -> Text {
   weights = price.weights
   division = "{weights.sides.text()} / {tariff.weight.divisor.text()}"
-  indented_table([
+  var rows = List<List<Text>>()
+  if tariff.chart is not none {
+    rows.push(["Postcode", "{parcel.postcode}, zone {price.zone}"])
+  }
+
+  rows.append([
     ["Sides", parcel.sides.text()],
     ["Length + girth", "{size_text(price.size)}, limit {tariff.size.limit.text()}"],
     ["Actual weight", rounded_text(weights.actual)],
     ["Dimensional weight", "{division} = {rounded_text(weights.dimensional)}"],
     ["Billable weight", rounded_text(weights.billable)],
   ])
+
+  indented_table(rows)
 }
 
 fn rounded_text(value: Rounded) -> Text {
@@ -166,15 +175,15 @@ fn rounded_text(value: Rounded) -> Text {
   }
 }
 
-fn itemized(parcel: Parcel, price: Price) -> Text {
-  var lines = price.bill.items.map(item => (item_label(parcel, price, item), item.amount.after))
+fn itemized(price: Price) -> Text {
+  var lines = price.bill.items.map(item => (item_label(price, item), item.amount.after))
   lines.push(("Total", price.bill.total))
   amounts_table(lines)
 }
 
-fn item_label(parcel: Parcel, price: Price, item: Item) -> Text {
+fn item_label(price: Price, item: Item) -> Text {
   label = match item.reason {
-    :base_rate => "Base rate (zone {parcel.zone}, up to {price.band.up_to.text()})"
+    :base_rate => "Base rate (zone {price.zone}, up to {price.band.up_to.text()})"
     :surcharge(name, none) => name
     :surcharge(name, some(share)) => "{name} ({share.percent.text()}% of {money(share.basis)})"
     :total_rounded(step) => "Rounding up to a multiple of {money(step)}"
