@@ -1,22 +1,24 @@
-// postage PARCELS TARIFF
+// postage PARCELS TARIFF...
 //
-// Reads both files in full before it prints, so a mistake in either leaves no partial report.
+// Reads every file in full before it prints, so a mistake in any leaves no partial report.
 import cli
 import io
 import system
-import ./parcel_file { Needs, ParcelFileError, Row, read_parcels }
+import ./parcel_file { ParcelFileError, Row, read_parcels }
 import ./report { Report, refused_count, write_report }
-import ./tariff { Tariff }
+import ./services { Service, are_needs_of, needs_of, service_name }
 import ./tariff_file { TariffError, read_tariff }
 
-// Prints an itemized price for each parcel, or the reason why it has none.
+// Prints an itemized price for each parcel by its cheapest service, or the reason why it has none.
 data Options {
   // a CSV file of id, weight, length, width, height, zone or postcode, and marks
   parcels: cli.File,
-  tariff: cli.File,  // the carrier's pricing rules, one on each line
+  tariffs: Files,  // each service's pricing rules, one on each line
 }
 
-Options is cli.Cli { parcels as "PARCELS", tariff as "TARIFF" }
+type Files = List<cli.File> where it.size > 0
+
+Options is cli.Cli { parcels as "PARCELS", tariffs as "TARIFF" }
 
 const all_priced: u8 = 0
 const some_refused: u8 = 1
@@ -56,11 +58,39 @@ fn mistake_in(file: cli.File, line: Int?, message: Str) -> Failure {
   Failure { exit_code: bad_input, message: "{place}: {message}" }
 }
 
-fn print_report(tariff: Tariff, rows: [Row]) -> Report {
-  claim if succeeds { result.tallies(tariff, rows) }
+fn read_services(files: [cli.File]) -> List<Service> {
+  // There's a service for each file, with the tariff that was read from it and a name of its own.
+  claim if succeeds {
+    result.size == files.size
+      and read_tariff.calls.size == files.size
+      and every at, service in result {
+        identical(read_tariff.calls[at].result, some(service.tariff))
+          and every earlier in result[..at] { earlier.name != service.name }
+      }
+  }
 
-  var report = Report.new()
-  io.with_stdout(print => { report = write_report(tariff, rows, print) }) catch e {
+  var services = List<Service>()
+  for file in files {
+    name = service_name(file.text())
+    if services.any(service => service.name == name) {
+      fail mistake_in(file, none, "there's already a service called \"{name}\"")
+    }
+
+    tariff = read_tariff(read_text(file)) catch TariffError(e) {
+      fail mistake_in(file, e.line, e.message)
+    }
+
+    services.push(Service { name, tariff })
+  }
+
+  services
+}
+
+fn print_report(services: [Service], rows: [Row]) -> Report {
+  claim if succeeds { result.tallies(services, rows) }
+
+  var report = Report.new(services)
+  io.with_stdout(print => { report = write_report(services, rows, print) }) catch e {
     fail Failure { exit_code: output_lost, message: "the report is incomplete: {e.text()}" }
   }
 
@@ -70,37 +100,28 @@ fn print_report(tariff: Tariff, rows: [Row]) -> Report {
 fn run(options: Options) -> u8 {
   // The exit code says that all were priced only if they were.
   claim if succeeds {
-    any print_report(tariff, rows) returned _ {
-      result == if refused_count(tariff, rows) == 0 { all_priced } else { some_refused }
+    any print_report(services, rows) returned _ {
+      result == if refused_count(services, rows) == 0 { all_priced } else { some_refused }
     }
   }
 
-  // The report is of the tariff and all of the rows that were read.
-  claim before print_report(tariff, rows) {
-    read_tariff returned tariff and read_parcels returned rows
+  // The report is of the services and all of the rows that were read.
+  claim before print_report(services, rows) {
+    (last read_services returned read and identical(read, services)) and read_parcels returned rows
   }
 
-  // The marks column is required just when a surcharge asks about a mark, and the postcode in place
-  // of the zone just when there's a chart.
+  // The zone, the postcode and the marks are each required just when some tariff needs them.
   claim before read_parcels(_, needs) {
-    any read_tariff(_) returned read {
-      needs.marks == not read.marks().is_empty()
-        and needs.postcode == (read.chart is not none)
-        and needs.zone == (read.chart is none)
-    }
+    any read_services(_) returned read { are_needs_of(needs, read) }
   }
 
-  tariff = read_tariff(read_text(options.tariff)) catch TariffError(e) {
-    fail mistake_in(options.tariff, e.line, e.message)
-  }
-
-  has_chart = tariff.chart is not none
-  needs = Needs { zone: not has_chart, postcode: has_chart, marks: not tariff.marks().is_empty() }
+  services = read_services(options.tariffs)
+  needs = needs_of(services)
   rows = read_parcels(read_text(options.parcels), needs) catch ParcelFileError(e) {
     fail mistake_in(options.parcels, e.line, e.message)
   }
 
-  if print_report(tariff, rows).refused > 0 { some_refused } else { all_priced }
+  if print_report(services, rows).refused > 0 { some_refused } else { all_priced }
 }
 
 fn main() -> u8 {

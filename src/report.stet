@@ -5,109 +5,154 @@ import unicode
 import ./bill { Item }
 import ./fraction { Fraction, Ratio, equal_in_sum }
 import ./parcel_file { Row }
-import ./rating { Measurement, Parcel, Price, Refusal, rate }
+import ./rating { Measurement, Parcel, Price, Refusal }
 import ./rounding { Rounded }
+import ./services { Choice, Service, choose, price_at, quote }
 import ./tariff { Tariff }
 
-// The tally of the rows so far.
-pub type Report {
-  priced: Int = 0,
-  pub readonly refused: Int = 0,
-  total: Fraction = Fraction.whole(0),
+// A number of priced parcels, and what they cost in all.
+type Tally { priced: Int = 0, postage: Fraction = Fraction.whole(0) }
+
+fn Tally.add(edit self, postage: Fraction) {
+  claim @adds_to(old self, postage)
+
+  @priced += 1
+  @postage = @postage.plus(postage)
 }
 
-pub fn Report.new() -> Report {
-  claim every tariff: Tariff { result.tallies(tariff, []) }
+// The tally of the rows so far, and of those that each service has won.
+pub type Report { all: Tally = Tally {}, pub readonly refused: Int = 0, by_service: List<Tally> }
 
-  Report {}
+pub fn Report.new(services: [Service]) -> Report {
+  claim result.tallies(services, [])
+
+  Report { by_service: List.filled(services.size, Tally {}) }
 }
 
-// What the row's parcel costs, or none if it gets no price.
-spec fn postage_for(tariff: Tariff, row: Row) -> Fraction? {
+// What the row's parcel costs, or none if it gets no price. Given `winner`, it's also none unless
+// the parcel goes by the service at that position.
+spec fn postage_for(services: [Service], row: Row, winner: Int?) -> Fraction? {
   :parcel(parcel) = row.contents else return none
-  if rate(tariff, parcel) is :priced(price) { price.bill.total } else { none }
+  choice = choose(services, parcel)
+  won = try choice.winner
+  if winner is some(at) and at != won { none } else { quote(choice.outcomes, won) }
 }
 
-spec fn grand_total(tariff: Tariff, rows: [Row]) -> Ratio {
+spec fn grand_total(services: [Service], rows: [Row], winner: Int?) -> Ratio {
   claim result.bottom > 0
 
   last = rows.last() else return Ratio { top: 0, bottom: 1 }
-  earlier = grand_total(tariff, rows[..rows.size - 1])
-  if postage_for(tariff, last) is some(postage) { postage.value().plus(earlier) } else { earlier }
+  earlier = grand_total(services, rows[..rows.size - 1], winner)
+  postage = postage_for(services, last, winner) else return earlier
+  postage.value().plus(earlier)
 }
 
-pub spec fn refused_count(tariff: Tariff, rows: [Row]) -> Int {
-  rows.count(row => postage_for(tariff, row) is none)
+pub spec fn refused_count(services: [Service], rows: [Row]) -> Int {
+  rows.count(row => postage_for(services, row, none) is none)
 }
 
-// Whether each of the rows is counted once, and the total is the sum of their prices.
-pub spec fn Report.tallies(self, tariff: Tariff, rows: [Row]) -> Bool {
-  @refused == refused_count(tariff, rows)
-    and @priced + @refused == rows.size
-    and @total.value().equals(grand_total(tariff, rows))
+spec fn Tally.covers(self, services: [Service], rows: [Row], winner: Int?) -> Bool {
+  @priced == rows.count(row => postage_for(services, row, winner) is not none)
+    and @postage.value().equals(grand_total(services, rows, winner))
+}
+
+// Whether each of the rows is counted once, and the total is the sum of their prices, and each
+// service has just the parcels that go by it.
+pub spec fn Report.tallies(self, services: [Service], rows: [Row]) -> Bool {
+  @refused == refused_count(services, rows)
+    and @all.priced + @refused == rows.size
+    and @all.covers(services, rows, none)
+    and @by_service.size == services.size
+    and every at, tally in @by_service { tally.covers(services, rows, at) }
+}
+
+// A price adds to the tally, and a refusal adds nothing.
+spec fn Tally.adds_to(self, before: Tally, postage: Fraction?) -> Bool {
+  amount = postage else return self == before
+  @priced == before.priced + 1
+    and @postage.value().equals(amount.value().plus(before.postage.value()))
+}
+
+spec fn Report.adds_to(self, before: Report, services: [Service], row: Row) -> Bool {
+  @refused == before.refused + (if postage_for(services, row, none) is none { 1 } else { 0 })
+    and @all.adds_to(before.all, postage_for(services, row, none))
+    and @by_service.size == before.by_service.size
+    and every at, tally in @by_service {
+      tally.adds_to(before.by_service[at], postage_for(services, row, at))
+    }
 }
 
 // Counting one more row keeps the tally right.
-proof fn tallies_one_more(before: Report, after: Report, tariff: Tariff, rows: [Row]) {
-  require rows.size > 0, before.tallies(tariff, rows[..rows.size - 1])
-  require after.adds_to(before, postage_for(tariff, rows[rows.size - 1]))
-  claim after.tallies(tariff, rows)
+proof fn tallies_one_more(before: Report, after: Report, services: [Service], rows: [Row]) {
+  require rows.size > 0, before.tallies(services, rows[..rows.size - 1])
+  require after.adds_to(before, services, rows[rows.size - 1])
+  claim after.tallies(services, rows)
 
-  if postage_for(tariff, rows[rows.size - 1]) is some(postage) {
-    earlier = grand_total(tariff, rows[..rows.size - 1])
-    equal_in_sum(after.total.value(), postage.value(), before.total.value(), earlier)
+  covers_one_more(before.all, after.all, services, rows, none)
+  prove every at, tally in after.by_service { tally.covers(services, rows, at) } by {
+    covers_one_more(before.by_service[at], tally, services, rows, at)
   }
 }
 
-// A price adds to the total, and a refusal adds nothing.
-spec fn Report.adds_to(self, before: Report, postage: Fraction?) -> Bool {
-  amount = postage
-    else return @refused == before.refused + 1
-      and @priced == before.priced
-      and @total == before.total
+proof fn covers_one_more(
+  before: Tally,
+  after: Tally,
+  services: [Service],
+  rows: [Row],
+  winner: Int?,
+) {
+  require rows.size > 0, before.covers(services, rows[..rows.size - 1], winner)
+  require after.adds_to(before, postage_for(services, rows[rows.size - 1], winner))
+  claim after.covers(services, rows, winner)
 
-  @priced == before.priced + 1
-    and @refused == before.refused
-    and @total.value().equals(amount.value().plus(before.total.value()))
+  if postage_for(services, rows[rows.size - 1], winner) is some(postage) {
+    earlier = grand_total(services, rows[..rows.size - 1], winner)
+    equal_in_sum(after.postage.value(), postage.value(), before.postage.value(), earlier)
+  }
 }
 
 // Passes `print` each row's part of the report, and then the summary.
-pub fn write_report<E>(tariff: Tariff, rows: [Row], print: fn([u8]) fails E) -> Report {
-  claim if succeeds { result.tallies(tariff, rows) }
+pub fn write_report<E>(services: [Service], rows: [Row], print: fn([u8]) fails E) -> Report {
+  claim if succeeds { result.tallies(services, rows) }
 
   // The summary is made once, and covers every row.
   claim if succeeds { Report.summary.calls.size == 1 }
-  claim before Report.summary(tally) { tally.tallies(tariff, rows) }
+  claim before Report.summary(tally, _) { tally.tallies(services, rows) }
 
-  var report = Report.new()
+  var report = Report.new(services)
   for at, row in rows {
     // The tally is right for the rows so far.
-    invariant report.tallies(tariff, rows[..at])
+    invariant report.tallies(services, rows[..at])
 
     spec before = report
-    print(report.add(tariff, row))
-    proof tallies_one_more(before, report, tariff, rows[..at + 1])
+    print(report.add(services, row))
+    proof tallies_one_more(before, report, services, rows[..at + 1])
   }
 
-  print(report.summary())
+  print(report.summary(services))
   report
 }
 
 // Rates a row, counts it and returns its part of the report.
-fn Report.add(edit self, tariff: Tariff, row: Row) -> Text {
+fn Report.add(edit self, services: [Service], row: Row) -> Text {
   // Each row is counted once, as priced or as refused.
-  claim @priced + @refused == old @priced + old @refused + 1
-  claim @adds_to(old self, postage_for(tariff, row))
+  claim @all.priced + @refused == old @all.priced + old @refused + 1
+  claim @adds_to(old self, services, row)
 
   body = match row.contents {
-    :unreadable(reason) => @refuse(reason)
-    :parcel(parcel) => match rate(tariff, parcel) {
-      :refused(refusal) => @refuse(refusal_text(tariff, parcel, refusal))
-      :priced(price) => {
-        @priced += 1
-        @total = @total.plus(price.bill.total)
-        working(tariff, parcel, price) + itemized(price)
+    :unreadable(reason) => {
+      @refused += 1
+      indented_line("REFUSED: {reason}")
+    }
+    :parcel(parcel) => {
+      choice = choose(services, parcel)
+      if choice.winner is some(winner) {
+        @count_priced(winner, price_at(choice.outcomes, winner).bill.total)
+      } else {
+        @refused += 1
       }
+
+      choice_text(services, parcel, choice)
     }
   }
 
@@ -115,18 +160,52 @@ fn Report.add(edit self, tariff: Tariff, row: Row) -> Text {
   "{heading}\n{body}\n"
 }
 
+fn Report.count_priced(edit self, winner: Size, postage: Fraction) {
+  @all.add(postage)
+  @by_service[winner].add(postage)
+}
+
 // Stray quotes can join rows, and the last line is the clerk's only sign of that.
 fn lines_text(row: Row) -> Text {
   if row.last_line == row.line { "line {row.line}" } else { "lines {row.line}-{row.last_line}" }
 }
 
-fn Report.refuse(edit self, reason: Str) -> Text {
-  @refused += 1
-  "  REFUSED: {replace_control_chars(reason)}\n"
+// The winner's price, if there is one, and then a line for each other service.
+fn choice_text(services: [Service], parcel: Parcel, choice: Choice) -> Text {
+  is_compared = services.size > 1
+  var text = ""
+  if choice.winner is some(winner) {
+    price = price_at(choice.outcomes, winner)
+    text = working(services[winner], parcel, price, is_compared) + itemized(price)
+  }
+
+  verdict = if choice.winner is none { "REFUSED" } else { "Not" }
+  for at, service in services {
+    if choice.winner == some(at) { continue }
+    text += indented_line(match choice.outcomes[at] {
+      :priced(price) => "Or {service.name}: {money(price.bill.total)}"
+      :refused(refusal) => {
+        reason = refusal_text(service.tariff, parcel, refusal)
+        if is_compared { "{verdict} by {service.name}: {reason}" } else { "{verdict}: {reason}" }
+      }
+    })
+  }
+
+  text
 }
 
-fn Report.summary(self) -> Text {
-  "{@priced} priced, {@refused} refused. Total postage: {money(@total)}\n"
+fn indented_line(line: Str) -> Text { "  {replace_control_chars(line)}\n" }
+
+fn Report.summary(self, services: [Service]) -> Text {
+  var text = ""
+  if services.size > 1 {
+    for at, tally in @by_service {
+      name = replace_control_chars(services[at].name)
+      text += "{name}: {tally.priced} priced, postage {money(tally.postage)}\n"
+    }
+  }
+
+  text + "{@all.priced} priced, {@refused} refused. Total postage: {money(@all.postage)}\n"
 }
 
 fn refusal_text(tariff: Tariff, parcel: Parcel, refusal: Refusal) -> Text {
@@ -144,10 +223,12 @@ fn refusal_text(tariff: Tariff, parcel: Parcel, refusal: Refusal) -> Text {
 
 fn size_text(size: Measurement) -> Text { "{size.length_plus_girth.text()} ({size.sides.text()})" }
 
-fn working(tariff: Tariff, parcel: Parcel, price: Price) -> Text {
+fn working(service: Service, parcel: Parcel, price: Price, is_compared: Bool) -> Text {
+  tariff = service.tariff
   weights = price.weights
   division = "{weights.sides.text()} / {tariff.weight.divisor.text()}"
   var rows = List<List<Text>>()
+  if is_compared { rows.push(["Service", service.name]) }
   if tariff.chart is not none {
     rows.push(["Postcode", "{parcel.postcode}, zone {price.zone}"])
   }

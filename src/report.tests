@@ -353,7 +353,11 @@ test "matches a simple model" (rules: Rules, first: Shipment, others: Entries) {
   tariff = accepted else return
 
   var printed = List<u8>()
-  _ = write_report(tariff, read_parcels(parcels_text(entries)), part => printed.extend(part))
+  _ = write_report(
+    [Service { name: "only", tariff }],
+    read_parcels(parcels_text(entries)),
+    part => printed.extend(part),
+  )
 
   // The model leaves out the padding that lines up the columns.
   lines = printed.utf8_lossy().lines().map(line => line.words().list().join(" "))
@@ -399,7 +403,11 @@ test "each line is the header, an empty row, or in the heading of just one row" 
   if is_last_ended { text += "\n" }
   var printed = List<u8>()
   tariff = read_tariff("size limit 9\ndivisor 9\nzones 2\nup to 9 9")
-  _ = write_report(tariff, read_parcels(text), part => printed.extend(part))
+  _ = write_report(
+    [Service { name: "only", tariff }],
+    read_parcels(text),
+    part => printed.extend(part),
+  )
   report = printed.utf8_lossy()
   expect report.lines().filter(line => line.starts_with("P")).map(line => Text(line)) == expected
 }
