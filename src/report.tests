@@ -1,6 +1,7 @@
-// Compares the program, from the text of both files to every word of the report, with a model
+// Compares the program, from the text of its files to every word of the report, with a model
 // that's written from the spec in whole numbers. The model calls none of the program's code.
 import ./parcel_file { read_parcels }
+import ./services { needs_of }
 import ./tariff_file { read_tariff }
 
 type Tenths = Int where 1 <= it <= 300
@@ -42,6 +43,7 @@ type Entry =
   | unmarked(Shipment)
   | to_moon(Shipment)
   | unweighed(Shipment)
+  | unzoned(Shipment)
   | empty
   | header
 
@@ -58,7 +60,13 @@ data Rules {
   billable_steps: Steps,
   base_steps: Steps,
   lines: Lines,
+  has_chart: Bool,
 }
+
+type Rivals = List<Rules> where it.size <= 2
+
+// A service, with its size limit in tenths.
+data Offer { name: Text, rules: Rules, limit: Int }
 
 // Each row has a weight, and then its rates in cents for the near zone and the far one.
 const rate_table: [(Int, Int, Int)] = [
@@ -142,12 +150,13 @@ fn knows(rules: Rules, mark: Mark) -> Bool {
   mark == :home or has_case(rules, tests => tests.has(:marked(mark)))
 }
 
-// A parcel's lines in the report, and its total if it has one.
+// A parcel's lines in the report and its total, or else just the reason why it has none.
 data Expected { lines: List<Text>, total: Int? = none }
 
-fn refusal(reason: Str) -> Expected { Expected { lines: ["REFUSED: {reason}"] } }
+fn refusal(reason: Str) -> Expected { Expected { lines: [reason] } }
 
-fn model_parcel(rules: Rules, limit: Int, shipment: Shipment, zone: Str) -> Expected {
+fn model_parcel(rules: Rules, limit: Int, shipment: Shipment, entry: Entry) -> Expected {
+  if entry is :unzoned(_) and not rules.has_chart { return refusal("the zone is blank") }
   size = size_of(rules, shipment, not rules.is_limit_first)
   measured =
     "{written(size, 10)} ({box_text(rounded_sides(rules, shipment, not rules.is_limit_first))})"
@@ -159,7 +168,11 @@ fn model_parcel(rules: Rules, limit: Int, shipment: Shipment, zone: Str) -> Expe
     return refusal("the tariff has no surcharge for the mark \"{mark.name}\"")
   }
 
-  if zone == "MOON" { return refusal("the tariff has no zone MOON") }
+  zone = entry.zone()
+  if zone == "MOON" {
+    place = if rules.has_chart { "for the postcode \"{entry.postcode()}\"" } else { "MOON" }
+    return refusal("the tariff has no zone {place}")
+  }
 
   // Weights are counted in units that leave a volume over the divisor whole.
   tenth = 100 * rules.divisor
@@ -186,6 +199,7 @@ fn model_parcel(rules: Rules, limit: Int, shipment: Shipment, zone: Str) -> Expe
     item_text("Base rate (zone {zone}, up to {up_to})", listed, base),
   ]
 
+  if rules.has_chart { lines.insert(0, "Postcode {entry.postcode()}, zone {zone}") }
   var total = base
   for at, line in rules.lines {
     (amount, share, when, steps) = match line {
@@ -225,7 +239,7 @@ fn model_parcel(rules: Rules, limit: Int, shipment: Shipment, zone: Str) -> Expe
 
 fn Entry.shipment(self) -> Shipment? {
   match self {
-    :plain(shipment) | :to_moon(shipment) | :unweighed(shipment) => shipment
+    :plain(shipment) | :to_moon(shipment) | :unweighed(shipment) | :unzoned(shipment) => shipment
     :unmarked(shipment) => Shipment { ..shipment, marks: [] }
     :empty | :header => none
   }
@@ -236,35 +250,72 @@ fn Entry.zone(self) -> Text {
   if @shipment()?.is_far == true { "FAR" } else { "NEAR" }
 }
 
+const chart = "postcode digits 3\nzone near for 1\nzone far for 12-14\n"
+
+// A postcode that the chart puts in the entry's zone.
+fn Entry.postcode(self) -> Text {
+  match @zone() {
+    "NEAR" => "1 50"
+    "FAR" => "14-9"
+    else => "200"
+  }
+}
+
 fn span_text(first: Int, last: Int) -> Text {
   if last > first { "lines {first}-{last}" } else { "line {first}" }
 }
 
-fn model_report(rules: Rules, limit: Int, entries: [Entry]) -> List<Text> {
-  var lines = List<Text>(), priced = 0, refused = 0, postage = 0, last_line = 1
+// The winner's position and total, if there's a winner, and the parcel's lines in the report.
+fn model_choice(offers: [Offer], shipment: Shipment, entry: Entry) -> ((Int, Int)?, List<Text>) {
+  if entry is :unweighed(_) { return (none, ["REFUSED: the weight is blank"]) }
+  alone = offers.map(offer => model_parcel(offer.rules, offer.limit, shipment, entry))
+  lowest = alone.filter_map(expected => expected.total).min() else {
+    var refusals = List<Text>()
+    for at, offer in offers {
+      service = if offers.size > 1 { " by {offer.name}" } else { "" }
+      refusals.push("REFUSED{service}: {alone[at].lines[0]}")
+    }
+
+    return (none, refusals)
+  }
+
+  winner = alone.find_where(expected => expected.total == lowest) else panic("one is the lowest")
+  var lines = List<Text>()
+  if offers.size > 1 { lines.push("Service {offers[winner].name}") }
+  lines.extend(alone[winner].lines)
+  for at, offer in offers {
+    if alone[at].total is some(total) {
+      if at != winner { lines.push("Or {offer.name}: {dollars(total)}") }
+    } else {
+      lines.push("Not by {offer.name}: {alone[at].lines[0]}")
+    }
+  }
+
+  ((winner, lowest), lines)
+}
+
+fn model_report(offers: [Offer], entries: [Entry]) -> List<Text> {
+  var lines = List<Text>(), sales = List<(Int, Int)>(), refused = 0, last_line = 1
   for at, entry in entries {
     first_line = last_line + 1
     last_line = first_line + (entry.shipment()?.note_breaks else 0)
     shipment = entry.shipment() else continue
-    expected = if entry is :unweighed(_) {
-      refusal("the weight is blank")
-    } else {
-      model_parcel(rules, limit, shipment, entry.zone())
-    }
-
-    if expected.total is some(total) {
-      priced += 1
-      postage += total
-    } else {
-      refused += 1
-    }
-
+    (sale, body) = model_choice(offers, shipment, entry)
+    if sale is some(made) { sales.push(made) } else { refused += 1 }
     lines.push("P{at / 2} ({span_text(first_line, last_line)})")
-    lines.extend(expected.lines)
+    lines.extend(body)
     lines.push("")
   }
 
-  lines.push("{priced} priced, {refused} refused. Total postage: {dollars(postage)}")
+  if offers.size > 1 {
+    for at, offer in offers {
+      won = sales.filter(sale => sale.0 == at)
+      lines.push("{offer.name}: {won.size} priced, postage {dollars(won.sum(sale => sale.1))}")
+    }
+  }
+
+  postage = sales.sum(sale => sale.1)
+  lines.push("{sales.size} priced, {refused} refused. Total postage: {dollars(postage)}")
   lines
 }
 
@@ -315,12 +366,12 @@ fn tariff_text(rules: Rules, limit_tenths: Int) -> Text {
     }
   }
 
-  text + "surcharge Free: 0 if marked home\n"
+  text + "surcharge Free: 0 if marked home\n" + if rules.has_chart { chart } else { "" }
 }
 
 // Ids repeat, since they're only labels.
 fn parcels_text(entries: [Entry]) -> Text {
-  header = "id,weight,length,width,height,zone,marks,note\n"
+  header = "id,weight,length,width,height,zone,postcode,marks,note\n"
   var text = Text(header)
   for at, entry in entries {
     shipment = entry.shipment() else {
@@ -332,36 +383,40 @@ fn parcels_text(entries: [Entry]) -> Text {
     sides = shipment.sides.map(side => decimal(side, 1)).join(",")
     marks = shipment.marks.map(mark => mark.name).join(" ")
     note = "\"{"\n".repeat(shipment.note_breaks)}\""
-    text += "P{at / 2},{weight},{sides},{entry.zone().lower_ascii()},{marks},{note}\n"
+    zone = if entry is :unzoned(_) { "" } else { entry.zone().lower_ascii() }
+    text += "P{at / 2},{weight},{sides},{zone},{entry.postcode()},{marks},{note}\n"
   }
 
   text
 }
 
-// The first parcel has only marks that the tariff knows, so that most runs have a price in them.
-test "matches a simple model" (rules: Rules, first: Shipment, others: Entries) {
+// The first parcel has only marks that the first tariff knows, so that most runs have a price.
+test "matches a simple model" (rules: Rules, rivals: Rivals, first: Shipment, others: Entries) {
   var entries: List<Entry> = [
     :plain(Shipment { ..first, marks: first.marks.filter(mark => knows(rules, mark)) }),
   ]
   entries.extend(others)
   shipments = entries.filter_map(entry => entry.shipment())
-  sizes = shipments.map(shipment => size_of(rules, shipment, not rules.is_limit_first))
-  limit = (sizes.max() else panic("there's a first parcel")) + rules.slack
+  var offers = List<Offer>(), services = List<Service>()
+  for at, drawn in [rules] + rivals {
+    sizes = shipments.map(shipment => size_of(drawn, shipment, not drawn.is_limit_first))
+    limit = (sizes.max() else panic("there's a first parcel")) + drawn.slack
 
-  accepted = some(read_tariff(tariff_text(rules, limit))) catch _ { none }
-  expect (accepted is none) == has_case(rules, tests => tests.has(:near) and tests.has(:far))
-  tariff = accepted else return
+    accepted = some(read_tariff(tariff_text(drawn, limit))) catch _ { none }
+    expect (accepted is none) == has_case(drawn, tests => tests.has(:near) and tests.has(:far))
+    tariff = accepted else continue
+    offers.push(Offer { name: "S{at}", rules: drawn, limit })
+    services.push(Service { name: "S{at}", tariff })
+  }
 
+  if services.is_empty() { return }
   var printed = List<u8>()
-  _ = write_report(
-    [Service { name: "only", tariff }],
-    read_parcels(parcels_text(entries)),
-    part => printed.extend(part),
-  )
+  rows = read_parcels(parcels_text(entries), needs_of(services))
+  _ = write_report(services, rows, part => printed.extend(part))
 
   // The model leaves out the padding that lines up the columns.
   lines = printed.utf8_lossy().lines().map(line => line.words().list().join(" "))
-  expect lines == model_report(rules, limit, entries)
+  expect lines == model_report(offers, entries)
 }
 
 type FileLine = parcel | ditto | nothing | commas | header
