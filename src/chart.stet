@@ -3,7 +3,8 @@ import sorted
 
 // The prefixes from `low` to `high`, which are equally long. They're kept as text, since a leading
 // zero counts, and equally long digits compare as their numbers do. A single prefix is both ends.
-pub data Entry { low: Text, high: Text, zone: Text } where 0 < low.size == high.size and low <= high
+pub data Entry { low: Text, high: Text, zone: Text }
+  where 0 < low.size == high.size and low <= high and not zone.is_empty()
 
 pub fn Entry.text(self) -> Text {
   if @low == @high { @low } else { "{@low}-{@high}" }
@@ -110,8 +111,7 @@ pub fn Chart.zone_for(self, postcode: Str) -> Text? {
   claim (result is not none) == @covers(bare(postcode))
   claim if result is some(zone) { @gives(bare(postcode), zone) }
 
-  digits = postcode.bytes.filter(byte => byte != ' ' and byte != '-').into_text()
-    else panic("taking out ASCII leaves UTF-8")
+  digits = try postcode.bytes.filter(byte => byte != ' ' and byte != '-').into_text()
   if not is_digits(digits) or not @lengths.has(digits.size) { return none }
   for size in reverse 1..digits.size + 1 {
     invariant every entry in @entries { entry.low.size < size or not entry.matches(digits) }

@@ -47,6 +47,14 @@ pub proof fn equal_in_sum(sum: Ratio, a: Ratio, b: Ratio, same_as_b: Ratio) {
   claim sum.equals(a.plus(same_as_b))
 }
 
+// What's added to either term of a sum is added to the sum.
+pub proof fn adding_to_either(other: Ratio, term: Ratio, grown: Ratio, added: Ratio) {
+  require other.bottom > 0, term.bottom > 0, grown.bottom > 0, added.bottom > 0
+  require grown.equals(added.plus(term))
+  claim other.plus(grown).equals(added.plus(other.plus(term)))
+  claim grown.plus(other).equals(added.plus(term.plus(other)))
+}
+
 pub proof fn equal_ceilings(a: Ratio, b: Ratio) {
   require a.bottom > 0, b.bottom > 0, a.equals(b)
   claim a.ceiling() == b.ceiling()

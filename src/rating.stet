@@ -221,6 +221,7 @@ pub proof fn oversize_is_refused(tariff: Tariff, parcel: Parcel, size: Fraction)
   require not size.value().at_most(tariff.size.limit.value())
   claim rate(tariff, parcel) is :refused(:too_big(_) | :blank_zone)
 
+  if lacks_zone(tariff, parcel) { return }
   rounded = parcel.sides.rounded(tariff.size.side_steps)
   rounded_size = rounded.length_plus_girth()
   size_grows(parcel.sides, size, rounded, rounded_size)
@@ -233,7 +234,6 @@ pub proof fn oversize_is_refused(tariff: Tariff, parcel: Parcel, size: Fraction)
 // without its chart, with the chart's zone typed in.
 pub proof fn postcode_costs_what_its_zone_does(tariff: Tariff, parcel: Parcel, price: Price) {
   require tariff.chart is not none, rate(tariff, parcel) == :priced(price)
-  require not price.zone.is_empty()
   claim rate(Tariff { ..tariff, chart: none }, Parcel { ..parcel, zone: price.zone })
     == :priced(price)
 }

@@ -3,7 +3,7 @@
 import printf { replace_control_chars }
 import unicode
 import ./bill { Item }
-import ./fraction { Fraction, Ratio, equal_in_sum }
+import ./fraction { Fraction, Ratio, adding_to_either, equal_in_sum }
 import ./parcel_file { Row }
 import ./rating { Measurement, Parcel, Price, Refusal }
 import ./rounding { Rounded }
@@ -22,6 +22,43 @@ fn Tally.add(edit self, postage: Fraction) {
 
 // The tally of the rows so far, and of those that each service has won.
 pub type Report { all: Tally = Tally {}, pub readonly refused: Int = 0, by_service: List<Tally> }
+  // The services' counts and postage add up to the last line's.
+  claim @all.priced == @by_service.sum(tally => tally.priced)
+  claim @all.postage.value().equals(postage_of(@by_service))
+
+spec fn postage_of(tallies: [Tally]) -> Ratio {
+  claim result.bottom > 0
+  claim if every tally in tallies { tally.postage.value().top == 0 } { result.top == 0 }
+
+  last = tallies.last() else return Ratio { top: 0, bottom: 1 }
+  last.postage.value().plus(postage_of(tallies[..tallies.size - 1]))
+}
+
+// What's added to one of the tallies is added to their sum.
+proof fn sum_grows_alike(before: [Tally], after: [Tally], at: Int, postage: Fraction) {
+  require 0 <= at < before.size, after == before.with_item_at(at, after.get(at) else before[at])
+  require after[at].adds_to(before[at], postage)
+  claim postage_of(after).equals(postage.value().plus(postage_of(before)))
+
+  last = before.size - 1
+  if at < last {
+    sum_grows_alike(before[..last], after[..last], at, postage)
+    adding_to_either(
+      after[last].postage.value(),
+      postage_of(before[..last]),
+      postage_of(after[..last]),
+      postage.value(),
+    )
+  } else {
+    prove after[..last] == before[..last]
+    adding_to_either(
+      postage_of(before[..last]),
+      before[last].postage.value(),
+      after[last].postage.value(),
+      postage.value(),
+    )
+  }
+}
 
 pub fn Report.new(services: [Service]) -> Report {
   claim result.tallies(services, [])
@@ -161,8 +198,16 @@ fn Report.add(edit self, services: [Service], row: Row) -> Text {
 }
 
 fn Report.count_priced(edit self, winner: Size, postage: Fraction) {
+  spec before = self
   @all.add(postage)
   @by_service[winner].add(postage)
+  proof sum_grows_alike(before.by_service, @by_service, winner, postage)
+  proof equal_in_sum(
+    @all.postage.value(),
+    postage.value(),
+    before.all.postage.value(),
+    postage_of(before.by_service),
+  )
 }
 
 // Stray quotes can join rows, and the last line is the clerk's only sign of that.
