@@ -225,6 +225,8 @@ pub proof fn oversize_is_refused(tariff: Tariff, parcel: Parcel, size: Fraction)
   rounded = parcel.sides.rounded(tariff.size.side_steps)
   rounded_size = rounded.length_plus_girth()
   size_grows(parcel.sides, size, rounded, rounded_size)
+
+  // If the rounded size were within the limit, then the typed size would be too.
   if rounded_size.value().at_most(tariff.size.limit.value()) {
     at_most_in_turn(size.value(), rounded_size.value(), tariff.size.limit.value())
   }

@@ -50,7 +50,6 @@ proof fn sum_grows_alike(before: [Tally], after: [Tally], at: Int, postage: Frac
       postage.value(),
     )
   } else {
-    prove after[..last] == before[..last]
     adding_to_either(
       postage_of(before[..last]),
       before[last].postage.value(),
@@ -126,6 +125,8 @@ proof fn tallies_one_more(before: Report, after: Report, services: [Service], ro
   claim after.tallies(services, rows)
 
   covers_one_more(before.all, after.all, services, rows, none)
+
+  // Each service's tally stays right for the same reason as the last line's.
   prove every at, tally in after.by_service { tally.covers(services, rows, at) } by {
     covers_one_more(before.by_service[at], tally, services, rows, at)
   }

@@ -69,6 +69,7 @@ fn cheapest(outcomes: [Outcome]) -> Size? {
 
   var winner: Size? = none
   for at, outcome in outcomes {
+    // The winner is the cheapest of the services so far.
     invariant is_cheapest(winner, outcomes[..at])
 
     :priced(price) = outcome else continue
