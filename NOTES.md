@@ -9,8 +9,8 @@
 1. Sides, weights and charges are rounded up in exactly the order that my tariff gives, and nowhere
    else.
 2. A value that's already on a step stays there. Any other goes to the next step, and no further.
-3. A parcel whose length plus girth exceeds the limit gets a reason and no price, whichever way I
-   typed its sides. One that's exactly on the limit isn't too big.
+3. A parcel whose length plus girth exceeds a service's limit gets a reason and no price from it,
+   whichever way I typed its sides. One that's exactly on the limit isn't too big.
 4. I'm billed for the greater of the actual and the dimensional weight, at my zone's rate for it.
 5. The items of a price add up to its total.
 6. No parcel goes missing, and a typo is never priced as a guess: each gets a price or a reason.

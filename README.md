@@ -1,9 +1,10 @@
 # postage
 
-Prices a file of parcels by a carrier's tariff, and prints an itemized price for each, or the reason
-why it has none. All arithmetic is exact, and nothing is rounded unless the tariff says so.
+Prices a file of parcels by a carrier's tariff, or by the cheapest of several, and prints an
+itemized price for each, or the reason why it has none. All arithmetic is exact, and nothing is
+rounded unless the tariff says so.
 
-Build it with `stet build`, and give it the parcels and then the tariff:
+Build it with `stet build`, and give it the parcels and then one or more tariffs:
 
     tmp/main examples/parcels.csv examples/ground.tariff
 
@@ -41,10 +42,12 @@ A-100,4.2,12.2,10,8.5,5,residential
 ```
 
 - Use the tariff's units. The three sides can be in any order: the longest is taken as the length.
+- A tariff with a [chart](#zones-from-postcodes) reads a `postcode` column and ignores `zone`. One
+  without reads `zone` and ignores `postcode`. Each column is needed only if some tariff reads it.
 - `marks` holds words, separated by spaces, that call for surcharges. The column is needed only if
-  the tariff has a `marked` condition.
+  some tariff has a `marked` condition.
 - A parcel is refused if it's too big, if its billable weight is past the last row of rates, if the
-  tariff doesn't know its zone or one of its marks, or if its row has a mistake.
+  tariff doesn't know its zone, its postcode or one of its marks, or if its row has a mistake.
 - A quoted cell, such as an address, may span lines. Its row is then headed with its first and last,
   as `A (lines 2-3)`. **Stray quotes, such as ditto marks, can join rows that are short of cells**
   into one, and the later ones get no price. That heading is how to spot it, so check any that you
@@ -52,9 +55,9 @@ A-100,4.2,12.2,10,8.5,5,residential
 - Exports can be joined if their headers are alike. A later row with the header's cells in the same
   order is skipped, whatever its capitals (A to Z), spaces around a cell or byte-order mark.
 - Any other row stops the run, as a different header, if its cells include three or more different
-  ones of the seven headings above. **A row with only one or two is an ordinary row,** so a header
-  such as `Ref,Lb,L,W,H,Zone` is refused as a parcel, and the rows below it are read by the first
-  header's columns.
+  ones of the eight headings, which are the seven above and `postcode`. **A row with only one or two
+  is an ordinary row,** so a header such as `Ref,Lb,L,W,H,Zone` is refused as a parcel, and the rows
+  below it are read by the first header's columns.
 
 ## The tariff
 A text file with one rule on each line, such as [examples/ground.tariff](examples/ground.tariff).
@@ -88,6 +91,67 @@ different zones need `or`, since no parcel is in both:
 surcharge Remote home: 6 if marked residential and zone 8 or marked island
 ```
 
+## Zones from postcodes
+A tariff may end with a chart: a line of the lengths that a postcode may have, and then one or more
+lines of entries.
+
+```text
+postcode digits 5 9
+zone 2 for 100-149 606
+zone 5 for 021 150-599 60614
+```
+
+- An entry is a prefix, or an inclusive range of two equally long prefixes. The longest entry that
+  matches the start of the postcode gives the zone, which surcharges see too. Here 60615 is in zone
+  2, and 60614-1234 is in zone 5. A price has a `Postcode` line that shows the zone.
+- **Charts take only digits.** For postcodes with letters, such as SW1A 1AA, use a tariff without a
+  chart, and type the zone.
+- Spaces and hyphens in a postcode don't count. The parcel is refused if the rest isn't digits of an
+  allowed length, or matches no entry.
+- A postcode is never padded, so if a spreadsheet turns 02134 into 2134, this chart refuses it. Keep
+  that column as text.
+- These are mistakes in the tariff: a zone that the rate table lacks, a backwards or malformed
+  entry, two equally long entries that overlap, and half a chart.
+
+## Several services
+    tmp/main parcels.csv air.tariff ground.tariff rates/post.tariff
+
+Each tariff is a service, named by its file without folders or a final `.tariff`. Two of the same
+name, or a mistake in any, stop the run. Each parcel goes by the service with the lowest total.
+Totals are compared exactly, and a tie goes to the one given first. A service that refuses a parcel
+is just out of the running.
+
+```text
+A (line 2)
+  Service             ground
+  Postcode            60614-1234, zone 5
+  Sides               10 x 5 x 4
+  Length + girth      28 (10 x 5 x 4), limit 108
+  Actual weight       3
+  Dimensional weight  10 x 5 x 4 / 100 = 2
+  Billable weight     3
+  Base rate (zone 5, up to 5)  10.00
+  Total                        10.00
+  Or air: 12.00
+  Not by post: the tariff has no zone 8
+
+B (line 3)
+  REFUSED by air: the tariff has no zone for the postcode "2134"
+  REFUSED by ground: the tariff has no zone for the postcode "2134"
+  REFUSED by post: the zone is blank
+
+air: 0 priced, postage 0.00
+ground: 1 priced, postage 10.00
+post: 0 priced, postage 0.00
+1 priced, 1 refused. Total postage: 10.00
+```
+
+A row with the wrong number of cells, or a bad weight or side, has just one `REFUSED:` line. The
+last line and the exit code count each parcel once.
+
+**A service refuses any mark that its tariff doesn't mention.** If it delivers to homes at no extra
+cost, keep it in the running with `surcharge Residential: 0 if marked residential`.
+
 ## What's proved, and what's only tested
 **Reading.** Proved, for the text of any file that's accepted:
 - A number is read with its exact value, and only a plain decimal is taken for one.
@@ -95,12 +159,16 @@ surcharge Remote home: 6 if marked residential and zone 8 or marked island
   size limit and the divisor see just the roundings of the sides that are above them, and each zone
   gets its own column of rates.
 - Once a line has been read, it's refused exactly when it's out of order, repeats the limit, the
-  divisor or a zone, doesn't fit the rate table, or asks for two zones at once. A threshold that no
-  parcel can reach is accepted.
+  divisor, a zone or the line of postcode digits, doesn't fit the rate table, asks for two zones at
+  once, or has an entry that overlaps an equally long one before it. A threshold that no parcel can
+  reach is accepted.
+- A chart has just the lengths and the entries that were written. Half a chart, or a backwards or
+  malformed entry, is never accepted.
 - The first row that isn't empty is the header. Each later one is kept, in order, unless it repeats
   the header. It becomes a parcel with just what's in its columns, unless it has the wrong number of
-  cells, a blank zone, or a weight or a side that isn't a number above 0. The marks column is
-  required if a surcharge asks about a mark.
+  cells, or a weight or a side that isn't a number above 0.
+- The postcode column is required if some tariff has a chart, the zone column if some tariff has
+  none, and the marks column if a surcharge asks about a mark.
 - A row's last line is as far below its first as there are line breaks in its cells.
 - No row below the header has three or more different headings, unless it's a repeat.
 - Before the rows are read, nothing is done to the text but taking byte-order marks off the starts
@@ -111,39 +179,57 @@ surcharge Remote home: 6 if marked residential and zone 8 or marked island
   a step stays there. Several steps are taken in their order.
 - Length plus girth is a longest side plus twice the sum of the other two, whichever was typed
   first. A parcel is refused as too big exactly when that's over the limit, after the roundings that
-  the limit sees. No rounding lets through a parcel that's over it as typed.
+  the limit sees, unless it's refused first for a blank zone. No rounding lets through a parcel
+  that's over it as typed.
 - The billable weight is the greater of the actual and the dimensional weight, with each rounding in
   its place, and is never below what the parcel weighs. The sizes and weights that are kept for the
   working are right, before and after their roundings.
+- A chart gives a zone exactly when the postcode, without its spaces and hyphens, is digits of an
+  allowed length and matches an entry. It's the zone of the longest entry that matches.
+- A parcel that's priced from its postcode costs just what it would with the chart's zone typed in.
+  A postcode that the chart doesn't cover gets no price from that tariff.
+- A tariff with a chart ignores the typed zone, and one without ignores the postcode.
 - The base rate is from the first band in the parcel's zone that's heavy enough.
 - A parcel has no price if any of its marks is one that no surcharge asks about. One that fits is
-  refused only for that, or for a zone or a weight that the table lacks.
+  refused only for that, for a blank zone when there's no chart, for a postcode that the chart
+  doesn't cover, or for a zone or a weight that the table lacks.
 - A surcharge is charged, once, exactly when its condition is met by the parcel's marks, zone, and
   rounded sides and weights.
 - The total is the base rate with the surcharges and roundings taken in order. Each has an item with
   its own name and amount. The items add up to the total, which is never below the table's rate.
 
+**Choosing.** Proved, for any services and parcel:
+- Each service gives just the price or the reason that it would give alone.
+- The parcel goes by the lowest of those prices, and by the first if there's a tie. It's refused
+  only if there's none.
+
 **Reporting.** Proved:
 - Each row is counted once, as priced or as refused, and the grand total is the sum of the prices.
   The choice between exit codes 0 and 1 goes by whether any row was refused.
+- Each service's count and postage are those of just the parcels that go by it, and they add up to
+  the last line's.
 - A number is written with its exact value, unless it ends with `...`.
 
 **Where the proofs stop.** They're about runs that finish, and don't rule out a crash, such as from
 running out of memory. They rely on the claims of Stet's libraries for big numbers, text and CSV,
 which decide where a row ends. These are only tested:
 - Opening and decoding the files, and that a well-formed tariff line, header or CSV is accepted.
+- That each service is given its own file's name and text.
 - That a repeat of the header, or a row with only one or two headings, doesn't stop the run.
 - That stray quotes can't join two full rows into one, and that an odd line break can't hide a rule
   in a comment.
 - The line on which a row starts, and so that each line of the file is a header, an empty row, or in
   just one row's heading.
 - The wording of messages, the line numbers in them, and the exit codes as the shell sees them.
-- The report's text: that each row's part is printed, that each figure is beside the right label,
-  and that `...` is only for decimals that never end.
+- The report's text: that each row's part is printed, that each figure is beside the right label or
+  service, and that `...` is only for decimals that never end.
 
-One test generates a tariff and a file of up to six rows, and compares every word of the report with
-a separate model. It has each kind of rounding, fee and condition, `and` and `or`, and parcels that
-are too big or too heavy, or have a blank weight, an unknown zone or an unknown mark. Its files have
-notes that span lines, and repeats of the header.
+One test generates up to three tariffs, with and without a chart, and a file of up to six rows, and
+compares every word of the report with a separate model. It has each kind of rounding, fee and
+condition, `and` and `or`, and parcels that are too big or too heavy, or have a blank weight or
+zone, or an unknown zone, postcode or mark. Its files have notes that span lines, and repeats of the
+header. Its chart is always the same, so another test compares generated charts with a list of every
+prefix.
 
-A million parcels took about 10 seconds and 650 MB.
+A million parcels by one tariff took about 12 seconds and 720 MB. 100,000 by three tariffs, each
+with 20,000 entries, as in test/services.sh, took about 1.5 seconds and 85 MB.
