@@ -1,9 +1,9 @@
 # Notes
 
 ## Open questions about the spec
-- Should a chart's entry that's longer than every allowed postcode be a mistake? It isn't among the
-  mistakes that I listed, so it's accepted, and matches nothing. With `postcode digits 5`, a slip
-  such as 606144 for 60614 leaves that postcode to a shorter entry, such as 606.
+- What should the list show for a total with a fraction of a cent? My order system has two decimals,
+  but rule 1 lets only the tariff round. So the list shows it in full, as 8.80088, like the report.
+  `round total up to 0.01` below the tariff's last surcharge keeps every total to two decimals.
 
 ## Rules that must always hold
 1. Sides, weights and charges are rounded up in exactly the order that my tariff gives, and nowhere
@@ -23,6 +23,9 @@
 11. A parcel priced from its postcode costs just what it would with the chart's zone typed in. A
     postcode that the chart doesn't cover gets no price from that tariff.
 12. The services' counts and postage add up to the last line's.
+13. The list from `--csv` has just one row of six cells for each parcel in the report, in the same
+    order, whatever is in its id or its reason.
+14. Each parcel has the same service, or the same reasons, in the list as in the report.
 
 ## Other rules
 - Numbers are plain decimals with a point, of any length. A sign, an exponent, a comma or a unit is
@@ -32,11 +35,14 @@
 - A chart ends its tariff, so any other rule below its first line is a mistake, even the size limit.
   Its lengths are whole numbers above 0.
 - Two equally long entries can't overlap even if they give the same zone, or are on the same line.
+- A chart's entry that's longer than every allowed postcode is a mistake at its own line. One that's
+  as long as the longest is fine.
 - Only a plain space and a plain hyphen are dropped from a postcode. A tab, a no-break space or a
   dash inside one gets it refused.
 - A `zone` or `postcode` column that no given tariff needs is ignored, even if there are two of it.
 - Capitals matter in a service's name and in `.tariff`, so `Air` and `air` are two services.
-- A fraction of a cent is printed in full, since only the tariff may round it away.
+- A fraction of a cent is printed in full, in the list too, since only the tariff may round it away.
+- A cell of the list is quoted just when it has a comma or a quote, so not for a byte-order mark.
 - Capitals don't matter in rules, headings, zones or marks, for the letters A to Z. Zones are shown
   in capitals, and compare as words, so 02 isn't 2.
 - A service gives one reason for refusing a parcel, the first of: a mistake in its row, a blank zone
