@@ -111,7 +111,8 @@ zone 5 for 021 150-599 60614
 - A postcode is never padded, so if a spreadsheet turns 02134 into 2134, this chart refuses it. Keep
   that column as text.
 - These are mistakes in the tariff: a zone that the rate table lacks, a backwards or malformed
-  entry, two equally long entries that overlap, and half a chart.
+  entry, an entry that's longer than every allowed postcode, two equally long entries that overlap,
+  and half a chart.
 
 ## Several services
     tmp/main parcels.csv air.tariff ground.tariff rates/post.tariff

@@ -31,6 +31,11 @@ pub spec fn Entry.matches(self, digits: [u8]) -> Bool {
   @low.size <= digits.size and @meets(digits[..@low.size], digits[..@low.size])
 }
 
+// Whether a postcode of one of the lengths has room for the entry's prefixes.
+pub spec fn Entry.fits_in(self, lengths: [Int]) -> Bool {
+  any length in lengths { @low.size <= length }
+}
+
 // `lengths` are those that a postcode may have, and `entries` are in the order written.
 pub type Chart {
   pub readonly lengths: List<Int>,
@@ -46,6 +51,8 @@ pub type Chart {
   claim every one in @entries {
     every other in @entries { one == other or not one.overlaps(other) }
   }
+  // No entry is too long to match a postcode, which would leave its postcodes to a shorter one.
+  claim every entry in @entries { entry.fits_in(@lengths) }
 
 pub Chart is Equal {
   fn equals(self, other: Chart) -> Bool {
@@ -77,14 +84,16 @@ fn Chart.entry_in(self, low: Str, high: Str) -> read Entry? {
   if next.value.low.size == low.size and next.value.low <= high { next.value } else { none }
 }
 
-pub data Overlap { earlier: Entry }
+pub type Misfit = too_long | overlap(earlier: Entry)
 
 pub fn Chart.add(edit self, entry: Entry) {
-  claim succeeds == every earlier in old @entries { not earlier.overlaps(entry) }
+  claim succeeds
+    == (entry.fits_in(@lengths) and every earlier in old @entries { not earlier.overlaps(entry) })
   claim @entries == if succeeds { old @entries + [entry] } else { old @entries }
   claim @lengths == old @lengths
 
-  if @entry_in(entry.low, entry.high) is some(earlier) { fail Overlap { earlier } }
+  if @lengths.all(length => length < entry.low.size) { fail Misfit.too_long }
+  if @entry_in(entry.low, entry.high) is some(earlier) { fail Misfit.overlap(earlier) }
   _ = @by_end.put((entry.low.size, entry.high), entry)
   @entries = proof_only(@entries + [entry])
 }

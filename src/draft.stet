@@ -2,7 +2,7 @@
 //
 // The rules take effect from top to bottom. A line that's placed where it couldn't take effect is
 // an error, so that the file never says one order while the prices follow another.
-import ./chart { Chart, Entry, Overlap }
+import ./chart { Chart, Entry }
 import ./fraction { Fraction, Positive }
 import ./rules {
   Rule, Subject, are_distinct, fits_below, has_divisor, has_limit, names_only, stage_reached,
@@ -251,7 +251,7 @@ fn Draft.add_entries(edit self, entries: [Entry]) {
   claim identical(self, Draft { ..old self, chart: @chart })
   claim succeeds
     == (old @chart is some(before)
-      and entries_fit(entries, @zones.map(zone => zone.name), before.entries))
+      and entries_fit(entries, @zones.map(zone => zone.name), before.lengths, before.entries))
   claim if succeeds and old @chart is some(before) {
     @chart is some(after)
       and after.lengths == before.lengths
@@ -262,8 +262,15 @@ fn Draft.add_entries(edit self, entries: [Entry]) {
     else reject("the chart's entries have to come below a line such as \"postcode digits 5\"")
   for entry in entries {
     reject_unknown_zone(@zones, entry.zone)
-    chart.add(entry) catch Overlap(overlap) {
-      reject("{entry.text()} overlaps {overlap.earlier.text()}, in zone {overlap.earlier.zone}")
+    chart.add(entry) catch misfit {
+      match misfit {
+        :too_long => {
+          lengths = chart.lengths.map(length => "{length}").join(" or ")
+          reject("{entry.text()} is too long for a postcode of {lengths} digits")
+        }
+        :overlap(earlier) =>
+          reject("{entry.text()} overlaps {earlier.text()}, in zone {earlier.zone}")
+      }
     }
   }
 }

@@ -446,6 +446,20 @@ test "entries that overlap stop the run" with scenarios {
   })
 }
 
+const chicago = "id,weight,length,width,height,postcode\nA,3,10,5,4,60614\nB,3,10,5,4,60614-1234\n"
+
+test "an entry that's too long for any postcode stops the run" with scenarios {
+  with_tool(() => {
+    write_file("parcels.csv", chicago)
+    write_file(
+      "ground.tariff",
+      "{flat}\npostcode digits 5\nzone 2 for 606\nzone 5 for 021 606144\n",
+    )
+    expect run_command("parcels.csv ground.tariff")
+      == stopped("ground.tariff, line 9: 606144 is too long for a postcode of 5 digits")
+  })
+}
+
 test "each parcel goes by its cheapest service, and a tie by the first" with scenarios {
   with_tool(() => {
     home = "surcharge Residential: 4.15 if marked residential"

@@ -189,10 +189,13 @@ pub spec fn agree_on_zone(conditions: [Condition]) -> Bool {
   }
 }
 
-// Whether each entry is for one of the zones, and overlaps none that's before it or in `above`.
-pub spec fn entries_fit(entries: [Entry], zones: [Text], above: [Entry]) -> Bool {
+// Whether each entry is for one of the zones, isn't longer than all of the `lengths`, and overlaps
+// none that's before it or in `above`.
+pub spec fn entries_fit(entries: [Entry], zones: [Text], lengths: [Int], above: [Entry]) -> Bool {
   every at, entry in entries {
-    zones.has(entry.zone) and every earlier in above + entries[..at] { not earlier.overlaps(entry) }
+    zones.has(entry.zone)
+      and entry.fits_in(lengths)
+      and every earlier in above + entries[..at] { not earlier.overlaps(entry) }
   }
 }
 
@@ -218,7 +221,7 @@ pub spec fn fits_below(rule: Rule, above: [Rule]) -> Bool {
       and every conditions in cases { agree_on_zone(conditions) }
     :postcode_digits(_) => lengths_in(above) is none
     :entries(entries) =>
-      lengths_in(above) is not none and entries_fit(entries, zones, entries_in(above))
+      lengths_in(above) is some(lengths) and entries_fit(entries, zones, lengths, entries_in(above))
   }
 }
 

@@ -201,6 +201,17 @@ test "equally long entries that overlap are an error, on the later line" {
   expect mistake_in("{charted}zone 2 for 606 606") == "6: 606 overlaps 606, in zone 2"
 }
 
+test "an entry that's longer than every allowed postcode is an error, on its own line" {
+  entry = each("6061412345", "0000000000-0000000009")
+  expect mistake_in("{charted}zone 2 for 606\nzone 3 for 021 {entry}\ntypo")
+    == "7: {entry} is too long for a postcode of 5 or 9 digits"
+}
+
+test "an entry may be as long as the longest postcode, wherever that length is written" {
+  chart = "postcode digits {each("5 9", "9 5", "3 9 5")}\nzone 2 for 606144 606141234 10000-14999"
+  expect mistake_in("{measuring}{rates}{chart}") == ""
+}
+
 test "half a chart, or a second one, is an error" {
   expect mistake_in(charted).starts_with("the postcode chart has no entries.")
   expect mistake_in("{measuring}{rates}zone 2 for 1\npostcode digits 5")
