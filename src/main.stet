@@ -1,16 +1,18 @@
-// postage PARCELS TARIFF...
+// postage [--csv] PARCELS TARIFF...
 //
 // Reads every file in full before it prints, so a mistake in any leaves no partial report.
 import cli
 import io
 import system
 import ./parcel_file { ParcelFileError, Row, read_parcels }
+import ./price_list { write_list }
 import ./report { Report, refused_count, write_report }
 import ./services { Service, are_needs_of, needs_of, service_name }
 import ./tariff_file { TariffError, read_tariff }
 
 // Prints an itemized price for each parcel by its cheapest service, or the reason why it has none.
 data Options {
+  csv: Bool,  // print a list with one line of CSV for each parcel, in place of the report
   // a CSV file of id, weight, length, width, height, zone or postcode, and marks
   parcels: cli.File,
   tariffs: Files,  // each service's pricing rules, one on each line
@@ -91,10 +93,24 @@ fn print_report(services: [Service], rows: [Row]) -> Report {
 
   var report = Report.new(services)
   io.with_stdout(print => { report = write_report(services, rows, print) }) catch e {
-    fail Failure { exit_code: output_lost, message: "the report is incomplete: {e.text()}" }
+    fail incomplete(e)
   }
 
   report
+}
+
+// Returns how many rows were refused.
+fn print_list(services: [Service], rows: [Row]) -> Int {
+  var refused = 0
+  io.with_stdout(print => { refused = write_list(services, rows, print) }) catch e {
+    fail incomplete(e)
+  }
+
+  refused
+}
+
+fn incomplete(cause: io.Error) -> Failure {
+  Failure { exit_code: output_lost, message: "the report is incomplete: {cause.text()}" }
 }
 
 fn run(options: Options) -> u8 {
@@ -121,7 +137,13 @@ fn run(options: Options) -> u8 {
     fail mistake_in(options.parcels, e.line, e.message)
   }
 
-  if print_report(services, rows).refused > 0 { some_refused } else { all_priced }
+  refused = if options.csv {
+    print_list(services, rows)
+  } else {
+    print_report(services, rows).refused
+  }
+
+  if refused > 0 { some_refused } else { all_priced }
 }
 
 fn main() -> u8 {

@@ -187,7 +187,7 @@ test "a file that can't be used stops the run before any price" with scenarios {
 
 test "a reader that goes away ends the tool with 141" with scenarios {
   with_tool(() => {
-    process = start_command("parcels ground")
+    process = start_command("{each("", "--csv ")}parcels ground")
     process.close_output()
     expect process.wait_for_exit(1m) == 141
   })
@@ -455,7 +455,7 @@ test "an entry that's too long for any postcode stops the run" with scenarios {
       "ground.tariff",
       "{flat}\npostcode digits 5\nzone 2 for 606\nzone 5 for 021 606144\n",
     )
-    expect run_command("parcels.csv ground.tariff")
+    expect run_command("{each("", "--csv ")}parcels.csv ground.tariff")
       == stopped("ground.tariff, line 9: 606144 is too long for a postcode of 5 digits")
   })
 }
@@ -730,5 +730,152 @@ test "a service's name can't put a control character in the report" with scenari
     write_file("parcels", "{header}A,3,10,5,4,2\nB,3,10,5,4,9\n")
     report = run_command("parcels a\u{1b} b\u{1b}").stdout
     expect report.count("\u{fffd}") == 6 and not report.contains("\u{1b}")
+  })
+}
+
+const list_header = "id,source,service,zone,postage,reason\n"
+
+// Lists the parcels by one service, which is called ground.
+fn run_list(parcels: Str, tariff: Str = flat) -> CommandResult {
+  write_file("ground.tariff", tariff)
+  write_file("parcels.csv", parcels)
+  run_command("--csv parcels.csv ground.tariff")
+}
+
+test "the list has a line for each parcel, with its price or its reason" with scenarios {
+  with_tool(() => {
+    parcels = "{header}A,3,10,5,4,2\nB,3,20,10,10,5\nC,3,20,50,10,2\nD,3,10,5,4,8\nE,71,10,5,4,2\n"
+    expect run_list(parcels) == CommandResult {
+      exit_code: 1,
+      stdout: """
+        id,source,service,zone,postage,reason
+        A,line 2,ground,2,8.00,
+        B,line 3,ground,5,19.00,
+        C,line 4,,,,"too big: length + girth is 110 (20 x 50 x 10), over the limit of 108"
+        D,line 5,,,,the tariff has no zone 8
+        E,line 6,,,,too heavy: the tariff has no rate for a billable weight of 71
+
+        """,
+    }
+
+    expect run_list(header) == CommandResult { stdout: list_header }
+  })
+}
+
+test "the list has the cheapest service and its zone, or each service's reason" with scenarios {
+  with_tool(() => {
+    write_file("rates/ground.tariff", flat)
+    write_file(
+      "air.tariff",
+      """
+        size limit 108
+        divisor 100
+        zones near far
+        up to 5 9 10
+        up to 20 18 18.50
+        postcode digits 5 9
+        zone near for 100-149
+        zone far for 606
+        """,
+    )
+    write_file(
+      "parcels.csv",
+      """
+        id,weight,length,width,height,zone,postcode
+        A,3,10,5,4,2,10001
+        B,3,10,5,4,5,60614-1234
+        C,12,10,5,4,5,60614
+        D,3,10,5,4,,2134
+        E,x,10,5,4,2,10001
+        F,3,10
+        """,
+    )
+    expect run_command("--csv parcels.csv air.tariff rates/ground.tariff") == CommandResult {
+      exit_code: 1,
+      stdout: """
+        id,source,service,zone,postage,reason
+        A,line 2,ground,2,8.00,
+        B,line 3,air,FAR,10.00,
+        C,line 4,air,FAR,18.50,
+        D,line 5,,,,"air: the tariff has no zone for the postcode ""2134""; ground: the zone is blank"
+        E,line 6,,,,"the weight ""x"" isn't a number such as 12 or 0.5"
+        F,line 7,,,,"the row has 3 cells, but the header has 7"
+
+        """,
+    }
+  })
+}
+
+test "the list's ids and sources are as in the report's headings" with scenarios {
+  with_tool(() => {
+    parcels = """
+      id,weight,length,width,height,zone,address
+      "Lee, A",3,10,5,4,2,
+      "12"" pan",3,10,5,4,5,"1 Main St
+      Springfield"
+
+      id,weight,length,width,height,zone,address
+       007 ,6,10,5,4,2,
+      ,6,10,5,4,5,
+      "two
+      lines",3,10,5,4,2,
+
+      """
+    expect run_list(parcels) == CommandResult {
+      stdout: """
+        id,source,service,zone,postage,reason
+        "Lee, A",line 2,ground,2,8.00,
+        "12"" pan",lines 3-4,ground,5,10.00,
+        007,line 7,ground,2,15.00,
+        ,line 8,ground,5,19.00,
+        two\u{fffd}lines,lines 9-10,ground,2,8.00,
+
+        """,
+    }
+  })
+}
+
+test "the list's postage is the total, with two decimals" with scenarios {
+  with_tool(() => {
+    tariff = """
+      {flat}
+      surcharge Home: 4.15 if marked home
+      surcharge Charter: 945 if marked island
+      surcharge Fuel: 16.25% of total
+      round surcharge up to 0.01
+      round total up to 0.05
+      """
+    parcels = "id,weight,length,width,height,zone,marks\n"
+      + "A,3,10,5,4,5,home\nA,3,10,5,4,2,\nB,30,10,5,4,5,island\n"
+    expect run_list(parcels, tariff) == CommandResult {
+      stdout: list_header
+        + "A,line 2,ground,5,16.45,\nA,line 3,ground,2,9.30,\nB,line 4,ground,5,1162.50,\n",
+    }
+  })
+}
+
+test "the list doesn't round a fraction of a cent that the tariff leaves" with scenarios {
+  with_tool(() => {
+    expect run_list("{header}A,3,10,5,4,2\n", "{flat}\nsurcharge Fuel: 10.05% of total")
+      == CommandResult { stdout: "{list_header}A,line 2,ground,2,8.804,\n" }
+  })
+}
+
+test "an entry as long as the longest postcode gives the list its zone" with scenarios {
+  with_tool(() => {
+    expect run_list(chicago, "{flat}\npostcode digits 9 5\nzone 2 for 606\nzone 5 for 606141234\n")
+      == CommandResult {
+        stdout: "{list_header}A,line 2,ground,2,8.00,\nB,line 3,ground,5,10.00,\n",
+      }
+  })
+}
+
+test "a run that stops prints no list, not even the header" with scenarios {
+  with_tool(() => {
+    expect run_list("{header}A,3,10,5,4,2\nid,length,width,height,weight,zone\nB,10,5,4,30,2\n")
+      == stopped(
+        "parcels.csv, line 3: this looks like a different header. Price each export by itself"
+      )
+    expect run_command("--csv parcels missing") == stopped("missing: no such file or folder")
   })
 }

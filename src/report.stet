@@ -212,7 +212,7 @@ fn Report.count_priced(edit self, winner: Size, postage: Fraction) {
 }
 
 // Stray quotes can join rows, and the last line is the clerk's only sign of that.
-fn lines_text(row: Row) -> Text {
+pub fn lines_text(row: Row) -> Text {
   if row.last_line == row.line { "line {row.line}" } else { "lines {row.line}-{row.last_line}" }
 }
 
@@ -254,7 +254,7 @@ fn Report.summary(self, services: [Service]) -> Text {
   text + "{@all.priced} priced, {@refused} refused. Total postage: {money(@all.postage)}\n"
 }
 
-fn refusal_text(tariff: Tariff, parcel: Parcel, refusal: Refusal) -> Text {
+pub fn refusal_text(tariff: Tariff, parcel: Parcel, refusal: Refusal) -> Text {
   match refusal {
     :blank_zone => "the zone is blank"
     :too_big(size) =>
@@ -334,4 +334,4 @@ fn indented_table(rows: [List<Text>]) -> Text {
 }
 
 // Any fraction of a cent is shown, since only the tariff may round it away.
-fn money(amount: Fraction) -> Text { amount.text(min_places: 2) }
+pub fn money(amount: Fraction) -> Text { amount.text(min_places: 2) }
