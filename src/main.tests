@@ -1,4 +1,5 @@
 // These tests run the real main on a simulated machine.
+import csv
 import server/scenarios { CommandResult, run_command, start_command, write_file }
 
 const ground = """
@@ -877,5 +878,69 @@ test "a run that stops prints no list, not even the header" with scenarios {
         "parcels.csv, line 3: this looks like a different header. Price each export by itself"
       )
     expect run_command("--csv parcels missing") == stopped("missing: no such file or folder")
+  })
+}
+
+table Piece | text: Str {
+  letter    | "é"
+  space     | " "
+  comma     | ","
+  quote     | "\""
+  semicolon | "; "
+  lf        | "\n"
+  cr        | "\r"
+  escape    | "\u{1b}"
+  bom       | "\u{feff}"
+}
+
+// With so few commas, no line of a row can pass for a whole one, which would stop the run.
+type Awkward = List<Piece> where it.size <= 4
+
+fn quoted(pieces: Awkward) -> Text {
+  "\"{pieces.map(piece => piece.text).join("").replace(`"`, `""`)}\""
+}
+
+type AwkwardRow = near | far | weighing(Awkward) | zoned(Awkward) | short
+type AwkwardRows = List<(Awkward, AwkwardRow)> where it.size <= 6
+
+// A parcel's heading, service and reason, from its part of a report of several services.
+fn as_reported(part: Str) -> (Text, Text, Text) {
+  lines = part.split('\n').list()  // `lines` would drop an id's byte-order mark.
+  if lines[1].strip_prefix("  Service ") is some(name) { return (lines[0], name.trim(), "") }
+  reasons = lines[1..].map(line => line.trim_prefix("  REFUSED by ").trim_prefix("  REFUSED: "))
+  (lines[0], "", reasons.join("; "))
+}
+
+fn as_listed(cells: [Text]) -> (Text, Text, Text) {
+  [id, source, service, _, _, reason] = cells else panic("a row of the list has six cells")
+  ("{id} ({source})".trim(), service, reason)
+}
+
+test "the list agrees with the report, whatever is in an id or a reason" (rows: AwkwardRows)
+    with scenarios {
+  with_tool(() => {
+    var parcels = "id,weight,length,width,height,zone,a,b,c,d,e\n"
+    for (id, row) in rows {
+      parcels += match row {
+        :near => "{quoted(id)},3,10,5,4,2,,,,,\n"
+        :far => "{quoted(id)},3,10,5,4,5,,,,,\n"
+        :weighing(weight) => "{quoted(id)},{quoted(weight)},1,1,1,2,,,,,\n"
+        :zoned(zone) => "{quoted(id)},3,10,5,4,{quoted(zone)},,,,,\n"
+        :short => "{quoted(id)},3\n"
+      }
+    }
+
+    write_file("parcels", parcels)
+    write_file("flat", flat)
+    write_file("air,\u{1b}", "size limit 108\ndivisor 100\nzones 2\nup to 70 7")
+    report = run_command("parcels flat air,\u{1b}")
+    list = run_command("--csv parcels flat air,\u{1b}")
+    expect (list.exit_code, list.stderr) == (report.exit_code, "")
+
+    records = csv.rows(list.stdout, ',')
+    parts = report.stdout.split_text("\n\n").list()
+    expect records.size == rows.size + 1
+    expect records[1..].map(cells => as_listed(cells))
+      == parts[..parts.size - 1].map(part => as_reported(part))
   })
 }

@@ -1,6 +1,7 @@
-// Compares the program, from the text of its files to every word of the report, with a model
-// that's written from the spec in whole numbers. The model calls none of the program's code.
+// Compares the program, from the text of its files to every word of the report and the list, with
+// a model that's written from the spec in whole numbers. It calls none of the program's code.
 import ./parcel_file { read_parcels }
+import ./price_list { write_list }
 import ./services { needs_of }
 import ./tariff_file { read_tariff }
 
@@ -319,6 +320,36 @@ fn model_report(offers: [Offer], entries: [Entry]) -> List<Text> {
   lines
 }
 
+// A parcel's service, zone, postage and reason, as they're written in the list.
+fn model_cells(offers: [Offer], shipment: Shipment, entry: Entry) -> Text {
+  if entry is :unweighed(_) { return ",,,the weight is blank" }
+  (sale, _) = model_choice(offers, shipment, entry)
+  if sale is some((winner, total)) {
+    return "{offers[winner].name},{entry.zone()},{dollars(total)},"
+  }
+
+  reasons = offers.map(offer => {
+    service = if offers.size > 1 { "{offer.name}: " } else { "" }
+    "{service}{model_parcel(offer.rules, offer.limit, shipment, entry).lines[0]}"
+  })
+
+  reason = reasons.join("; ")
+  quote = if reason.contains(",") or reason.contains(`"`) { `"` } else { "" }
+  ",,,{quote}{reason.replace(`"`, `""`)}{quote}"
+}
+
+fn model_list(offers: [Offer], entries: [Entry]) -> Text {
+  var text = "id,source,service,zone,postage,reason\n", last_line = 1
+  for at, entry in entries {
+    first_line = last_line + 1
+    last_line = first_line + (entry.shipment()?.note_breaks else 0)
+    shipment = entry.shipment() else continue
+    text += "P{at / 2},{span_text(first_line, last_line)},{model_cells(offers, shipment, entry)}\n"
+  }
+
+  text
+}
+
 fn roundings(what: Str, steps: [Step], places: Int) -> Text {
   steps.map(step => "round {what} up to {decimal(step, places)}\n").join("")
 }
@@ -417,6 +448,10 @@ test "matches a simple model" (rules: Rules, rivals: Rivals, first: Shipment, ot
   // The model leaves out the padding that lines up the columns.
   lines = printed.utf8_lossy().lines().map(line => line.words().list().join(" "))
   expect lines == model_report(offers, entries)
+
+  var listed = List<u8>()
+  _ = write_list(services, rows, part => listed.extend(part))
+  expect listed.utf8_lossy() == model_list(offers, entries)
 }
 
 type FileLine = parcel | ditto | nothing | commas | header

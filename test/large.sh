@@ -13,3 +13,10 @@ code=0
 test "$code" = 1
 test "$(grep -c '(line ' out)" = 100000
 test "$(tail -n 1 out)" = '50000 priced, 50000 refused. Total postage: 1312500.00'
+
+code=0
+"$PROGRAM" --csv parcels "$(dirname "$0")/../examples/ground.tariff" > list || code=$?
+test "$code" = 1
+test "$(grep -c '' list)" = 100001
+test "$(grep -c '^A[0-9]*,line [0-9]*,ground,5,26\.25,$' list)" = 50000
+test "$(grep -c '^B[0-9]*,line [0-9]*,,,,"too big: .*"$' list)" = 50000

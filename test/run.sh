@@ -27,11 +27,16 @@ printf 'id,weight,length,width,height,zone\nA,4,5,5,5,2\n' > parcels
 expect_exit 0 "$PROGRAM" parcels tariff
 expect_text out '1 priced, 0 refused. Total postage: 8.50'
 
+expect_exit 0 "$PROGRAM" --csv parcels tariff
+expect_text out 'A,line 2,tariff,2,8.50,'
+
 expect_exit 2 "$PROGRAM" missing tariff
 expect_text err 'no such file or folder'
 
 if [ -w /dev/full ]; then
   expect_exit 3 sh -c '"$PROGRAM" parcels tariff > /dev/full'
+  expect_text err 'the report is incomplete'
+  expect_exit 3 sh -c '"$PROGRAM" --csv parcels tariff > /dev/full'
   expect_text err 'the report is incomplete'
 fi
 

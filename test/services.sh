@@ -31,3 +31,10 @@ falling: 33335 priced, postage 66670.00
 scattered: 33330 priced, postage 99990.00
 100000 priced, 0 refused. Total postage: 199995.00
 END
+
+# The list's parcels, sorted into a pile for each service, come to the same counts and postage.
+timeout 60 "$PROGRAM" --csv parcels rising.tariff falling.tariff scattered.tariff > list
+awk -F, 'NR > 1 { count[$3]++; postage[$3] += $5 } END {
+  for (name in count) printf "%s: %d priced, postage %.2f\n", name, count[name], postage[name]
+}' list | sort > piles
+head -n 3 summary | sort | diff - piles
