@@ -5,7 +5,7 @@ import cli
 import io
 import system
 import ./parcel_file { ParcelFileError, Row, read_parcels }
-import ./price_list { write_list }
+import ./price_list { header_line, listing_for }
 import ./report { Report, refused_count, write_report }
 import ./services { Service, are_needs_of, needs_of, service_name }
 import ./tariff_file { TariffError, read_tariff }
@@ -101,8 +101,20 @@ fn print_report(services: [Service], rows: [Row]) -> Report {
 
 // Returns how many rows were refused.
 fn print_list(services: [Service], rows: [Row]) -> Int {
+  claim if succeeds { result == refused_count(services, rows) }
+  claim if succeeds {
+    io.printed() == header_line() + rows.flat_map(row => listing_for(services, row).line.bytes)
+  }
+
   var refused = 0
-  io.with_stdout(print => { refused = write_list(services, rows, print) }) catch e {
+  io.with_stdout(print => {
+    print(header_line())
+    for row in rows {
+      listing = listing_for(services, row)
+      if listing.is_refused { refused += 1 }
+      print(listing.line)
+    }
+  }) catch e {
     fail incomplete(e)
   }
 
@@ -115,7 +127,13 @@ fn incomplete(cause: io.Error) -> Failure {
 
 fn run(options: Options) -> u8 {
   // The exit code says that all were priced only if they were.
-  claim if succeeds {
+  claim if succeeds and options.csv {
+    any print_list(services, rows) returned _ {
+      result == if refused_count(services, rows) == 0 { all_priced } else { some_refused }
+    }
+  }
+
+  claim if succeeds and not options.csv {
     any print_report(services, rows) returned _ {
       result == if refused_count(services, rows) == 0 { all_priced } else { some_refused }
     }
@@ -123,6 +141,11 @@ fn run(options: Options) -> u8 {
 
   // The report is of the services and all of the rows that were read.
   claim before print_report(services, rows) {
+    (last read_services returned read and identical(read, services)) and read_parcels returned rows
+  }
+
+  // So is the list.
+  claim before print_list(services, rows) {
     (last read_services returned read and identical(read, services)) and read_parcels returned rows
   }
 

@@ -67,7 +67,7 @@ pub fn Report.new(services: [Service]) -> Report {
 
 // What the row's parcel costs, or none if it gets no price. Given `winner`, it's also none unless
 // the parcel goes by the service at that position.
-spec fn postage_for(services: [Service], row: Row, winner: Int?) -> Fraction? {
+pub spec fn postage_for(services: [Service], row: Row, winner: Int?) -> Fraction? {
   :parcel(parcel) = row.contents else return none
   choice = choose(services, parcel)
   won = try choice.winner
@@ -177,6 +177,11 @@ fn Report.add(edit self, services: [Service], row: Row) -> Text {
   claim @all.priced + @refused == old @all.priced + old @refused + 1
   claim @adds_to(old self, services, row)
 
+  // What's shown is the choice that's counted, and that the list goes by.
+  claim before choice_text(_, parcel, choice) {
+    row.contents == :parcel(parcel) and choice == choose(services, parcel)
+  }
+
   body = match row.contents {
     :unreadable(reason) => {
       @refused += 1
@@ -218,6 +223,26 @@ pub fn lines_text(row: Row) -> Text {
 
 // The winner's price, if there is one, and then a line for each other service.
 fn choice_text(services: [Service], parcel: Parcel, choice: Choice) -> Text {
+  // The service that's named with the price is the winner.
+  claim before working(service, _, _, _) {
+    choice.winner is some(won) and won < services.size and service.name == services[won].name
+  }
+
+  // With no winner, each service's own reason is worded, in order.
+  claim before refusal_text(tariff, refused, refusal) {
+    at = refusal_text.calls.size
+    if choice.winner is none and every outcome in choice.outcomes { outcome is :refused(_) } {
+      at < services.size
+        and identical(tariff, services[at].tariff)
+        and refused == parcel
+        and choice.outcomes.get(at) == some(:refused(refusal))
+    }
+  }
+
+  claim if choice.winner is none and every outcome in choice.outcomes { outcome is :refused(_) } {
+    refusal_text.calls.size == services.size
+  }
+
   is_compared = services.size > 1
   var text = ""
   if choice.winner is some(winner) {
