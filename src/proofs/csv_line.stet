@@ -78,6 +78,8 @@ proof fn doubled_quotes_read_back(from: Reading, text: [u8]) {
     plain_text_reads_back(from, text[..at])
     reads_in_turn(from, text[..at], "\"\"")
     doubled_quotes_read_back(from.after(text[..at] + "\"\""), text[at + 1..])
+
+    // The text up to the first doubled quote reads back, and so does the rest, so all of it does.
     reads_in_turn(from, text[..at] + "\"\"", text[at + 1..].replace("\"", "\"\""))
   } else {
     plain_text_reads_back(from, text)
