@@ -27,7 +27,8 @@ A-101 (line 3)
 1 priced, 1 refused. Total postage: 26.25
 ```
 
-`->` shows a rounding, and `...` marks decimals that never end.
+`->` shows a rounding, and `...` marks decimals that never end. For one line for each parcel in
+place of this report, add [`--csv`](#the-list).
 
 It exits with 0 if every parcel was priced, 1 if any was refused, 2 if the arguments or a file can't
 be used (then nothing is priced), and 3 if the report couldn't be written. A closed pipe, as with
@@ -153,6 +154,30 @@ last line and the exit code count each parcel once.
 **A service refuses any mark that its tariff doesn't mention.** If it delivers to homes at no extra
 cost, keep it in the running with `surcharge Residential: 0 if marked residential`.
 
+## The list
+    tmp/main --csv parcels.csv air.tariff ground.tariff
+
+This prints a header, and then one line of CSV for each parcel, in the file's order, with no
+summary. The exit codes and the messages are the same, and a run that stops prints no list at all.
+
+```text
+id,source,service,zone,postage,reason
+"Lee, A",line 2,ground,2,8.00,
+B,lines 3-4,,,,air: the tariff has no zone 8; ground: the tariff has no zone 8
+```
+
+- `id` and `source` are as in the report's heading. As there, a line break or another control
+  character in any cell is shown as `�`.
+- A priced parcel has the service that it goes by, even if there's only one, and that service's zone
+  and total. A refused one has its reason instead, or each service's in order.
+- `postage` has two decimals, **unless the tariff leaves a fraction of a cent.** That's shown in
+  full, as `8.804`, since only the tariff may round. To rule it out, put `round total up to 0.01`
+  below the tariff's last surcharge.
+- A cell is quoted just when it has a comma or a quote, and its quotes are doubled. Lines end with
+  LF.
+- Nothing is added for a spreadsheet, which may turn the id 007 into 7, or run one that starts with
+  `=` as a formula. Import that column as text.
+
 ## What's proved, and what's only tested
 **Reading.** Proved, for the text of any file that's accepted:
 - A number is read with its exact value, and only a plain decimal is taken for one.
@@ -161,8 +186,8 @@ cost, keep it in the running with `surcharge Residential: 0 if marked residentia
   gets its own column of rates.
 - Once a line has been read, it's refused exactly when it's out of order, repeats the limit, the
   divisor, a zone or the line of postcode digits, doesn't fit the rate table, asks for two zones at
-  once, or has an entry that overlaps an equally long one before it. A threshold that no parcel can
-  reach is accepted.
+  once, or has an entry that's longer than every allowed postcode or overlaps an equally long one
+  before it. A threshold that no parcel can reach is accepted.
 - A chart has just the lengths and the entries that were written. Half a chart, or a backwards or
   malformed entry, is never accepted.
 - The first row that isn't empty is the header. Each later one is kept, in order, unless it repeats
@@ -211,6 +236,15 @@ cost, keep it in the running with `surcharge Residential: 0 if marked residentia
   the last line's.
 - A number is written with its exact value, unless it ends with `...`.
 
+**Listing.** Proved, for any services and rows:
+- A list that's printed in full is the header, and then one line for each row, in order. That line
+  reads back as just its six cells, whatever is in them, with control characters replaced.
+- A parcel is listed as priced just when the report counts it as priced, so the choice between exit
+  codes 0 and 1 is the same. Its service is the one that the report counts it under, and its zone
+  and postage are that service's.
+- A refused row has its own mistake, or else the reason that each service would give alone, in
+  order. The report words the same reasons by the same code. That it prints them is only tested.
+
 **Where the proofs stop.** They're about runs that finish, and don't rule out a crash, such as from
 running out of memory. They rely on the claims of Stet's libraries for big numbers, text and CSV,
 which decide where a row ends. These are only tested:
@@ -224,13 +258,16 @@ which decide where a row ends. These are only tested:
 - The wording of messages, the line numbers in them, and the exit codes as the shell sees them.
 - The report's text: that each row's part is printed, that each figure is beside the right label or
   service, and that `...` is only for decimals that never end.
+- The list's headings, that each value is in the right column, and that postage has two decimals.
 
 One test generates up to three tariffs, with and without a chart, and a file of up to six rows, and
-compares every word of the report with a separate model. It has each kind of rounding, fee and
-condition, `and` and `or`, and parcels that are too big or too heavy, or have a blank weight or
-zone, or an unknown zone, postcode or mark. Its files have notes that span lines, and repeats of the
-header. Its chart is always the same, so another test compares generated charts with a list of every
-prefix.
+compares every word of the report and the list with a separate model. It has each kind of rounding,
+fee and condition, `and` and `or`, and parcels that are too big or too heavy, or have a blank weight
+or zone, or an unknown zone, postcode or mark. Its files have notes that span lines, and repeats of
+the header. Its chart is always the same, so another test compares generated charts with a list of
+every prefix. A third puts commas, quotes and line breaks in ids and reasons, and compares the list
+with the report.
 
-A million parcels by one tariff took about 12 seconds and 720 MB. 100,000 by three tariffs, each
-with 20,000 entries, as in test/services.sh, took about 1.5 seconds and 85 MB.
+A million parcels by one tariff took about 10 seconds and 660 MB, or 6 seconds with `--csv`. 100,000
+by three tariffs, each with 20,000 entries, as in test/services.sh, took about 1.5 seconds and
+85 MB.
