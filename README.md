@@ -184,41 +184,42 @@ B,lines 3-4,,,,air: the tariff has no zone 8; ground: the tariff has no zone 8
 - Each tariff line is read as what its words say, and lands in its place, in the order written. The
   size limit and the divisor see just the roundings of the sides that are above them, and each zone
   gets its own column of rates.
-- Once a line has been read, it's refused exactly when it's out of order, repeats the limit, the
-  divisor, a zone or the line of postcode digits, doesn't fit the rate table, asks for two zones at
-  once, or has an entry that's longer than every allowed postcode or overlaps an equally long one
-  before it. A threshold that no parcel can reach is accepted.
+- Once a tariff line's words have been understood, it's a mistake exactly when it:
+  - is out of order, or doesn't fit the rate table
+  - repeats the limit, the divisor, a zone or the line of postcode digits
+  - asks for two zones at once (but an `over N` that no parcel can reach is accepted)
+  - has an entry that's longer than every allowed postcode, or overlaps an equally long one.
 - A chart has just the lengths and the entries that were written. Half a chart, or a backwards or
   malformed entry, is never accepted.
-- The first row that isn't empty is the header. Each later one is kept, in order, unless it repeats
-  the header. It becomes a parcel with just what's in its columns, unless it has the wrong number of
-  cells, or a weight or a side that isn't a number above 0.
+- In the parcels, the first row that isn't empty is the header. Each later one is kept, in order,
+  unless it repeats the header. It becomes a parcel with just what's in its columns, unless it has
+  the wrong number of cells, or a weight or a side that isn't a number above 0.
 - The postcode column is required if some tariff has a chart, the zone column if some tariff has
   none, and the marks column if a surcharge asks about a mark.
 - A row's last line is as far below its first as there are line breaks in its cells.
-- No row below the header has three or more different headings, unless it's a repeat.
-- Before the rows are read, nothing is done to the text but taking byte-order marks off the starts
-  of lines. Which lines lose one is only tested.
+- No parcel is read from below a different header that has three or more of the eight headings.
+- The only change to the text before it's read is that some lines lose a leading byte-order mark.
+  Which lines do is only tested.
 
 **Pricing.** Proved, for any tariff and parcel:
 - Rounding lands on a step, never goes down, and adds less than one step. A value that's already on
   a step stays there. Several steps are taken in their order.
 - Length plus girth is a longest side plus twice the sum of the other two, whichever was typed
   first. A parcel is refused as too big exactly when that's over the limit, after the roundings that
-  the limit sees, unless it's refused first for a blank zone. No rounding lets through a parcel
-  that's over it as typed.
+  are written above the limit, unless it's refused first for a blank zone. No rounding lets through
+  a parcel that's over it as typed.
 - The billable weight is the greater of the actual and the dimensional weight, with each rounding in
-  its place, and is never below what the parcel weighs. The sizes and weights that are kept for the
-  working are right, before and after their roundings.
+  its place, and is never below what the parcel weighs. Each size and weight on the way to it is
+  worked out correctly, before and after its roundings.
 - A chart gives a zone exactly when the postcode, without its spaces and hyphens, is digits of an
   allowed length and matches an entry. It's the zone of the longest entry that matches.
 - A parcel that's priced from its postcode costs just what it would with the chart's zone typed in.
   A postcode that the chart doesn't cover gets no price from that tariff.
 - A tariff with a chart ignores the typed zone, and one without ignores the postcode.
 - The base rate is from the first band in the parcel's zone that's heavy enough.
-- A parcel has no price if any of its marks is one that no surcharge asks about. One that fits is
-  refused only for that, for a blank zone when there's no chart, for a postcode that the chart
-  doesn't cover, or for a zone or a weight that the table lacks.
+- A parcel has no price if any of its marks is one that no surcharge asks about.
+- A parcel that isn't too big is refused only for such a mark, a blank zone when there's no chart, a
+  postcode that the chart doesn't cover, or a zone or a weight that the table lacks.
 - A surcharge is charged, once, exactly when its condition is met by the parcel's marks, zone, and
   rounded sides and weights.
 - The total is the base rate with the surcharges and roundings taken in order. Each has an item with
@@ -234,31 +235,33 @@ B,lines 3-4,,,,air: the tariff has no zone 8; ground: the tariff has no zone 8
   The choice between exit codes 0 and 1 goes by whether any row was refused.
 - Each service's count and postage are those of just the parcels that go by it, and they add up to
   the last line's.
-- A number is written with its exact value, unless it ends with `...`.
+- The routine that writes numbers gives the exact value, or else ends it with `...`. That the report
+  and the list pass each figure to it unchanged is only tested.
 
 **Listing.** Proved, for any services and rows:
 - A list that's printed in full is the header, and then one line for each row, in order. That line
-  reads back as just its six cells, whatever is in them, with control characters replaced.
-- A parcel is listed as priced just when the report counts it as priced, so the choice between exit
-  codes 0 and 1 is the same. Its service is the one that the report counts it under, and its zone
-  and postage are that service's.
-- A refused row has its own mistake, or else the reason that each service would give alone, in
-  order. The report words the same reasons by the same code. That it prints them is only tested.
+  reads back as just six cells, whatever is in them, with control characters replaced.
+- The list and the report count the same parcels as priced, so they choose alike between exit codes
+  0 and 1.
+- For a priced parcel, the list picks the same service as the report, with its zone and total.
+- For a refused one, it picks the row's own mistake, or else the reason that each service would give
+  alone, in order. The report picks the same reason for each service.
 
 **Where the proofs stop.** They're about runs that finish, and don't rule out a crash, such as from
 running out of memory. They rely on the claims of Stet's libraries for big numbers, text and CSV,
 which decide where a row ends. These are only tested:
+- **What the report and the list show.** The proofs cover how prices, services and reasons are
+  worked out, but not that each id, line number, price and reason is then printed unchanged, beside
+  the right label or in the right column. Nor do they cover the list's headings, its two decimals,
+  that the report prints every parcel, or that `...` is only for decimals that never end.
 - Opening and decoding the files, and that a well-formed tariff line, header or CSV is accepted.
 - That each service is given its own file's name and text.
 - That a repeat of the header, or a row with only one or two headings, doesn't stop the run.
 - That stray quotes can't join two full rows into one, and that an odd line break can't hide a rule
-  in a comment.
+  in a comment. The rare line break U+0085 is an exception, and does hide one.
 - The line on which a row starts, and so that each line of the file is a header, an empty row, or in
   just one row's heading.
-- The wording of messages, the line numbers in them, and the exit codes as the shell sees them.
-- The report's text: that each row's part is printed, that each figure is beside the right label or
-  service, and that `...` is only for decimals that never end.
-- The list's headings, that each value is in the right column, and that postage has two decimals.
+- The wording of reasons and messages, the numbers in them, and the exit codes that the shell sees.
 
 One test generates up to three tariffs, with and without a chart, and a file of up to six rows, and
 compares every word of the report and the list with a separate model. It has each kind of rounding,
