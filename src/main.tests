@@ -944,3 +944,30 @@ test "the list agrees with the report, whatever is in an id or a reason" (rows: 
       == parts[..parts.size - 1].map(part => as_reported(part))
   })
 }
+
+// The next rule is on line 6.
+const two_bands = "size limit 108\ndivisor 100\nzones 2 5\nup to 5 8 10\nup to 50 40 50\n"
+const marks_header = "id,weight,length,width,height,zone,marks\n"
+
+test "a stray character in a tariff's mark stops the run, and drops no surcharge" with scenarios {
+  (ending, message) = each(
+    ("\u{a0}", "a mark has U+00A0 in it, which can't be seen. Type the line again"),
+    ("\u{200b}", "a mark has U+200B in it, which can't be seen. Type the line again"),
+    (", or zone 5", `the mark "residential," can't have a comma in it`),
+  )
+
+  with_tool(() => {
+    tariff = "{two_bands}surcharge Residential: 4 if marked residential\n"
+      + "surcharge Peak: 6 if marked residential{ending}\n"
+    list = run_list("{marks_header}A,3,10,5,4,2,residential\n", tariff)
+    expect list == stopped("ground.tariff, line 7: {message}")
+    expect run_command("parcels.csv ground.tariff") == list
+  })
+}
+
+test "a comma between a tariff's zones stops the run" with scenarios {
+  with_tool(() => {
+    expect run_list("{header}A,3,10,5,4,2\n", two_bands.replace("zones 2 5", "zones 2, 5"))
+      == stopped(`ground.tariff, line 3: the zone "2," can't have a comma in it`)
+  })
+}
