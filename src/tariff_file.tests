@@ -232,3 +232,70 @@ test "no other rule can follow the chart" {
   expect mistake_in("{rates}surcharge Fuel: 5\npostcode digits 5\nzone 2 for 1\n{rule}")
     == "6: this line has to come above the postcode chart"
 }
+
+// A tariff for each place where a mark or a zone is written, with the word on its last line.
+fn tariffs_naming(word: Str) -> List<Text> {
+  [
+    "{measuring}zones 2 {word} 3",
+    "{measuring}{rates}surcharge Far: 5 if marked {word}",
+    "{measuring}{rates}surcharge Far: 5 if zone 2 and marked {word} or zone 3",
+    "{measuring}{rates}surcharge Far: 5 if marked far or zone {word}# by sea",
+    "{charted}zone {word} for 606",
+  ]
+}
+
+// The characters that README.md says can't be seen.
+fn unseen_codes() -> Set<Int> {
+  var ends: List<Int> = [
+    0x2800, 0x2800, 0x303f, 0x303f, 0xfff9, 0xfffc, 0x13430, 0x13442, 0x16fe4, 0x16fe4, 0x1d159,
+    0x1d159,
+  ]
+  for property in ["Cc", "White_Space", "Default_Ignorable_Code_Point"] {
+    ends.append(unicode.property_ranges(property) else panic("Unicode has this property"))
+  }
+
+  var codes = Set<Int>()
+  for range in ends.chunks(2) {
+    for code in range[0]..=range[1] { codes.add(code) }
+  }
+
+  codes
+}
+
+test "every unseen character is a mistake in a mark or a zone, and is named by its code" {
+  for code in unseen_codes() {
+    char = Char(u32(code))
+    if "{char}".trim().is_empty() { continue }  // These end a word, so they're never in one.
+    for word in ["{char}ab", "a{char}b", "ab{char}"] {
+      for tariff in tariffs_naming(word) {
+        mistake = mistake_in(tariff)
+        expect mistake.starts_with("{tariff.lines().size}: ")
+        expect mistake.contains("U+{code.hex(4).upper_ascii()}")
+      }
+    }
+  }
+}
+
+test "a comma is a mistake anywhere in a mark or a zone" {
+  for tariff in tariffs_naming(each(",", ",a", "a,b", "a,")) {
+    expect mistake_in(tariff).starts_with("{tariff.lines().size}: ")
+    expect mistake_in(tariff).ends_with("can't have a comma in it")
+  }
+}
+
+test "any other character may be in a mark or a zone" {
+  unseen = unseen_codes()
+  for code in 0..0x3200 {
+    char = Char(u32(code))
+    if unseen.has(code) or char is ',' | '#' { continue }
+    word = "île{char}"
+    expect mistake_in("""
+      {measuring}zones {word}
+      up to 5 9
+      surcharge Far: 5 if marked {word} and zone {word}
+      postcode digits 5
+      zone {word} for 606
+      """)
+      == ""
+  }
+}

@@ -2,6 +2,7 @@
 // way from the code that reads them. All words are in lower case.
 import ./chart { Entry, are_digits }
 import ./fraction { Fraction }
+import ./legible { is_legible }
 import ./rules { Rule, Subject }
 import ./tariff { Condition, Fee, Measure, is_zone_name }
 
@@ -41,10 +42,12 @@ pub spec fn say_fee(words: [[u8]], fee: Fee) -> Bool {
   }
 }
 
+pub spec fn says_zone(word: [u8], zone: [u8]) -> Bool { is_legible(word) and is_zone_name(zone, word) }
+
 pub spec fn say_condition(words: [[u8]], condition: Condition) -> Bool {
   match condition {
-    :marked(mark) => words == ["marked", mark]
-    :in_zone(zone) => words is ["zone", name] and is_zone_name(zone, name)
+    :marked(mark) => words == ["marked", mark] and is_legible(mark)
+    :in_zone(zone) => words is ["zone", name] and says_zone(name, zone)
     :over(measure, threshold) => say(words, measure_words(measure) + ["over"], threshold)
   }
 }
@@ -84,7 +87,7 @@ pub spec fn says_length(word: [u8], length: Int) -> Bool {
 }
 
 pub spec fn says_entry(word: [u8], zone: [u8], entry: Entry) -> Bool {
-  is_zone_name(entry.zone, zone)
+  says_zone(zone, entry.zone)
     and are_digits(entry.low)
     and are_digits(entry.high)
     and (word == entry.low.bytes + ['-'] + entry.high.bytes or word == entry.low == entry.high)
@@ -101,7 +104,7 @@ pub spec fn says(line: [u8], rule: Rule) -> Bool {
     :divisor(divisor) => say(words, ["divisor"], divisor)
     :zones(names) => words.size == 1 + names.size
       and words[0] == "zones"
-      and every at in 0..names.size { is_zone_name(names[at], words[1 + at]) }
+      and every at in 0..names.size { says_zone(words[1 + at], names[at]) }
     :band(up_to, rates) => words.size == 3 + rates.size
       and say(words[..3], ["up", "to"], up_to)
       and every at in 0..rates.size { rates[at].is_written(words[3 + at]) }
