@@ -26,6 +26,7 @@
 13. The list from `--csv` has just one row of six cells for each parcel in the report, in the same
     order, whatever is in its id or its reason.
 14. Each parcel has the same service, or the same reasons, in the list as in the report.
+15. A character that I can't see in a tariff's mark or zone never quietly changes a price.
 
 ## Other rules
 - Numbers are plain decimals with a point, of any length. A sign, an exponent, a comma or a unit is

@@ -92,6 +92,17 @@ different zones need `or`, since no parcel is in both:
 surcharge Remote home: 6 if marked residential and zone 8 or marked island
 ```
 
+A mark or a zone is a mistake if it has a comma in it, or a character that can't be seen, which the
+message names by its code, as `U+00A0`. Letters such as those of `île` are fine, and comments and
+surcharges' names may hold commas and no-break spaces. The unseen characters are:
+- control characters: U+0000 to U+001F, and U+007F to U+009F
+- spaces of any kind (Unicode's White_Space), such as the no-break space. A plain space or a tab
+  just ends the word
+- those that Unicode says to show as nothing (Default_Ignorable_Code_Point), such as the zero-width
+  space and joiners, the soft hyphen, direction marks, variation selectors and the byte-order mark
+- a few other blanks and layout controls: U+2800, U+303F, U+FFF9 to U+FFFC, U+13430 to U+13442,
+  U+16FE4 and U+1D159.
+
 ## Zones from postcodes
 A tariff may end with a chart: a line of the lengths that a postcode may have, and then one or more
 lines of entries.
@@ -184,6 +195,7 @@ B,lines 3-4,,,,air: the tariff has no zone 8; ground: the tariff has no zone 8
 - Each tariff line is read as what its words say, and lands in its place, in the order written. The
   size limit and the divisor see just the roundings of the sides that are above them, and each zone
   gets its own column of rates.
+- No mark or zone in a tariff has a comma or one of the unseen characters in it.
 - Once a tariff line's words have been understood, it's a mistake exactly when it:
   - is out of order, or doesn't fit the rate table
   - repeats the limit, the divisor, a zone or the line of postcode digits

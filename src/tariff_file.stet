@@ -2,11 +2,12 @@
 import ./chart { Entry, is_digits }
 import ./draft { Draft }
 import ./fraction { Fraction, Positive }
+import ./legible { code_of, reject_illegible, reject_unseen }
 import ./rules { Mistake, Rule, Subject, are_in_order, follows, has_half_a_chart, reject }
 import ./tariff { Basis, Condition, Fee, Tariff, zone_name }
 import ./wording {
   parts_between, say_all, say_cases, say_condition, say_fee, says, says_entry, says_length,
-  says_surcharge,
+  says_surcharge, says_zone,
 }
 
 // `line` is none if the mistake is something that the file lacks.
@@ -57,14 +58,28 @@ fn read_rule(line: Str) -> Rule {
       :round(read_subject(words[1..words.size - 3]), read_positive(step))
     ["size", "limit", limit] => :size_limit(read_positive(limit))
     ["divisor", divisor] => :divisor(read_positive(divisor))
-    ["zones", _, ..] => :zones(words[1..].map(name => zone_name(name)))
+    ["zones", _, ..] => :zones(words[1..].map(name => read_zone(name)))
     ["up", "to", weight, ..] =>
       :band(read_positive(weight), words[3..].map(rate => read_number(rate)))
     ["surcharge", ..] => read_surcharge(rule.trim()["surcharge".size..])
     ["postcode", "digits", _, ..] => :postcode_digits(words[2..].map(word => read_length(word)))
     ["zone", zone, "for", _, ..] => :entries(words[3..].map(word => read_entry(word, zone)))
-    else => reject("\"{rule.trim()}\" isn't a rule. The rules are: {rule_forms}")
+    else => reject_unknown("rule", rule.trim(), rule_forms)
   }
+}
+
+// An unseen character can join a mark or a zone to the next word, in text that looks right.
+fn reject_unknown(kind: Str, text: Str, forms: Str) -> never {
+  verdict = "\"{text}\" isn't a {kind}."
+  for word in text.words() { reject_unseen("{verdict} It", word) }
+  reject("{verdict} The {kind}s are: {forms}")
+}
+
+fn read_zone(word: Str) -> Text {
+  claim if succeeds { says_zone(word, result) }
+
+  reject_illegible("zone", word)
+  zone_name(word)
 }
 
 // What follows one of these looks like a line of its own, but would be lost in a comment. U+0085
@@ -74,8 +89,11 @@ fn reject_stray_breaks(line: Str) {
     reject("a CR isn't followed by an LF. Save the file with LF or CR LF line endings")
   }
 
-  if line.char_list().any(char => char is '\u{b}' | '\u{c}' | '\u{2028}' | '\u{2029}') {
-    reject("there's a soft line break or a page break in this line. Use a plain line break")
+  for char in line.chars {
+    if char is '\u{b}' | '\u{c}' | '\u{2028}' | '\u{2029}' {
+      advice = "Use a plain line break in place of {code_of(char)}"
+      reject("there's a soft line break or a page break in this line. {advice}")
+    }
   }
 }
 
@@ -153,13 +171,16 @@ fn read_condition(words: [Str]) -> Condition {
   claim if succeeds { say_condition(words, result) }
 
   match words {
-    ["marked", mark] => :marked(mark)
-    ["zone", name] => :in_zone(zone_name(name))
+    ["marked", mark] => {
+      reject_illegible("mark", mark)
+      :marked(mark)
+    }
+    ["zone", name] => :in_zone(read_zone(name))
     ["length", "over", limit] => :over(:length, read_number(limit))
     ["length", "plus", "girth", "over", limit] => :over(:length_plus_girth, read_number(limit))
     ["actual", "weight", "over", limit] => :over(:actual_weight, read_number(limit))
     ["billable", "weight", "over", limit] => :over(:billable_weight, read_number(limit))
-    else => reject("\"{words.join(" ")}\" isn't a condition. The conditions are: {condition_forms}")
+    else => reject_unknown("condition", words.join(" "), condition_forms)
   }
 }
 
@@ -200,7 +221,7 @@ fn read_entry(word: Str, zone: Str) -> Entry {
 
   if low.size != high.size { reject("the two ends of {word} have to be equally long") }
   if high < low { reject("the range {word} is backwards") }
-  Entry { low, high, zone: zone_name(zone) }
+  Entry { low, high, zone: read_zone(zone) }
 }
 
 fn read_number(word: Str) -> Fraction {

@@ -299,3 +299,13 @@ test "any other character may be in a mark or a zone" {
       == ""
   }
 }
+
+test "an unseen character that joins a mark or a zone to another word is named too" {
+  line = each(
+    "surcharge Far: 5 if marked island\u{a0}or zone 3",
+    "surcharge Far: 5 if marked\u{a0}island",
+    "surcharge Far: 5 if zone 3 \u{a0}",
+    "zone\t2\u{a0}for 606",
+  )
+  expect mistake_in(line).starts_with("1: ") and mistake_in(line).contains("It has U+00A0 in it")
+}

@@ -42,7 +42,9 @@ pub spec fn say_fee(words: [[u8]], fee: Fee) -> Bool {
   }
 }
 
-pub spec fn says_zone(word: [u8], zone: [u8]) -> Bool { is_legible(word) and is_zone_name(zone, word) }
+pub spec fn says_zone(word: [u8], zone: [u8]) -> Bool {
+  is_legible(word) and is_zone_name(zone, word)
+}
 
 pub spec fn say_condition(words: [[u8]], condition: Condition) -> Bool {
   match condition {
