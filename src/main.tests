@@ -971,3 +971,33 @@ test "a comma between a tariff's zones stops the run" with scenarios {
       == stopped(`ground.tariff, line 3: the zone "2," can't have a comma in it`)
   })
 }
+
+test "a surcharge that's written twice stops the run, and isn't charged twice" with scenarios {
+  with_tool(() => {
+    tariff = """
+      {two_bands}surcharge Fuel: 10% of total
+      round surcharge up to 0.01
+      surcharge Pickup: 1
+      surcharge  FUEL : 12% of total
+      """
+    expect run_list("{header}A,3,10,5,4,2\n", tariff) == stopped(
+      `ground.tariff, line 9: there's already a surcharge called "FUEL" for the same parcels`
+    )
+  })
+}
+
+test "one name may have two conditions, and a name or a comment any commas" with scenarios {
+  with_tool(() => {
+    tariff = """
+      {two_bands}# pasted,\u{a0}from the carrier's page
+      surcharge Remote,\u{a0}by sea: 6 if marked île
+      surcharge Handling: 2 if zone 5
+      surcharge Handling: 3 if actual weight over 4
+      """
+    parcels = "{marks_header}A,3,10,5,4,2,île\nB,3,10,5,4,5,\nC,4.5,10,5,4,5,île\n"
+    expect run_list(parcels, tariff) == CommandResult {
+      stdout: list_header
+        + "A,line 2,ground,2,14.00,\nB,line 3,ground,5,12.00,\nC,line 4,ground,5,21.00,\n",
+    }
+  })
+}
