@@ -1,6 +1,7 @@
 // What each line of a tariff file says, and what a tariff has to hold to follow those lines.
 import ./chart { Chart, Entry }
 import ./fraction { Fraction, Positive }
+import ./repeats { Identity }
 import ./tariff { Adjustment, Band, Condition, Fee, Tariff, Zone }
 
 pub type Rule =
@@ -87,6 +88,13 @@ pub spec fn written_out(adjustments: [Adjustment]) -> [Rule] {
       + [Rule.surcharge(surcharge.name, surcharge.fee, surcharge.cases)]
       + surcharge.steps.map(step => Rule.round(:surcharge, step))
   }
+}
+
+// The name and the condition of each surcharge, from top to bottom.
+pub spec fn identities_in(rules: [Rule]) -> [Identity] {
+  last = rules.last() else return []
+  earlier = identities_in(rules[..rules.size - 1])
+  if last is :surcharge(name, _, cases) { earlier + [Identity { name, cases }] } else { earlier }
 }
 
 // The lengths that a postcode may have, or none if the lines don't start a chart.
@@ -217,8 +225,9 @@ pub spec fn fits_below(rule: Rule, above: [Rule]) -> Bool {
       and if bands_in(above, 0).last() is some(lighter) {
         not up_to.value().at_most(lighter.up_to.value())
       }
-    :surcharge(_, _, cases) => names_only(cases, zones)
-      and every conditions in cases { agree_on_zone(conditions) }
+    :surcharge(name, _, cases) => names_only(cases, zones)
+      and (every conditions in cases { agree_on_zone(conditions) })
+      and every earlier in identities_in(above) { not Identity { name, cases }.repeats(earlier) }
     :postcode_digits(_) => lengths_in(above) is none
     :entries(entries) =>
       lengths_in(above) is some(lengths) and entries_fit(entries, zones, lengths, entries_in(above))

@@ -3,6 +3,7 @@ import ./chart { Entry, is_digits }
 import ./draft { Draft }
 import ./fraction { Fraction, Positive }
 import ./legible { code_of, reject_illegible, reject_unseen }
+import ./repeats { has_no_repeat, identities_of }
 import ./rules { Mistake, Rule, Subject, are_in_order, follows, has_half_a_chart, reject }
 import ./tariff { Basis, Condition, Fee, Tariff, zone_name }
 import ./wording {
@@ -28,6 +29,9 @@ pub fn read_tariff(text: Str) -> Tariff {
         and not has_half_a_chart(rules)
     }
   }
+
+  // No two surcharges have the same name and condition.
+  claim if succeeds { has_no_repeat(identities_of(result.adjustments)) }
 
   var draft = Draft.new()
   lines = text.trim_prefix("\u{feff}").lines()
