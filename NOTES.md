@@ -27,6 +27,7 @@
     order, whatever is in its id or its reason.
 14. Each parcel has the same service, or the same reasons, in the list as in the report.
 15. A character that I can't see in a tariff's mark or zone never quietly changes a price.
+16. No accepted tariff has two surcharges with the same name and condition.
 
 ## Other rules
 - Numbers are plain decimals with a point, of any length. A sign, an exponent, a comma or a unit is

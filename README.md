@@ -92,6 +92,11 @@ different zones need `or`, since no parcel is in both:
 surcharge Remote home: 6 if marked residential and zone 8 or marked island
 ```
 
+A surcharge is a mistake if an earlier one has the same name and the same condition, or both have
+none, whatever their fees. Capitals (A to Z) and extra spaces don't count, and 4 is the same as 4.0.
+One name may have different conditions. **They're compared only in the order written,** so
+`zone 2 or zone 5` differs from `zone 5 or zone 2`, and both would be charged.
+
 A mark or a zone is a mistake if it has a comma in it, or a character that can't be seen, which the
 message names by its code, as `U+00A0`. Letters such as those of `île` are fine, and comments and
 surcharges' names may hold commas and no-break spaces. The unseen characters are:
@@ -199,8 +204,10 @@ B,lines 3-4,,,,air: the tariff has no zone 8; ground: the tariff has no zone 8
 - Once a tariff line's words have been understood, it's a mistake exactly when it:
   - is out of order, or doesn't fit the rate table
   - repeats the limit, the divisor, a zone or the line of postcode digits
+  - repeats the name and the condition of an earlier surcharge
   - asks for two zones at once (but an `over N` that no parcel can reach is accepted)
   - has an entry that's longer than every allowed postcode, or overlaps an equally long one.
+- No two surcharges in a tariff have the same name and condition.
 - A chart has just the lengths and the entries that were written. Half a chart, or a backwards or
   malformed entry, is never accepted.
 - In the parcels, the first row that isn't empty is the header. Each later one is kept, in order,

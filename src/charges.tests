@@ -47,8 +47,8 @@ test "a percentage sees a rounding of the total that's above it" {
 }
 
 test "a long chain of percentages stays exact" {
-  expect billed(List.filled(30, "surcharge More: 10% of total"))
-    .ends_with(" = 174.66851671155293725877362557554801")
+  chain = List.filled_by(30, at => "surcharge More {at}: 10% of total").join("\n")
+  expect billed([chain]).ends_with(" = 174.66851671155293725877362557554801")
 }
 
 fn is_charged(condition: Str) -> Bool {

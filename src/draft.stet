@@ -4,10 +4,11 @@
 // an error, so that the file never says one order while the prices follow another.
 import ./chart { Chart, Entry }
 import ./fraction { Fraction, Positive }
+import ./repeats { Seen, has_no_repeat, identities_of, identity_of }
 import ./rules {
   Rule, Subject, are_distinct, fits_below, has_divisor, has_limit, names_only, stage_reached,
   bands_in, charge_lines, agree_on_zone, follows, is_rate_table, reject, sees_sides, steps_for,
-  written_out, zone_names, entries_fit, has_half_a_chart, is_chart_of,
+  written_out, zone_names, entries_fit, has_half_a_chart, is_chart_of, identities_in,
 }
 import ./tariff { Adjustment, Band, Condition, SizeRule, Surcharge, Tariff, WeightRule, Zone }
 
@@ -35,6 +36,7 @@ pub type Draft {
   zones: List<Zone> = [],
   base_rate_steps: List<Positive> = [],
   adjustments: List<Adjustment> = [],
+  seen: Seen = Seen.new(),
   chart: Chart? = none,
 }
 
@@ -51,6 +53,8 @@ pub spec fn Draft.is_faithful(self) -> Bool {
     and is_rate_table(@zones, @rules)
     and @base_rate_steps == steps_for(@rules, :base_rate)
     and written_out(@adjustments) == charge_lines(@rules)
+    and @seen.identities == identities_in(@rules)
+    and @seen.identities == identities_of(@adjustments)
     and is_chart_of(@chart, @rules)
     and Int(@current_part) == stage_reached(@rules)
     and (@adjustments.is_empty() or @current_part is :adjustments | :chart)
@@ -192,14 +196,21 @@ fn Draft.add_band(edit self, up_to: Positive, rates: [Fraction]) {
 
 fn Draft.add_surcharge(edit self, surcharge: Surcharge) {
   claim if succeeds {
-    identical(self, Draft { ..old self, current_part: :adjustments, adjustments: @adjustments })
+    identical(self, Draft {
+      ..old self,
+      current_part: :adjustments,
+      adjustments: @adjustments,
+      seen: @seen,
+    })
       and @adjustments == old @adjustments + [Adjustment.surcharge(surcharge)]
+      and @seen.identities == old @seen.identities + [identity_of(surcharge)]
   }
 
   claim succeeds
     == ((old self).allows(:adjustments)
       and names_only(surcharge.cases, @zones.map(zone => zone.name))
-      and every conditions in surcharge.cases { agree_on_zone(conditions) })
+      and (every conditions in surcharge.cases { agree_on_zone(conditions) })
+      and every earlier in old @seen.identities { not identity_of(surcharge).repeats(earlier) })
 
   @enter(:adjustments)
   for conditions in surcharge.cases {
@@ -208,6 +219,10 @@ fn Draft.add_surcharge(edit self, surcharge: Surcharge) {
     }
 
     reject_two_zones(conditions)
+  }
+
+  if not @seen.add(identity_of(surcharge)) {
+    reject("there's already a surcharge called \"{surcharge.name}\" for the same parcels")
   }
 
   @adjustments.push(:surcharge(surcharge))
@@ -232,6 +247,7 @@ fn reject_two_zones(conditions: [Condition]) {
 
 fn Draft.round_last_surcharge(edit self, step: Positive) {
   claim identical(self, Draft { ..old self, adjustments: @adjustments })
+  claim identities_of(@adjustments) == identities_of(old @adjustments)
   claim if succeeds {
     written_out(@adjustments) == written_out(old @adjustments) + [Rule.round(:surcharge, step)]
   }
@@ -284,7 +300,10 @@ fn Draft.enter(edit self, next: Part) {
 
 pub fn Draft.finish(self) -> Tariff {
   proved require @is_faithful()
-  claim if succeeds { follows(result, @rules) }
+  claim if succeeds {
+    follows(result, @rules) and has_no_repeat(identities_of(result.adjustments))
+  }
+
   claim succeeds
     == (has_limit(@rules)
       and has_divisor(@rules)

@@ -148,6 +148,93 @@ pub fn Fraction.ceiling(self) -> Fraction {
   Fraction { top, bottom: one }
 }
 
+// The same number in lowest terms, which can be compared with `==` or used as a key.
+pub fn Fraction.reduced(self) -> Fraction {
+  claim result.value() == @value().reduced()
+
+  // This is Euclid's algorithm, since `Nat.gcd` has no claim that a proof could use.
+  var factor = copy @bottom, rest = copy @top
+  while factor.div_rem(rest) is some(division) {
+    invariant factor.value() > 0
+    invariant gcd(factor.value(), rest.value()) == gcd(@bottom.value(), @top.value())
+
+    factor = replace(edit rest, division.remainder)
+  }
+
+  proof gcd_divides(@bottom.value(), @top.value())
+  Fraction {
+    top: exact_quotient(@top, factor) else panic("it's a factor of the top"),
+    bottom: exact_quotient(@bottom, factor) else panic("it's a factor of the bottom"),
+  }
+}
+
+spec fn gcd(a: Int, b: Int) -> Int {
+  require a > 0, b >= 0
+  claim result > 0
+  decreases b
+
+  if b == 0 { a } else { gcd(b, a % b) }
+}
+
+pub spec fn Ratio.reduced(self) -> Ratio {
+  require @top >= 0, @bottom > 0
+
+  Ratio { top: @top / gcd(@bottom, @top), bottom: @bottom / gcd(@bottom, @top) }
+}
+
+proof fn gcd_divides(a: Int, b: Int) {
+  require a > 0, b >= 0
+  claim a % gcd(a, b) == 0 and b % gcd(a, b) == 0
+  decreases b
+
+  if b > 0 { gcd_divides(b, a % b) }
+}
+
+proof fn gcd_scales(a: Int, b: Int, scale: Int) {
+  require a > 0, b >= 0, scale > 0
+  claim gcd(a * scale, b * scale) == gcd(a, b) * scale
+  decreases b
+
+  if b > 0 {
+    prove (a * scale) % (b * scale) == (a % b) * scale
+    gcd_scales(b, a % b, scale)
+  }
+}
+
+proof fn ratios_reduce_alike(a: Ratio, b: Ratio) {
+  require a.top >= 0, a.bottom > 0, b.top >= 0, b.bottom > 0
+  claim (a.reduced() == b.reduced()) == a.equals(b)
+
+  gcd_divides(a.bottom, a.top)
+  gcd_divides(b.bottom, b.top)
+  gcd_scales(a.bottom, a.top, b.bottom)
+  gcd_scales(b.bottom, b.top, a.bottom)
+  factor_a = gcd(a.bottom, a.top)
+  factor_b = gcd(b.bottom, b.top)
+  prove a.top == a.reduced().top * factor_a and a.bottom == a.reduced().bottom * factor_a
+  prove b.top == b.reduced().top * factor_b and b.bottom == b.reduced().bottom * factor_b
+  if a.equals(b) {
+    prove factor_a * b.bottom == factor_b * a.bottom
+    prove a.reduced().bottom == b.reduced().bottom
+    prove a.reduced().top == b.reduced().top
+  }
+}
+
+// Two numbers are the same in lowest terms exactly when their values are equal.
+pub proof fn equals_reduce_alike(
+  a: Fraction,
+  b: Fraction,
+  reduced_a: Fraction,
+  reduced_b: Fraction,
+) {
+  require reduced_a.value() == a.value().reduced(), reduced_b.value() == b.value().reduced()
+  claim (reduced_a == reduced_b) == a.value().equals(b.value())
+
+  ratios_reduce_alike(a.value(), b.value())
+  reduced_a.top.equals_by_value(reduced_b.top)
+  reduced_a.bottom.equals_by_value(reduced_b.bottom)
+}
+
 // Returns none if the division leaves a remainder.
 fn exact_quotient(dividend: Nat, divisor: Nat) -> Nat? {
   claim if result is some(quotient) { quotient.value() * divisor.value() == dividend.value() }

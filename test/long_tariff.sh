@@ -23,9 +23,12 @@ expect_total bands 20000,2, 8000.00
 { echo 'up to 10'; repeat 8; } | one_line >> zones
 expect_total zones 1,20000, 8000.00
 
-printf 'zones 2\nup to 10 8\n' | tee surcharges > postcodes
+printf 'zones 2\nup to 10 8\n' | tee surcharges thresholds > postcodes
 repeat 'surcharge Remote: 6 if marked &' >> surcharges
 expect_total surcharges 1,2,20000 14000.00
+
+repeat 'surcharge Long: 6 if length over 1.&1' >> thresholds
+expect_total thresholds 1,2, 8000.00
 
 { echo 'surcharge Remote: 6 if marked 0'; repeat 'or marked &'; } | one_line >> postcodes
 expect_total postcodes 1,2,20000 14000.00
