@@ -1001,3 +1001,34 @@ test "one name may have two conditions, and a name or a comment any commas" with
     }
   })
 }
+
+test "a time in a surcharge's name isn't taken for its fee" with scenarios {
+  with_tool(() => {
+    parcels = "{marks_header}A,3,10,5,4,2,early\n"
+    for slip in ["By 10:30 if marked early", "Zone 5:4"] {
+      expect run_list(parcels, "{two_bands}surcharge {slip}\n") == stopped(
+        "ground.tariff, line 6: expected a colon after the surcharge's name. "
+          + "One between two digits is part of the name"
+      )
+    }
+
+    write_file("timed", "{two_bands}surcharge By 10:30: 5 if marked early\nsurcharge Fuel:5\n")
+    expect run_command("parcels.csv timed") == CommandResult {
+      stdout: """
+        A (line 2)
+          Sides               10 x 5 x 4
+          Length + girth      28 (10 x 5 x 4), limit 108
+          Actual weight       3
+          Dimensional weight  10 x 5 x 4 / 100 = 2
+          Billable weight     3
+          Base rate (zone 2, up to 5)   8.00
+          By 10:30                      5.00
+          Fuel                          5.00
+          Total                        18.00
+
+        1 priced, 0 refused. Total postage: 18.00
+
+        """,
+    }
+  })
+}
