@@ -309,3 +309,15 @@ test "an unseen character that joins a mark or a zone to another word is named t
   )
   expect mistake_in(line).starts_with("1: ") and mistake_in(line).contains("It has U+00A0 in it")
 }
+
+test "a name is read whole, and no part of it can stand in for a missing fee" {
+  start = each("", "By ", "é", "9:00-")
+  name = "{start}{each("5", "10:30", "0:9", "1:2:3")}{each("", ".5", "% of total", " am")}"
+  condition = each("", " if zone 2")
+  expect mistake_in("{rates}surcharge {name}{condition}").starts_with("3: expected a colon")
+
+  tariff = read_tariff("{measuring}{rates}surcharge {name}{each(": 0", " :0", ":")}.5{condition}")
+  [:surcharge(surcharge)] = tariff.adjustments else panic("there's one surcharge")
+  expect surcharge.name == name
+  expect surcharge.fee is :flat(amount) and amount.text() == "0.5"
+}

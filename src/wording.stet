@@ -72,16 +72,31 @@ pub spec fn say_all(words: [[u8]], conditions: [Condition]) -> Bool {
     and every at in 0..parts.size { say_condition(parts[at], conditions[at]) }
 }
 
+// Whether there's a colon here that lacks a digit on one side or the other.
+spec fn ends_a_name(text: [u8], at: Int) -> Bool {
+  text.get(at) == some(':')
+    and not (text.get(at - 1) is some('0'..='9') and text.get(at + 1) is some('0'..='9'))
+}
+
+pub spec fn is_name_end(text: [u8], at: Int) -> Bool {
+  ends_a_name(text, at) and every earlier in 0..at { not ends_a_name(text, earlier) }
+}
+
 // `text` is what follows the word "surcharge".
 pub spec fn says_surcharge(text: [u8], name: [u8], fee: Fee, cases: [List<Condition>]) -> Bool {
-  (title, some(terms)) = text.cut(':') else return false
-  words = terms.lower_ascii().word_list()
-  name == title.trim()
-    and if words.find_where(word => word == "if") is some(at) {
-      say_fee(words[..at], fee) and say_cases(words[at + 1..], cases)
-    } else {
-      say_fee(words, fee) and cases.size == 1 and cases[0].is_empty()
-    }
+  any end in 0..text.size {
+    is_name_end(text, end)
+      and name == text[..end].trim()
+      and say_terms(text[end + 1..].lower_ascii().word_list(), fee, cases)
+  }
+}
+
+spec fn say_terms(words: [[u8]], fee: Fee, cases: [List<Condition>]) -> Bool {
+  if words.find_where(word => word == "if") is some(at) {
+    say_fee(words[..at], fee) and say_cases(words[at + 1..], cases)
+  } else {
+    say_fee(words, fee) and cases.size == 1 and cases[0].is_empty()
+  }
 }
 
 pub spec fn says_length(word: [u8], length: Int) -> Bool {
