@@ -83,6 +83,9 @@ and so is rounding the sides below both the size limit and the divisor.
 | `round surcharge up to 0.01` | Rounds just the surcharge above it, before that's added. |
 | `round total up to 0.05` | Rounds all the charges so far. More surcharges may follow. |
 
+A surcharge's name ends at the first colon that isn't directly between two digits. So
+`surcharge By 10:30: 5` charges 5.00 for `By 10:30`, and `surcharge Zone 5:4` is a mistake.
+
 A surcharge can end with `if` and a condition: `marked WORD`, `zone NAME`, `length over N`,
 `length plus girth over N`, `actual weight over N` or `billable weight over N`. Conditions see the
 rounded sides and weights. Join them with `and` and `or`, where `and` binds more tightly. Two

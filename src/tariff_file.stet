@@ -7,8 +7,8 @@ import ./repeats { has_no_repeat, identities_of }
 import ./rules { Mistake, Rule, Subject, are_in_order, follows, has_half_a_chart, reject }
 import ./tariff { Basis, Condition, Fee, Tariff, zone_name }
 import ./wording {
-  parts_between, say_all, say_cases, say_condition, say_fee, says, says_entry, says_length,
-  says_surcharge, says_zone,
+  is_name_end, parts_between, say_all, say_cases, say_condition, say_fee, says, says_entry,
+  says_length, says_surcharge, says_zone,
 }
 
 // `line` is none if the mistake is something that the file lacks.
@@ -127,9 +127,10 @@ fn read_surcharge(text: Str) -> Rule {
     result is :surcharge(name, fee, cases) and says_surcharge(text, name, fee, cases)
   }
 
-  (name, some(terms)) = text.cut(':') else reject("expected a colon after the surcharge's name")
+  name_end = find_name_end(text)
+  name = text[..name_end]
   if name.is_blank() { reject("the surcharge needs a name before its colon") }
-  lowered = terms.lower_ascii()
+  lowered = text[name_end + 1..].lower_ascii()
   words = lowered.words().list()
   fee_end = words.find_where(word => word == "if") else words.size
   fee = read_fee(words[..fee_end])
@@ -140,6 +141,19 @@ fn read_surcharge(text: Str) -> Rule {
   }
 
   :surcharge(name.trim(), fee, cases)
+}
+
+// A colon between two digits, as in 10:30, is part of the name.
+fn find_name_end(text: Str) -> Size {
+  claim if succeeds { is_name_end(text, result) }
+
+  for at, byte in text.bytes {
+    is_in_number = 0 < at < text.size - 1 and text[at - 1].is_digit() and text[at + 1].is_digit()
+    if byte == ':' and not is_in_number { return at }
+  }
+
+  hint = if text.has(':') { ". One between two digits is part of the name" } else { "" }
+  reject("expected a colon after the surcharge's name{hint}")
 }
 
 // "and" binds more tightly than "or".
