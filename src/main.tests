@@ -1032,3 +1032,34 @@ test "a time in a surcharge's name isn't taken for its fee" with scenarios {
     }
   })
 }
+
+test "joined exports may start with a byte-order mark and an empty row" with scenarios {
+  export = "\u{feff}{each("", ",,,,,", `"","","","","",""`)}\r\n{header}A,3,10,5,4,2\r\n"
+  with_tool(() => {
+    expect run_flat(export + export).stdout.ends_with("2 priced, 0 refused. Total postage: 16.00\n")
+    for first in ["\u{feff}", "\u{feff}\r\n"] {
+      expect run_flat(first + export).stdout.ends_with("1 priced, 0 refused. Total postage: 8.00\n")
+    }
+  })
+}
+
+test "byte-order marks at the starts of lines leave the line numbers alone" with scenarios {
+  with_tool(() => {
+    parcels = """
+      \u{feff}
+      \u{feff},,,,,
+      id,weight,length,width,height,zone
+      A,3,10,5,4,2
+      \u{feff}\u{feff}"","","","","",""
+      id,weight,length,width,height,zone
+      B,30,4,4,4,2
+      \u{feff}
+      \u{feff}"Lee, C",3,10,5,4,5
+
+      """
+    expect run_list(parcels.replace("\n", "\r\n"), two_bands) == CommandResult {
+      stdout: list_header
+        + "A,line 4,ground,2,8.00,\nB,line 7,ground,2,40.00,\n\"Lee, C\",line 9,ground,5,10.00,\n",
+    }
+  })
+}
