@@ -1063,3 +1063,37 @@ test "byte-order marks at the starts of lines leave the line numbers alone" with
     }
   })
 }
+
+table FileLine | text: Str {
+  parcel       | "A,3,10,5,4,2"
+  quoted_id    | `"Lee, B",3,10,5,4,5`
+  no_id        | " ,3,10,5,4,2"
+  address      | "\"Mill Yard\n\nYork\",3,10,5,4,2"
+  short        | "C,3"
+  nothing      | ""
+  commas       | ",,,,,"
+  quoted_blank | `"",""`
+  same_header  | `"id",weight,length,width,height,zone`
+  other_header | "zone,id,weight"
+  stray_quote  | `"`
+}
+
+type FileLines = List<FileLine> where it.size <= 6
+type BomCount = Int where 0 <= it <= 3
+
+test "byte-order marks at the starts of lines change nothing that's printed" (
+  top: FileLine?,
+  rest: FileLines,
+  counts: [BomCount; 5],
+  has_cr: Bool,
+) with scenarios {
+  above = if top is some(line) { "{line.text}\n" } else { "" }
+  plain = above + header + rest.map(line => line.text).join(if has_cr { "\r\n" } else { "\n" })
+  var marked = List<Text>()
+  for at, line in plain.split('\n').list() { marked.push("\u{feff}".repeat(counts[at % 5]) + line) }
+
+  with_tool(() => {
+    expect run_flat(marked.join("\n")) == run_flat(plain)
+    expect run_list(marked.join("\n")) == run_list(plain)
+  })
+}

@@ -35,11 +35,22 @@ pub data Needs { zone: Bool = true, postcode: Bool = false, marks: Bool = false 
 
 pub fn read_parcels(text: Str, needs: Needs = Needs {}) -> List<Row> {
   // No parcel goes missing, and none is read from below a different header.
-  claim if succeeds { are_read_from(result, without_header_boms(text), needs) }
+  claim if succeeds { are_read_from(result, counted_text(text), needs) }
 
   read_rows(without_header_boms(text), needs) catch csv.ParseError(e) {
     fail ParcelFileError { line: e.line, message: "{e.kind.message()}" }
   }
+}
+
+// All of the text but the byte-order marks at the starts of its lines.
+spec fn counted_text(text: [u8]) -> [u8] {
+  text.parts('\n').map(line => past_boms(line)).join("\n")
+}
+
+spec fn past_boms(line: [u8]) -> [u8] {
+  decreases line.size
+
+  if line.starts_with("\u{feff}") { past_boms(line[3..]) } else { line }
 }
 
 // An export that quotes its headings has its byte-order mark before the first quote. The CSV reader
