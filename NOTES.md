@@ -28,6 +28,7 @@
 14. Each parcel has the same service, or the same reasons, in the list as in the report.
 15. A character that I can't see in a tariff's mark or zone never quietly changes a price.
 16. No accepted tariff has two surcharges with the same name and condition.
+17. Byte-order marks at the starts of my parcels' lines change nothing that's printed.
 
 ## Other rules
 - Numbers are plain decimals with a point, of any length. A sign, an exponent, a comma or a unit is
@@ -63,8 +64,9 @@
   ends at LF or CR LF, so a CR alone inside quotes doesn't count as one in a row's heading.
 - A later row that repeats the header is skipped. Any other with three or more different headings
   stops the run, however many cells it has, so a header with one more blank cell does too.
-- A byte-order mark may come before the opening quote of a later header. In any other row that's
-  broken quoting, and so is a space outside a cell's quotes, even in a header.
+- Byte-order marks at the start of a line don't count even inside a quoted cell. Anywhere else in a
+  parcel's row, one is part of its cell.
+- A space outside a cell's quotes is broken quoting, even in a header.
 - An inch mark, as in `12" tall`, in a cell without quotes stops the run, with its line, even in a
   column that's ignored.
 - Files are read as UTF-8, and any byte that isn't UTF-8 as Latin-1. UTF-16 and workbooks are

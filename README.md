@@ -55,6 +55,7 @@ A-100,4.2,12.2,10,8.5,5,residential
   didn't expect.
 - Exports can be joined if their headers are alike. A later row with the header's cells in the same
   order is skipped, whatever its capitals (A to Z), spaces around a cell or byte-order mark.
+- Byte-order marks at the start of any line don't count, however many there are.
 - Any other row stops the run, as a different header, if its cells include three or more different
   ones of the eight headings, which are the seven above and `postcode`. **A row with only one or two
   is an ordinary row,** so a header such as `Ref,Lb,L,W,H,Zone` is refused as a parcel, and the rows
@@ -220,8 +221,8 @@ B,lines 3-4,,,,air: the tariff has no zone 8; ground: the tariff has no zone 8
   none, and the marks column if a surcharge asks about a mark.
 - A row's last line is as far below its first as there are line breaks in its cells.
 - No parcel is read from below a different header that has three or more of the eight headings.
-- The only change to the text before it's read is that some lines lose a leading byte-order mark.
-  Which lines do is only tested.
+- Every line of the parcels loses all of its leading byte-order marks before it's read, and that's
+  the only change to the text.
 
 **Pricing.** Proved, for any tariff and parcel:
 - Rounding lands on a step, never goes down, and adds less than one step. A value that's already on

@@ -37,7 +37,10 @@ pub fn read_parcels(text: Str, needs: Needs = Needs {}) -> List<Row> {
   // No parcel goes missing, and none is read from below a different header.
   claim if succeeds { are_read_from(result, counted_text(text), needs) }
 
-  read_rows(without_header_boms(text), needs) catch csv.ParseError(e) {
+  // Line numbers and mistakes come from that same text, with no line's leading byte-order marks.
+  claim before read_rows(read, _) { read == counted_text(text) }
+
+  read_rows(without_boms(text), needs) catch csv.ParseError(e) {
     fail ParcelFileError { line: e.line, message: "{e.kind.message()}" }
   }
 }
@@ -53,33 +56,24 @@ spec fn past_boms(line: [u8]) -> [u8] {
   if line.starts_with("\u{feff}") { past_boms(line[3..]) } else { line }
 }
 
-// An export that quotes its headings has its byte-order mark before the first quote. The CSV reader
-// allows that only at the top of the file, so this takes the mark off any later header.
-fn without_header_boms(text: Str) -> Text {
-  // It does nothing to the text but take marks off the starts of lines.
-  claim any lines: List<Text> { are_lines_of(lines, text) and result == lines.join("\n") }
+// Each export in a joined file may bring its own byte-order mark, and an empty one nothing else.
+fn without_boms(text: Str) -> Text {
+  claim result == counted_text(text)
 
-  var lines = text.split('\n').list()
-  first = lines.find_where(line => is_header_line(line)) else lines.size
-  for at, edit line in lines {
-    if at > first and line.starts_with("{bom}\"") and is_header_line(line) {
-      line = line.trim_prefix(bom)
-    }
-  }
-
-  lines.join("\n")
+  text.split('\n').map(line => trim_boms(line)).join("\n")
 }
 
-spec fn are_lines_of(lines: [[u8]], text: [u8]) -> Bool {
-  written = text.parts('\n')
-  lines.size == written.size and every at in 0..lines.size {
-    lines[at] == written[at] or lines[at] == csv.without_bom(written[at], true)
-  }
-}
+fn trim_boms(line: Str) -> Str {
+  claim result == past_boms(line)
 
-fn is_header_line(line: Str) -> Bool {
-  records = csv.rows(line.trim_suffix("\r"), ',') catch _ { return false }
-  records.any(record => looks_like_header(as_headings(record)))
+  var rest = line
+  while rest.strip_prefix(bom) is some(after) {
+    invariant past_boms(rest) == past_boms(line)
+
+    rest = after
+  }
+
+  rest
 }
 
 // The cells of each line, as the CSV library defines them.
@@ -216,7 +210,7 @@ const headings: List<Text> = [
   "id", "weight", "length", "width", "height", "zone", "postcode", "marks",
 ]
 
-// Each export in a joined file may bring its own byte-order mark.
+// A later header's byte-order mark may be inside its first quote, and so not at a line's start.
 fn as_headings(record: [Text]) -> List<Text> {
   claim result == compared(record)
 

@@ -213,12 +213,6 @@ test "three different headings stop the run, and fewer make a row" (
   text = "{header}{dressed(cells, style)}\nB,1,2,3,4,5"
   if Set.of(words.filter(word => word is not :note | :ids | :nothing)).size >= 3 {
     expect stops_at_header(text, 2)
-  } else if text.contains("\u{feff}\"") {
-    // In any row but a header, that's broken quoting.
-    expect read_parcels(text) fails ParcelFileError {
-      line: 2,
-      message: "an unquoted cell contains a quote",
-    }
   } else {
     expect read_parcels(text).map(row => row.line) == [2, 3]
   }
@@ -234,19 +228,18 @@ test "a header with a cell more or less isn't a repeat" {
   expect stops_at_header("{header}{later}", 2)
 }
 
-test "a byte-order mark may come before a later header's quote, but not before a parcel's" {
+test "a byte-order mark may come before a later header's quote, or a parcel's" {
   quoted = `"id","weight","length","width","height","zone"`
   export = "\u{feff}{quoted}\r\nA,1,2,3,4,5\r\n"
   expect summaries(export + export) == ["2 A: 1, 2 x 3 x 4, 5", "4 A: 1, 2 x 3 x 4, 5"]
   expect stops_at_header("{export}\u{feff}\"date\",{quoted}", 3)
-  expect read_parcels("{export}\u{feff}\"B\",1,2,3,4,5") fails ParcelFileError {
-    line: 3,
-    message: "an unquoted cell contains a quote",
-  }
+  expect summaries("{export}\u{feff}\"B\",1,2,3,4,5")
+    == ["2 A: 1, 2 x 3 x 4, 5", "3 B: 1, 2 x 3 x 4, 5"]
 }
 
-test "a byte-order mark inside a quoted cell is kept" {
-  expect read_parcels("{header}\"A\n\u{feff}\",1,2,3,4,5").map(row => row.id) == ["A\n\u{feff}"]
+test "a byte-order mark inside a quoted cell is kept, unless it starts a line" {
+  expect read_parcels("{header}\"\u{feff}A\n\u{feff}B\u{feff}\",1,2,3,4,5").map(row => row.id)
+    == ["\u{feff}A\nB\u{feff}"]
 }
 
 test "a zone or postcode column is required if it's needed, and otherwise ignored" {

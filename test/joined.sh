@@ -18,3 +18,10 @@ timeout 60 "$PROGRAM" parcels "$tariff" > out 2> err || code=$?
 test "$code" = 2
 test ! -s out
 grep -q 'line 150001: this looks like a different header' err
+
+# Now each export starts with an empty row, and follows one that's only a byte-order mark.
+printf '\357\273\277\357\273\277"",""\r\n' | cat - export > padded
+yes "$(cat padded)" | head -n 200000 > parcels
+timeout 60 "$PROGRAM" parcels "$tariff" > out
+test "$(grep '^A ' out | tail -n 1)" = 'A (lines 199999-200000)'
+test "$(tail -n 1 out)" = '50000 priced, 0 refused. Total postage: 1312500.00'
