@@ -1097,3 +1097,25 @@ test "byte-order marks at the starts of lines change nothing that's printed" (
     expect run_list(marked.join("\n")) == run_list(plain)
   })
 }
+
+test "an id that Excel saved on Windows is printed as it was typed" with scenarios {
+  with_tool(() => {
+    write_file("parcels", concat([header, "O", [0x92], "Neil ", [0x80], ",3,10,5,4,2\r\n"]))
+    expect run_command("parcels ground").stdout.starts_with("O\u{2019}Neil € (line 2)\n")
+    expect run_command("--csv parcels ground")
+      == CommandResult { stdout: "{list_header}O\u{2019}Neil €,line 2,ground,2,8.50,\n" }
+  })
+}
+
+test "a comment may hold a Windows ellipsis, but can't hide a rule behind U+0085" with scenarios {
+  with_tool(() => {
+    write_file("dots", concat([two_bands, "# fuel", [0x85], " see below\nsurcharge Fuel: 5"]))
+    expect run_command("parcels dots").stdout.ends_with("Total postage: 45.00\n")
+
+    write_file("hidden", "{two_bands}# fuel\u{85}surcharge Fuel: 5")
+    expect run_command("parcels hidden") == stopped(
+      "hidden, line 6: there's a soft line break or a page break in this line. "
+        + "Use a plain line break in place of U+0085"
+    )
+  })
+}
