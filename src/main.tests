@@ -1119,3 +1119,25 @@ test "a comment may hold a Windows ellipsis, but can't hide a rule behind U+0085
     )
   })
 }
+
+// The bytes from 0x80 to 0x9F, as Python's cp1252 reads them. The five that it lacks are as they
+// are in Latin-1.
+const windows_signs = "€\u{81}‚ƒ„…†‡ˆ‰Š‹Œ\u{8d}Ž\u{8f}" + "\u{90}‘’“”•–—˜™š›œ\u{9d}žŸ"
+
+test "each byte that isn't UTF-8 is its Windows-1252 character, in either file" with scenarios {
+  with_tool(() => {
+    bytes = List.filled_by(0x80, at => u8(0x80 + at))
+    chars = windows_signs.char_list() + bytes[0x20..].map(byte => Char(byte))
+    saved = bytes.flat_map(byte => concat(["<", [byte], ">"]))
+    typed = chars.map(char => "<{char}>").join("")
+    expect decode(saved) == typed
+
+    reports = [saved, copy typed.bytes].map(text => {
+      write_file("parcels", concat([header, text, ",3,10,5,4,2"]))
+      write_file("named", concat([two_bands, "surcharge ", text, ": 1"]))
+      run_command("parcels named")
+    })
+
+    expect reports[0] == reports[1] and reports[0].exit_code == 0
+  })
+}

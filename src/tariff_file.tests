@@ -127,12 +127,8 @@ test "a comment can't swallow the rule after a soft line break" {
     .starts_with("5: ")
 }
 
-// U+0085 is left out, since in a file from Windows it's an ellipsis.
 fn ends_a_line(char: Char) -> Bool {
-  char.is_space()
-    and char != '\t'
-    and char != '\u{85}'
-    and unicode.category(char) != :space_separator
+  char.is_space() and char != '\t' and unicode.category(char) != :space_separator
 }
 
 test "a comment ends at any line break or is refused, and may hold any other character" {
