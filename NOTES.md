@@ -69,6 +69,6 @@
 - A space outside a cell's quotes is broken quoting, even in a header.
 - An inch mark, as in `12" tall`, in a cell without quotes stops the run, with its line, even in a
   column that's ignored.
-- Files are read as UTF-8, and any byte that isn't UTF-8 as Latin-1. UTF-16 and workbooks are
-  refused, and so is a file whose lines are separated by a CR alone, or a tariff with a soft line
-  break or a page break inside a line.
+- The five bytes that Windows-1252 leaves undefined are read as control characters.
+- UTF-16 and workbooks are refused, and so is a file whose lines are separated by a CR alone, or a
+  tariff with a soft line break, a page break or U+0085 inside a line.

@@ -34,6 +34,8 @@ It exits with 0 if every parcel was priced, 1 if any was refused, 2 if the argum
 be used (then nothing is priced), and 3 if the report couldn't be written. A closed pipe, as with
 `| head`, gives 141.
 
+Files are read as UTF-8, and any byte that isn't UTF-8 as Windows-1252, as Excel on Windows saves it.
+
 ## The parcels
 A CSV file with these columns, in any order. Other columns are ignored.
 
@@ -281,7 +283,7 @@ which decide where a row ends. These are only tested:
 - That each service is given its own file's name and text.
 - That a repeat of the header, or a row with only one or two headings, doesn't stop the run.
 - That stray quotes can't join two full rows into one, and that an odd line break can't hide a rule
-  in a comment. The rare line break U+0085 is an exception, and does hide one.
+  in a comment.
 - The line on which a row starts, and so that each line of the file is a header, an empty row, or in
   just one row's heading.
 - The wording of reasons and messages, the numbers in them, and the exit codes that the shell sees.

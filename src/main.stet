@@ -1,6 +1,7 @@
 // postage [--csv] PARCELS TARIFF...
 //
 // Reads every file in full before it prints, so a mistake in any leaves no partial report.
+import charset
 import cli
 import io
 import system
@@ -42,18 +43,24 @@ fn read_text(file: cli.File) -> Text {
   decode(bytes)
 }
 
-// Some spreadsheets save accents in Latin-1, and a name in a column that's ignored shouldn't stop
-// the run or change how the rest is read. So only a byte that isn't UTF-8 is taken for Latin-1.
+// Some spreadsheets save in Windows-1252, and a name in a column that's ignored shouldn't stop the
+// run or change how the rest is read. So only a byte that isn't UTF-8 is taken for Windows-1252.
 fn decode(bytes: [u8]) -> Text {
   var text = "", at = 0
   while at < bytes.size {
-    (char, size) = bytes.decode_char(at) else (Char(bytes[at]), 1)
+    (char, size) = bytes.decode_char(at) else (windows_1252[bytes[at]], 1)
     text.push_char(char)
     at += size
   }
 
   text
 }
+
+// Each byte's character. The five that are undefined are the control characters of the same number.
+const windows_1252: List<Char> = List.filled_by(256, byte => {
+  char = charset.table_for(:windows_1252).decode_lossy([u8(byte)]).char_list()[0]
+  if char == '\u{fffd}' { Char(u8(byte)) } else { char }
+})
 
 fn mistake_in(file: cli.File, line: Int?, message: Str) -> Failure {
   place = if line is some(number) { "{file.text()}, line {number}" } else { Text(file.text()) }

@@ -86,15 +86,14 @@ fn read_zone(word: Str) -> Text {
   zone_name(word)
 }
 
-// What follows one of these looks like a line of its own, but would be lost in a comment. U+0085
-// isn't among them, since a Windows ellipsis that's read as Latin-1 becomes that.
+// What follows one of these looks like a line of its own, but would be lost in a comment.
 fn reject_stray_breaks(line: Str) {
   if line.has('\r') {
     reject("a CR isn't followed by an LF. Save the file with LF or CR LF line endings")
   }
 
   for char in line.chars {
-    if char is '\u{b}' | '\u{c}' | '\u{2028}' | '\u{2029}' {
+    if char is '\u{b}' | '\u{c}' | '\u{85}' | '\u{2028}' | '\u{2029}' {
       advice = "Use a plain line break in place of {code_of(char)}"
       reject("there's a soft line break or a page break in this line. {advice}")
     }
