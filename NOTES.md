@@ -1,9 +1,9 @@
 # Notes
 
 ## Open questions about the spec
-- What should the list show for a total with a fraction of a cent? My order system has two decimals,
-  but rule 1 lets only the tariff round. So the list shows it in full, as 8.80088, like the report.
-  `round total up to 0.01` below the tariff's last surcharge keeps every total to two decimals.
+- Is a no-break space in a surcharge's name an "extra space", when names are compared for a repeat?
+  Today only plain spaces and tabs are, as everywhere else. So a `Fuel` that's pasted with a
+  no-break or zero-width space differs from a typed `Fuel`, and both are charged.
 
 ## Rules that must always hold
 1. Sides, weights and charges are rounded up in exactly the order that my tariff gives, and nowhere
@@ -54,6 +54,8 @@
   before being out of place.
 - To accept a mark that a carrier doesn't charge for, give it a surcharge of 0.
 - A surcharge is charged once, however many of its conditions are met. "Over" excludes the number.
+- When surcharges' names are compared, a run of spaces is one space, so `Fuel levy` and `Fuellevy`
+  differ.
 - A condition can't name a zone or a mark called `or` or `and`, since those words join conditions.
   Such a zone is still priced.
 - Parcels are reported in the file's order. Ids are only labels, and may be blank or repeated.

@@ -137,6 +137,16 @@ zone 5 for 021 150-599 60614
   entry, an entry that's longer than every allowed postcode, two equally long entries that overlap,
   and half a chart.
 
+## Slips that aren't caught
+Each of these is a valid tariff that means something else, so **it gives a wrong price with no
+warning:**
+- **A misspelled mark in a tariff.** `if marked residental` asks about another mark, so a
+  `residential` parcel misses that surcharge. It's refused only if no other line spells it properly.
+- **`114 55` or `110-750` meant as one entry of a chart.** The first is two entries, and the second
+  is a range. Write `11455` and `110750`.
+- **606144 for 60614, where 9 digits are allowed.** It's a possible prefix, so the postcode 60614
+  gets the zone of a shorter entry, such as 606.
+
 ## Several services
     tmp/main parcels.csv air.tariff ground.tariff rates/post.tariff
 
@@ -280,6 +290,7 @@ which decide where a row ends. These are only tested:
   the right label or in the right column. Nor do they cover the list's headings, its two decimals,
   that the report prints every parcel, or that `...` is only for decimals that never end.
 - Opening and decoding the files, and that a well-formed tariff line, header or CSV is accepted.
+- That the unseen characters are just those listed above.
 - That each service is given its own file's name and text.
 - That a repeat of the header, or a row with only one or two headings, doesn't stop the run.
 - That stray quotes can't join two full rows into one, and that an odd line break can't hide a rule
