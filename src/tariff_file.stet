@@ -242,6 +242,8 @@ fn read_entry(word: Str, zone: Str) -> Entry {
 }
 
 fn read_number(word: Str) -> Fraction {
+  claim if succeeds { result.is_written(word) }
+
   Fraction.read(word) else reject("expected a number such as 12 or 0.5, but found \"{word}\"")
 }
 
