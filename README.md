@@ -34,7 +34,7 @@ It exits with 0 if every parcel was priced, 1 if any was refused, 2 if the argum
 be used (then nothing is priced), and 3 if the report couldn't be written. A closed pipe, as with
 `| head`, gives 141.
 
-Files are read as UTF-8, and any byte that isn't UTF-8 as Windows-1252, as Excel on Windows saves it.
+Files are read as UTF-8, and any byte that isn't UTF-8 as Windows-1252, which Excel often saves.
 
 ## The parcels
 A CSV file with these columns, in any order. Other columns are ignored.

@@ -155,13 +155,11 @@ pub fn Fraction.reduced(self) -> Fraction {
   // This is Euclid's algorithm, since `Nat.gcd` has no claim that a proof could use.
   var factor = copy @bottom, rest = copy @top
   while factor.div_rem(rest) is some(division) {
-    invariant factor.value() > 0
     invariant gcd(factor.value(), rest.value()) == gcd(@bottom.value(), @top.value())
 
     factor = replace(edit rest, division.remainder)
   }
 
-  proof gcd_divides(@bottom.value(), @top.value())
   Fraction {
     top: exact_quotient(@top, factor) else panic("it's a factor of the top"),
     bottom: exact_quotient(@bottom, factor) else panic("it's a factor of the bottom"),
@@ -195,25 +193,24 @@ proof fn gcd_scales(a: Int, b: Int, scale: Int) {
   claim gcd(a * scale, b * scale) == gcd(a, b) * scale
   decreases b
 
-  if b > 0 {
-    prove (a * scale) % (b * scale) == (a % b) * scale
-    gcd_scales(b, a % b, scale)
-  }
+  if b > 0 { gcd_scales(b, a % b, scale) }
 }
 
 proof fn ratios_reduce_alike(a: Ratio, b: Ratio) {
   require a.top >= 0, a.bottom > 0, b.top >= 0, b.bottom > 0
   claim (a.reduced() == b.reduced()) == a.equals(b)
 
+  // Each is its lowest terms, with both parts multiplied by their common factor.
   gcd_divides(a.bottom, a.top)
   gcd_divides(b.bottom, b.top)
-  gcd_scales(a.bottom, a.top, b.bottom)
-  gcd_scales(b.bottom, b.top, a.bottom)
   factor_a = gcd(a.bottom, a.top)
   factor_b = gcd(b.bottom, b.top)
   prove a.top == a.reduced().top * factor_a and a.bottom == a.reduced().bottom * factor_a
   prove b.top == b.reduced().top * factor_b and b.bottom == b.reduced().bottom * factor_b
   if a.equals(b) {
+    // Over a common bottom they have the same top, and so the same common factor.
+    gcd_scales(a.bottom, a.top, b.bottom)
+    gcd_scales(b.bottom, b.top, a.bottom)
     prove factor_a * b.bottom == factor_b * a.bottom
     prove a.reduced().bottom == b.reduced().bottom
     prove a.reduced().top == b.reduced().top
