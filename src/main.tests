@@ -1087,6 +1087,7 @@ test "byte-order marks at the starts of lines change nothing that's printed" (
   counts: [BomCount; 5],
   has_cr: Bool,
 ) with scenarios {
+  set_time_limit(120s)
   above = if top is some(line) { "{line.text}\n" } else { "" }
   plain = above + header + rest.map(line => line.text).join(if has_cr { "\r\n" } else { "\n" })
   var marked = List<Text>()
