@@ -146,6 +146,9 @@ warning:**
   is a range. Write `11455` and `110750`.
 - **606144 for 60614, where 9 digits are allowed.** It's a possible prefix, so the postcode 60614
   gets the zone of a shorter entry, such as 606.
+- **A pasted surcharge that looks like a repeat.** Only plain spaces and tabs are extra spaces in a
+  name. So a `Fuel` that's pasted with a no-break or zero-width space is charged as well as a typed
+  `Fuel`.
 
 ## Several services
     tmp/main parcels.csv air.tariff ground.tariff rates/post.tariff
