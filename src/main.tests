@@ -1142,3 +1142,152 @@ test "each byte that isn't UTF-8 is its Windows-1252 character, in either file" 
     expect reports[0] == reports[1] and reports[0].exit_code == 0
   })
 }
+
+test "each kind of rounding is shown in its place" with scenarios {
+  with_tool(() => {
+    write_file(
+      "fine",
+      """
+        round sides up to 0.5
+        size limit 108
+        round sides up to 2
+        divisor 160
+        round actual weight up to 0.25
+        round dimensional weight up to 0.3
+        round billable weight up to 2
+        zones 2
+        up to 10 8.52
+        round base rate up to 0.05
+        surcharge Pickup: 2
+        round surcharge up to 0.5
+        surcharge Peak: 7.5% of base rate
+        round surcharge up to 0.01
+        round total up to 0.25
+        surcharge Fuel: 8% of total
+        """,
+    )
+    expect run_command("parcels fine") == CommandResult {
+      stdout: """
+        A (line 2)
+          Sides               12.2 x 10 x 8.5
+          Length + girth      49.5 (12.5 x 10 x 8.5), limit 108
+          Actual weight       4.2 -> 4.25
+          Dimensional weight  14 x 10 x 10 / 160 = 8.75 -> 9
+          Billable weight     9 -> 10
+          Base rate (zone 2, up to 10), rounded from 8.52   8.55
+          Pickup                                            2.00
+          Peak (7.5% of 8.55), rounded from 0.64125         0.65
+          Rounding up to a multiple of 0.25                 0.05
+          Fuel (8% of 11.25)                                0.90
+          Total                                            12.15
+
+        1 priced, 0 refused. Total postage: 12.15
+
+        """,
+    }
+  })
+}
+
+test "a parcel that's on the size limit is priced, whichever side is typed first" with scenarios {
+  with_tool(() => {
+    parcels = "{header}A,3,100,2,2,2\nB,3,2,100,2,2\nC,3,2,2,100,2\nD,3,2,100.01,2,2\n"
+    expect run_list(parcels, two_bands) == CommandResult {
+      exit_code: 1,
+      stdout: """
+        id,source,service,zone,postage,reason
+        A,line 2,ground,2,8.00,
+        B,line 3,ground,2,8.00,
+        C,line 4,ground,2,8.00,
+        D,line 5,,,,"too big: length + girth is 108.01 (2 x 100.01 x 2), over the limit of 108"
+
+        """,
+    }
+  })
+}
+
+test "`and` binds more tightly than `or`, and a surcharge is charged just once" with scenarios {
+  with_tool(() => {
+    tariff = """
+      {two_bands}surcharge Remote: 6 if marked home and zone 5 or marked island
+      surcharge Handling: 3 if length over 10 or billable weight over 3
+      """
+    parcels = """
+      id,weight,length,width,height,zone,marks
+      A,3,10,5,4,2,home
+      B,3,10,5,4,5,HOME
+      C,3,10,5,4,2,island
+      D,3,10,5,4,5,home island
+      E,3,4,10.1,5,2,
+      F,3.1,4,10.1,5,2,
+      """
+    expect run_list(parcels, tariff) == CommandResult {
+      stdout: """
+        id,source,service,zone,postage,reason
+        A,line 2,ground,2,8.00,
+        B,line 3,ground,5,16.00,
+        C,line 4,ground,2,14.00,
+        D,line 5,ground,5,16.00,
+        E,line 6,ground,2,11.00,
+        F,line 7,ground,2,11.00,
+
+        """,
+    }
+  })
+}
+
+test "a parcel with several faults is refused for the first of them" with scenarios {
+  with_tool(() => {
+    parcels = """
+      id,weight,length,width,height,zone,marks
+      A,0,50,50,50,,odd
+      B,99,50,50,50,,odd
+      C,99,50,50,50,02,odd
+      D,99,10,5,4,02,odd
+      E,99,10,5,4,02,
+      F,99,10,5,4,2,
+      """
+    expect run_list(parcels, two_bands) == CommandResult {
+      exit_code: 1,
+      stdout: """
+        id,source,service,zone,postage,reason
+        A,line 2,,,,the weight has to be more than 0
+        B,line 3,,,,the zone is blank
+        C,line 4,,,,"too big: length + girth is 250 (50 x 50 x 50), over the limit of 108"
+        D,line 5,,,,"the tariff has no surcharge for the mark ""odd""\"
+        E,line 6,,,,the tariff has no zone 02
+        F,line 7,,,,too heavy: the tariff has no rate for a billable weight of 99
+
+        """,
+    }
+  })
+}
+
+test "a name that's pasted with an unseen space doesn't repeat the typed one" with scenarios {
+  with_tool(() => {
+    tariff = "{two_bands}surcharge Fuel: 1\nsurcharge Fuel{each("\u{a0}", "\u{200b}")}: 2\n"
+    expect run_list("{header}A,3,10,5,4,2\n", tariff)
+      == CommandResult { stdout: "{list_header}A,line 2,ground,2,11.00,\n" }
+  })
+}
+
+test "only a later header may have a byte-order mark inside its first quote" with scenarios {
+  with_tool(() => {
+    marked = "\"\u{feff}id\",weight,length,width,height,zone\n"
+    expect run_list("{header}A,3,10,5,4,2\n{marked}B,30,4,4,4,5\n", two_bands) == CommandResult {
+      stdout: "{list_header}A,line 2,ground,2,8.00,\nB,line 4,ground,5,50.00,\n",
+    }
+
+    expect run_list("{marked}A,3,10,5,4,2\n", two_bands)
+      == stopped(`parcels.csv, line 1: the header has no "id" column`)
+  })
+}
+
+test "a size limit below the chart stops the run" with scenarios {
+  with_tool(() => {
+    unlimited = two_bands.trim_prefix("size limit 108\n")
+    write_file("parcels.csv", chicago)
+    write_file("ground.tariff", "{unlimited}postcode digits 5\nzone 2 for 606\nsize limit 108\n")
+    expect run_command("parcels.csv ground.tariff")
+      == stopped("ground.tariff, line 7: this line has to come above the postcode chart")
+  })
+}
