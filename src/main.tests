@@ -1,6 +1,7 @@
 // These tests run the real main on a simulated machine.
 import csv
 import server/scenarios { CommandResult, run_command, start_command, write_file }
+import ./encoding
 
 const ground = """
   round sides up to 1
@@ -1131,7 +1132,7 @@ test "each byte that isn't UTF-8 is its Windows-1252 character, in either file" 
     chars = windows_signs.char_list() + bytes[0x20..].map(byte => Char(byte))
     saved = bytes.flat_map(byte => concat(["<", [byte], ">"]))
     typed = chars.map(char => "<{char}>").join("")
-    expect decode(saved) == typed
+    expect encoding.decode(saved) == typed
 
     reports = [saved, copy typed.bytes].map(text => {
       write_file("parcels", concat([header, text, ",3,10,5,4,2"]))
