@@ -2,8 +2,9 @@
 import printf { replace_control_chars }
 import ./csv_line { csv_line, is_line_of }
 import ./parcel_file { Row }
+import ./phrases { lines_text, money, refusal_text }
 import ./rating { Outcome, Parcel, rate }
-import ./report { lines_text, money, postage_for, refusal_text }
+import ./report { postage_for }
 import ./services { Service, choose, price_at }
 
 const headings: List<Text> = ["id", "source", "service", "zone", "postage", "reason"]

@@ -5,10 +5,10 @@ import unicode
 import ./bill { Item }
 import ./fraction { Fraction, Ratio, adding_to_either, equal_in_sum }
 import ./parcel_file { Row }
-import ./rating { Measurement, Parcel, Price, Refusal }
+import ./phrases { lines_text, money, refusal_text, size_text }
+import ./rating { Parcel, Price }
 import ./rounding { Rounded }
 import ./services { Choice, Service, choose, price_at, quote }
-import ./tariff { Tariff }
 
 // A number of priced parcels, and what they cost in all.
 type Tally { priced: Int = 0, postage: Fraction = Fraction.whole(0) }
@@ -216,11 +216,6 @@ fn Report.count_priced(edit self, winner: Size, postage: Fraction) {
   )
 }
 
-// Stray quotes can join rows, and the last line is the clerk's only sign of that.
-pub fn lines_text(row: Row) -> Text {
-  if row.last_line == row.line { "line {row.line}" } else { "lines {row.line}-{row.last_line}" }
-}
-
 // The winner's price, if there is one, and then a line for each other service.
 fn choice_text(services: [Service], parcel: Parcel, choice: Choice) -> Text {
   // The service that's named with the price is the winner.
@@ -278,21 +273,6 @@ fn Report.summary(self, services: [Service]) -> Text {
 
   text + "{@all.priced} priced, {@refused} refused. Total postage: {money(@all.postage)}\n"
 }
-
-pub fn refusal_text(tariff: Tariff, parcel: Parcel, refusal: Refusal) -> Text {
-  match refusal {
-    :blank_zone => "the zone is blank"
-    :too_big(size) =>
-      "too big: length + girth is {size_text(size)}, over the limit of {tariff.size.limit.text()}"
-    :unknown_mark(mark) => "the tariff has no surcharge for the mark \"{mark}\""
-    :unknown_postcode => "the tariff has no zone for the postcode \"{parcel.postcode}\""
-    :unknown_zone(zone) => "the tariff has no zone {zone}"
-    :too_heavy(billable) =>
-      "too heavy: the tariff has no rate for a billable weight of {billable.text()}"
-  }
-}
-
-fn size_text(size: Measurement) -> Text { "{size.length_plus_girth.text()} ({size.sides.text()})" }
 
 fn working(service: Service, parcel: Parcel, price: Price, is_compared: Bool) -> Text {
   tariff = service.tariff
@@ -357,6 +337,3 @@ fn amounts_table(lines: [(Text, Fraction)]) -> Text {
 fn indented_table(rows: [List<Text>]) -> Text {
   unicode.format_table(rows, []).lines().map(line => "  {line}\n").join("")
 }
-
-// Any fraction of a cent is shown, since only the tariff may round it away.
-pub fn money(amount: Fraction) -> Text { amount.text(min_places: 2) }
