@@ -7,9 +7,10 @@ import system
 import ./encoding { decode }
 import ./parcel_file { ParcelFileError, Row, read_parcels }
 import ./price_list { header_line, listing_for }
-import ./report { Report, refused_count, write_report }
+import ./report { write_report }
 import ./services { Service, are_needs_of, needs_of, service_name }
 import ./tariff_file { TariffError, read_tariff }
+import ./totals { Totals, refused_count }
 
 // Prints an itemized price for each parcel by its cheapest service, or the reason why it has none.
 data Options {
@@ -76,10 +77,10 @@ fn read_services(files: [cli.File]) -> List<Service> {
   services
 }
 
-fn print_report(services: [Service], rows: [Row]) -> Report {
+fn print_report(services: [Service], rows: [Row]) -> Totals {
   claim if succeeds { result.tallies(services, rows) }
 
-  var report = Report.new(services)
+  var report = Totals.new(services)
   io.with_stdout(print => { report = write_report(services, rows, print) }) catch e {
     fail incomplete(e)
   }

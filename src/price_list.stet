@@ -4,8 +4,8 @@ import ./csv_line { csv_line, is_line_of }
 import ./parcel_file { Row }
 import ./phrases { lines_text, money, refusal_text }
 import ./rating { Outcome, Parcel, rate }
-import ./report { postage_for }
 import ./services { Service, choose, price_at }
+import ./totals { postage_for }
 
 const headings: List<Text> = ["id", "source", "service", "zone", "postage", "reason"]
 
@@ -19,7 +19,7 @@ pub data Listing { line: Text, is_refused: Bool }
 
 pub fn listing_for(services: [Service], row: Row) -> Listing {
   // A row is refused just when the report counts it as refused.
-  claim result.is_refused == (postage_for(services, row, none) is none)
+  claim result.is_refused == (postage_for(services, row, :any_service) is none)
 
   // Whatever is in its id or its reason, it's one line, and reads back as its six cells.
   claim is_line_of(
@@ -44,7 +44,7 @@ fn verdict_on(services: [Service], row: Row) -> Verdict {
   // The service is the one that the report counts the parcel under, with its own zone and total.
   claim if result is :priced(name, zone, postage) {
     row.contents is :parcel(parcel) and any at, service in services {
-      postage_for(services, row, at) is some(total)
+      postage_for(services, row, :service(at)) is some(total)
         and rate(service.tariff, parcel) is :priced(price)
         and name == service.name
         and zone == price.zone

@@ -3,217 +3,66 @@
 import printf { replace_control_chars }
 import unicode
 import ./bill { Item }
-import ./fraction { Fraction, Ratio, adding_to_either, equal_in_sum }
+import ./fraction { Fraction }
 import ./parcel_file { Row }
 import ./phrases { lines_text, money, refusal_text, size_text }
 import ./rating { Parcel, Price }
 import ./rounding { Rounded }
-import ./services { Choice, Service, choose, price_at, quote }
-
-// A number of priced parcels, and what they cost in all.
-type Tally { priced: Int = 0, postage: Fraction = Fraction.whole(0) }
-
-fn Tally.add(edit self, postage: Fraction) {
-  claim @adds_to(old self, postage)
-
-  @priced += 1
-  @postage = @postage.plus(postage)
-}
-
-// The tally of the rows so far, and of those that each service has won.
-pub type Report { all: Tally = Tally {}, pub readonly refused: Int = 0, by_service: List<Tally> }
-  // The services' counts and postage add up to the last line's.
-  claim @all.priced == @by_service.sum(tally => tally.priced)
-  claim @all.postage.value().equals(postage_of(@by_service))
-
-spec fn postage_of(tallies: [Tally]) -> Ratio {
-  claim result.bottom > 0
-  claim if every tally in tallies { tally.postage.value().top == 0 } { result.top == 0 }
-
-  last = tallies.last() else return Ratio { top: 0, bottom: 1 }
-  last.postage.value().plus(postage_of(tallies[..tallies.size - 1]))
-}
-
-// What's added to one of the tallies is added to their sum.
-proof fn sum_grows_alike(before: [Tally], after: [Tally], at: Int, postage: Fraction) {
-  require 0 <= at < before.size, after == before.with_item_at(at, after.get(at) else before[at])
-  require after[at].adds_to(before[at], postage)
-  claim postage_of(after).equals(postage.value().plus(postage_of(before)))
-
-  last = before.size - 1
-  if at < last {
-    sum_grows_alike(before[..last], after[..last], at, postage)
-    adding_to_either(
-      after[last].postage.value(),
-      postage_of(before[..last]),
-      postage_of(after[..last]),
-      postage.value(),
-    )
-  } else {
-    adding_to_either(
-      postage_of(before[..last]),
-      before[last].postage.value(),
-      after[last].postage.value(),
-      postage.value(),
-    )
-  }
-}
-
-pub fn Report.new(services: [Service]) -> Report {
-  claim result.tallies(services, [])
-
-  Report { by_service: List.filled(services.size, Tally {}) }
-}
-
-// What the row's parcel costs, or none if it gets no price. Given `winner`, it's also none unless
-// the parcel goes by the service at that position.
-pub spec fn postage_for(services: [Service], row: Row, winner: Int?) -> Fraction? {
-  :parcel(parcel) = row.contents else return none
-  choice = choose(services, parcel)
-  won = try choice.winner
-  if winner is some(at) and at != won { none } else { quote(choice.outcomes, won) }
-}
-
-spec fn grand_total(services: [Service], rows: [Row], winner: Int?) -> Ratio {
-  claim result.bottom > 0
-
-  last = rows.last() else return Ratio { top: 0, bottom: 1 }
-  earlier = grand_total(services, rows[..rows.size - 1], winner)
-  postage = postage_for(services, last, winner) else return earlier
-  postage.value().plus(earlier)
-}
-
-pub spec fn refused_count(services: [Service], rows: [Row]) -> Int {
-  rows.count(row => postage_for(services, row, none) is none)
-}
-
-spec fn Tally.covers(self, services: [Service], rows: [Row], winner: Int?) -> Bool {
-  @priced == rows.count(row => postage_for(services, row, winner) is not none)
-    and @postage.value().equals(grand_total(services, rows, winner))
-}
-
-// Whether each of the rows is counted once, and the total is the sum of their prices, and each
-// service has just the parcels that go by it.
-pub spec fn Report.tallies(self, services: [Service], rows: [Row]) -> Bool {
-  @refused == refused_count(services, rows)
-    and @all.priced + @refused == rows.size
-    and @all.covers(services, rows, none)
-    and @by_service.size == services.size
-    and every at, tally in @by_service { tally.covers(services, rows, at) }
-}
-
-// A price adds to the tally, and a refusal adds nothing.
-spec fn Tally.adds_to(self, before: Tally, postage: Fraction?) -> Bool {
-  amount = postage else return self == before
-  @priced == before.priced + 1
-    and @postage.value().equals(amount.value().plus(before.postage.value()))
-}
-
-spec fn Report.adds_to(self, before: Report, services: [Service], row: Row) -> Bool {
-  @refused == before.refused + (if postage_for(services, row, none) is none { 1 } else { 0 })
-    and @all.adds_to(before.all, postage_for(services, row, none))
-    and @by_service.size == before.by_service.size
-    and every at, tally in @by_service {
-      tally.adds_to(before.by_service[at], postage_for(services, row, at))
-    }
-}
-
-// Counting one more row keeps the tally right.
-proof fn tallies_one_more(before: Report, after: Report, services: [Service], rows: [Row]) {
-  require rows.size > 0, before.tallies(services, rows[..rows.size - 1])
-  require after.adds_to(before, services, rows[rows.size - 1])
-  claim after.tallies(services, rows)
-
-  covers_one_more(before.all, after.all, services, rows, none)
-
-  // Each service's tally stays right for the same reason as the last line's.
-  prove every at, tally in after.by_service { tally.covers(services, rows, at) } by {
-    covers_one_more(before.by_service[at], tally, services, rows, at)
-  }
-}
-
-proof fn covers_one_more(
-  before: Tally,
-  after: Tally,
-  services: [Service],
-  rows: [Row],
-  winner: Int?,
-) {
-  require rows.size > 0, before.covers(services, rows[..rows.size - 1], winner)
-  require after.adds_to(before, postage_for(services, rows[rows.size - 1], winner))
-  claim after.covers(services, rows, winner)
-
-  if postage_for(services, rows[rows.size - 1], winner) is some(postage) {
-    earlier = grand_total(services, rows[..rows.size - 1], winner)
-    equal_in_sum(after.postage.value(), postage.value(), before.postage.value(), earlier)
-  }
-}
+import ./services { Choice, Service, choose, choose_for_row, is_choice_for, price_at }
+import ./totals { Totals, tallies_one_more }
 
 // Passes `print` each row's part of the report, and then the summary.
-pub fn write_report<E>(services: [Service], rows: [Row], print: fn([u8]) fails E) -> Report {
+pub fn write_report<E>(services: [Service], rows: [Row], print: fn([u8]) fails E) -> Totals {
   claim if succeeds { result.tallies(services, rows) }
 
   // The summary is made once, and covers every row.
-  claim if succeeds { Report.summary.calls.size == 1 }
-  claim before Report.summary(tally, _) { tally.tallies(services, rows) }
+  claim if succeeds { summary_text.calls.size == 1 }
+  claim before summary_text(_, totals) { totals.tallies(services, rows) }
 
-  var report = Report.new(services)
+  var totals = Totals.new(services)
   for at, row in rows {
-    // The tally is right for the rows so far.
-    invariant report.tallies(services, rows[..at])
+    // The totals are right for the rows so far.
+    invariant totals.tallies(services, rows[..at])
 
-    spec before = report
-    print(report.add(services, row))
-    proof tallies_one_more(before, report, services, rows[..at + 1])
+    spec before = totals
+    choice = choose_for_row(services, row)
+    totals.add(choice)
+    proof tallies_one_more(before, totals, services, rows[..at + 1], choice)
+    print(row_text(services, row, choice))
   }
 
-  print(report.summary(services))
-  report
+  print(summary_text(services, totals))
+  totals
 }
 
-// Rates a row, counts it and returns its part of the report.
-fn Report.add(edit self, services: [Service], row: Row) -> Text {
-  // Each row is counted once, as priced or as refused.
-  claim @all.priced + @refused == old @all.priced + old @refused + 1
-  claim @adds_to(old self, services, row)
-
+// A row's heading, and then its price or why it has none.
+fn row_text(services: [Service], row: Row, choice: Choice) -> Text {
   // What's shown is the choice that's counted, and that the list goes by.
-  claim before choice_text(_, parcel, choice) {
-    row.contents == :parcel(parcel) and choice == choose(services, parcel)
+  proved require is_choice_for(choice, services, row)
+  claim before choice_text(_, parcel, shown) {
+    row.contents == :parcel(parcel) and shown == choose(services, parcel)
   }
 
   body = match row.contents {
-    :unreadable(reason) => {
-      @refused += 1
-      indented_line("REFUSED: {reason}")
-    }
-    :parcel(parcel) => {
-      choice = choose(services, parcel)
-      if choice.winner is some(winner) {
-        @count_priced(winner, price_at(choice.outcomes, winner).bill.total)
-      } else {
-        @refused += 1
-      }
-
-      choice_text(services, parcel, choice)
-    }
+    :unreadable(reason) => indented_line("REFUSED: {reason}")
+    :parcel(parcel) => choice_text(services, parcel, choice)
   }
 
   heading = replace_control_chars("{row.id} ({lines_text(row)})".trim())
   "{heading}\n{body}\n"
 }
 
-fn Report.count_priced(edit self, winner: Size, postage: Fraction) {
-  spec before = self
-  @all.add(postage)
-  @by_service[winner].add(postage)
-  proof sum_grows_alike(before.by_service, @by_service, winner, postage)
-  proof equal_in_sum(
-    @all.postage.value(),
-    postage.value(),
-    before.all.postage.value(),
-    postage_of(before.by_service),
-  )
+fn summary_text(services: [Service], totals: Totals) -> Text {
+  var text = ""
+  if services.size > 1 {
+    for at, tally in totals.by_service {
+      name = replace_control_chars(services[at].name)
+      text += "{name}: {tally.priced} priced, postage {money(tally.postage)}\n"
+    }
+  }
+
+  all = totals.all
+  text + "{all.priced} priced, {totals.refused} refused. Total postage: {money(all.postage)}\n"
 }
 
 // The winner's price, if there is one, and then a line for each other service.
@@ -261,18 +110,6 @@ fn choice_text(services: [Service], parcel: Parcel, choice: Choice) -> Text {
 }
 
 fn indented_line(line: Str) -> Text { "  {replace_control_chars(line)}\n" }
-
-fn Report.summary(self, services: [Service]) -> Text {
-  var text = ""
-  if services.size > 1 {
-    for at, tally in @by_service {
-      name = replace_control_chars(services[at].name)
-      text += "{name}: {tally.priced} priced, postage {money(tally.postage)}\n"
-    }
-  }
-
-  text + "{@all.priced} priced, {@refused} refused. Total postage: {money(@all.postage)}\n"
-}
 
 fn working(service: Service, parcel: Parcel, price: Price, is_compared: Bool) -> Text {
   tariff = service.tariff

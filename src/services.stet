@@ -1,6 +1,6 @@
 // Chooses the cheapest of several services for a parcel.
 import ./fraction { Fraction }
-import ./parcel_file { Needs }
+import ./parcel_file { Needs, Row }
 import ./rating { Outcome, Parcel, Price, rate }
 import ./tariff { Tariff }
 
@@ -31,7 +31,8 @@ pub fn needs_of(services: [Service]) -> Needs {
   }
 }
 
-// What each service makes of a parcel, in the order given, and which of them it goes by.
+// What each service makes of a parcel, in the order given, and which of them it goes by. A parcel
+// with no winner is refused.
 pub data Choice { outcomes: List<Outcome>, winner: Size? }
 
 // What the service at this position would charge, or none if it refuses the parcel.
@@ -62,6 +63,21 @@ pub fn choose(services: [Service], parcel: Parcel) -> Choice {
   outcomes = services.map(service => rate(service.tariff, parcel))
   winner = cheapest(outcomes)
   Choice { outcomes, winner }
+}
+
+pub spec fn is_choice_for(choice: Choice, services: [Service], row: Row) -> Bool {
+  :parcel(parcel) = row.contents else return choice.winner is none
+  choice == choose(services, parcel)
+}
+
+// A row that can't be read is offered to no service.
+pub fn choose_for_row(services: [Service], row: Row) -> Choice {
+  claim is_choice_for(result, services, row)
+
+  match row.contents {
+    :parcel(parcel) => choose(services, parcel)
+    :unreadable(_) => Choice { outcomes: [], winner: none }
+  }
 }
 
 fn cheapest(outcomes: [Outcome]) -> Size? {
