@@ -6,11 +6,11 @@ import io
 import system
 import ./encoding { decode }
 import ./parcel_file { ParcelFileError, Row, read_parcels }
-import ./price_list { header_line, listing_for }
+import ./price_list { header_line, listing_for, write_list }
 import ./report { write_report }
 import ./services { Service, are_needs_of, needs_of, service_name }
 import ./tariff_file { TariffError, read_tariff }
-import ./totals { Totals, refused_count }
+import ./totals { refused_count }
 
 // Prints an itemized price for each parcel by its cheapest service, or the reason why it has none.
 data Options {
@@ -77,64 +77,40 @@ fn read_services(files: [cli.File]) -> List<Service> {
   services
 }
 
-fn print_report(services: [Service], rows: [Row]) -> Totals {
-  claim if succeeds { result.tallies(services, rows) }
-
-  var report = Totals.new(services)
-  io.with_stdout(print => { report = write_report(services, rows, print) }) catch e {
-    fail incomplete(e)
-  }
-
-  report
-}
-
-// Returns how many rows were refused.
-fn print_list(services: [Service], rows: [Row]) -> Int {
+// Prints the list or the report, and returns how many rows were refused.
+fn print_prices(services: [Service], rows: [Row], as_list: Bool) -> Int {
   claim if succeeds { result == refused_count(services, rows) }
-  claim if succeeds {
+
+  // The list is its header, and then a line for each row, in order.
+  claim if succeeds and as_list {
     io.printed() == header_line() + rows.flat_map(row => listing_for(services, row).line.bytes)
   }
 
   var refused = 0
   io.with_stdout(print => {
-    print(header_line())
-    for row in rows {
-      listing = listing_for(services, row)
-      if listing.is_refused { refused += 1 }
-      print(listing.line)
+    refused = if as_list {
+      write_list(services, rows, print)
+    } else {
+      write_report(services, rows, print)
     }
   }) catch e {
-    fail incomplete(e)
+    fail Failure { exit_code: output_lost, message: "the report is incomplete: {e.text()}" }
   }
 
   refused
 }
 
-fn incomplete(cause: io.Error) -> Failure {
-  Failure { exit_code: output_lost, message: "the report is incomplete: {cause.text()}" }
-}
-
 fn run(options: Options) -> u8 {
   // The exit code says that all were priced only if they were.
-  claim if succeeds and options.csv {
-    any print_list(services, rows) returned _ {
-      result == if refused_count(services, rows) == 0 { all_priced } else { some_refused }
+  claim if succeeds {
+    any print_prices(services, rows, as_list) returned _ {
+      as_list == options.csv
+        and result == if refused_count(services, rows) == 0 { all_priced } else { some_refused }
     }
   }
 
-  claim if succeeds and not options.csv {
-    any print_report(services, rows) returned _ {
-      result == if refused_count(services, rows) == 0 { all_priced } else { some_refused }
-    }
-  }
-
-  // The report is of the services and all of the rows that were read.
-  claim before print_report(services, rows) {
-    (last read_services returned read and identical(read, services)) and read_parcels returned rows
-  }
-
-  // So is the list.
-  claim before print_list(services, rows) {
+  // What's printed is for the services and all of the rows that were read.
+  claim before print_prices(services, rows, _) {
     (last read_services returned read and identical(read, services)) and read_parcels returned rows
   }
 
@@ -149,12 +125,7 @@ fn run(options: Options) -> u8 {
     fail mistake_in(options.parcels, e.line, e.message)
   }
 
-  refused = if options.csv {
-    print_list(services, rows)
-  } else {
-    print_report(services, rows).refused
-  }
-
+  refused = print_prices(services, rows, options.csv)
   if refused > 0 { some_refused } else { all_priced }
 }
 

@@ -5,12 +5,27 @@ import ./parcel_file { Row }
 import ./phrases { lines_text, money, refusal_text }
 import ./rating { Outcome, Parcel, rate }
 import ./services { Service, choose, price_at }
-import ./totals { postage_for }
+import ./totals { postage_for, refused_count }
 
 const headings: List<Text> = ["id", "source", "service", "zone", "postage", "reason"]
 
 // What the list says of a parcel, after its id and its source.
 type Verdict = priced(service: Text, zone: Text, postage: Text) | refused(reason: Text)
+
+// Passes `print` the header, and then each row's line. Returns how many rows were refused.
+pub fn write_list<E>(services: [Service], rows: [Row], print: fn([u8]) fails E) -> Int {
+  claim if succeeds { result == refused_count(services, rows) }
+
+  var refused = 0
+  print(header_line())
+  for row in rows {
+    listing = listing_for(services, row)
+    if listing.is_refused { refused += 1 }
+    print(listing.line)
+  }
+
+  refused
+}
 
 pub fn header_line() -> Text { csv_line(headings) }
 

@@ -9,11 +9,12 @@ import ./phrases { lines_text, money, refusal_text, size_text }
 import ./rating { Parcel, Price }
 import ./rounding { Rounded }
 import ./services { Choice, Service, choose, choose_for_row, is_choice_for, price_at }
-import ./totals { Totals, tallies_one_more }
+import ./totals { Totals, refused_count, tallies_one_more }
 
-// Passes `print` each row's part of the report, and then the summary.
-pub fn write_report<E>(services: [Service], rows: [Row], print: fn([u8]) fails E) -> Totals {
-  claim if succeeds { result.tallies(services, rows) }
+// Passes `print` each row's part of the report, and then the summary. Returns how many rows were
+// refused.
+pub fn write_report<E>(services: [Service], rows: [Row], print: fn([u8]) fails E) -> Int {
+  claim if succeeds { result == refused_count(services, rows) }
 
   // The summary is made once, and covers every row.
   claim if succeeds { summary_text.calls.size == 1 }
@@ -32,7 +33,7 @@ pub fn write_report<E>(services: [Service], rows: [Row], print: fn([u8]) fails E
   }
 
   print(summary_text(services, totals))
-  totals
+  totals.refused
 }
 
 // A row's heading, and then its price or why it has none.

@@ -1,7 +1,7 @@
 // Compares the program, from the text of its files to every word of the report and the list, with
 // a model that's written from the spec in whole numbers. It calls none of the program's code.
 import ./parcel_file { read_parcels }
-import ./price_list { header_line, listing_for }
+import ./price_list { write_list }
 import ./services { needs_of }
 import ./tariff_file { read_tariff }
 
@@ -449,8 +449,9 @@ test "matches a simple model" (rules: Rules, rivals: Rivals, first: Shipment, ot
   lines = printed.utf8_lossy().lines().map(line => line.words().list().join(" "))
   expect lines == model_report(offers, entries)
 
-  listed = rows.map(row => listing_for(services, row).line)
-  expect header_line() + listed.join("") == model_list(offers, entries)
+  var listed = List<u8>()
+  _ = write_list(services, rows, line => listed.extend(line))
+  expect listed.utf8_lossy() == model_list(offers, entries)
 }
 
 type FileLine = parcel | ditto | nothing | commas | header
