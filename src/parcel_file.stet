@@ -1,6 +1,7 @@
 // Reads the clerk's parcels from CSV. A bad row gets a reason, and doesn't hold up the others.
 import csv
 import ./fraction { Fraction, Positive, decimal_value, is_decimal }
+import ./parcel_header { Columns, Header, Needs, compared, has_three_headings }
 import ./rating { Parcel }
 import ./sides { Sides }
 import ./tariff { is_zone_name, zone_name }
@@ -14,24 +15,6 @@ pub type Contents = parcel(Parcel) | unreadable(reason: Text)
 pub data ParcelFileError { line: Int, message: Text }
 
 type BadRow { reason: Text }
-
-// Where each column is, and how many there are in all. Columns with other names are ignored.
-type Columns {
-  count: Size,
-  id: Size,
-  weight: Size,
-  length: Size,
-  width: Size,
-  height: Size,
-  zone: Size?,
-  postcode: Size?,
-  marks: Size?,
-}
-
-// Which of these columns are required, so that a misspelled heading is an error and doesn't drop
-// every parcel's surcharges. A zone or a postcode that isn't needed is ignored, but marks are
-// always read.
-pub data Needs { zone: Bool = true, postcode: Bool = false, marks: Bool = false }
 
 pub fn read_parcels(text: Str, needs: Needs = Needs {}) -> List<Row> {
   // No parcel goes missing, and none is read from below a different header.
@@ -81,8 +64,8 @@ spec fn records_in(text: [u8]) -> [[[u8]]] { csv.table_of(csv.without_bom(text, 
 
 spec fn is_row_for(row: Row, cells: [[u8]], columns: Columns) -> Bool {
   row.id == cell_at(cells, columns.id) and match row.contents {
-    :parcel(parcel) => columns.accept(cells) and columns.give(cells, parcel)
-    :unreadable(_) => not columns.accept(cells)
+    :parcel(parcel) => hold_a_parcel(cells, columns) and is_parcel_for(parcel, cells, columns)
+    :unreadable(_) => not hold_a_parcel(cells, columns)
   }
 }
 
@@ -109,17 +92,6 @@ spec fn line_breaks_in(record: [[u8]]) -> Int { record.sum(cell => cell.count_oc
 
 spec fn is_empty_record(record: [[u8]]) -> Bool {
   every cell in record { cell.trim().is_empty() }
-}
-
-// The cells without capitals, spaces around them, or a byte-order mark at the start of the row.
-spec fn compared(record: [[u8]]) -> [[u8]] {
-  first = record.first() else return []
-  ([csv.without_bom(first, true)] + record[1..]).map(cell => cell.trim().lower_ascii())
-}
-
-spec fn has_three_headings(cells: [[u8]]) -> Bool {
-  names: [[u8]] = ["id", "weight", "length", "width", "height", "zone", "postcode", "marks"]
-  names.count(name => cells.has(name)) >= 3
 }
 
 // Whether the header is the first record that isn't empty, and the rows are those below it.
@@ -158,8 +130,8 @@ fn read_rows(text: Str, needs: Needs) -> List<Row> {
     fail ParcelFileError { line: reader.line, message: "a heading spans lines. {stray_quote_hint}" }
   }
 
-  columns = find_columns(reader.row, reader.line, needs)
-  first_header = as_headings(reader.row)
+  first_header = Header.read(reader.row, reader.line, needs)
+  columns = first_header.columns
 
   spec var done = header + 1
   var rows = List<Row>()
@@ -169,9 +141,8 @@ fn read_rows(text: Str, needs: Needs) -> List<Row> {
     invariant csv.table_of(reader.remaining(), ',') == records[done..]
     invariant are_rows_for(rows, records[header + 1..done], records[header], columns)
 
-    names = as_headings(reader.row)
-    is_repeat = names == first_header
-    if not is_repeat and looks_like_header(names) {
+    kind = first_header.kind_of(reader.row)
+    if kind is :different_header {
       message = "this looks like a different header. Price each export by itself"
       fail ParcelFileError { line: reader.line, message }
     }
@@ -182,12 +153,11 @@ fn read_rows(text: Str, needs: Needs) -> List<Row> {
     }
 
     prove reader.row == records[done]
-    prove is_repeat == (compared(records[done]) == compared(records[header]))
-    prove looks_like_header(names) == has_three_headings(compared(records[done]))
+    prove (kind is :same_header) == (compared(records[done]) == compared(records[header]))
     cells = reader.row.map(cell => Text(cell.trim()))
     prove cells == trimmed(records[done])
     spec done += 1
-    if is_repeat or is_empty_row(reader.row) { continue }
+    if kind is :same_header or is_empty_row(reader.row) { continue }
     contents = Contents.parcel(read_parcel(columns, cells)) catch bad {
       Contents.unreadable(bad.reason)
     }
@@ -204,27 +174,7 @@ fn read_rows(text: Str, needs: Needs) -> List<Row> {
 // Spreadsheets save an empty row as commas.
 fn is_empty_row(record: [Text]) -> Bool { record.all(cell => cell.trim().is_empty()) }
 
-const bom = "\u{feff}"
-
-const headings: List<Text> = [
-  "id", "weight", "length", "width", "height", "zone", "postcode", "marks",
-]
-
-// A later header's byte-order mark may be inside its first quote, and so not at a line's start.
-fn as_headings(record: [Text]) -> List<Text> {
-  claim result == compared(record)
-
-  var names = record.map(cell => cell.trim().lower_ascii())
-  if record.first() is some(first) { names[0] = first.trim_prefix(bom).trim().lower_ascii() }
-  names
-}
-
-// A parcel's id or note may happen to be a heading, so one or two don't make a header.
-fn looks_like_header(names: [Text]) -> Bool {
-  claim result == has_three_headings(names)
-
-  headings.count(heading => names.has(heading)) >= 3
-}
+pub const bom = "\u{feff}"
 
 const line_breaks = ascii_set("\r\n")
 const stray_quote_hint = "Look for a stray \" mark"
@@ -236,87 +186,29 @@ fn hides_a_row(record: [Text], column_count: Size) -> Bool {
   text.split_in(line_breaks).filter(line => line.count(",") + 1 >= column_count).size > 1
 }
 
-// Whether the column has this heading, and no other does.
-spec fn is_headed(header: [[u8]], column: Size, name: [u8]) -> Bool {
-  column < header.size
-    and every at in 0..header.size { (header[at].trim().lower_ascii() == name) == (at == column) }
-}
-
-spec fn is_headed_if(is_needed: Bool, header: [[u8]], column: Size?, name: [u8]) -> Bool {
-  if column is some(at) { is_needed and is_headed(header, at, name) } else { not is_needed }
-}
-
-spec fn Columns.are_from(self, header: [[u8]], needs: Needs) -> Bool {
-  has_marks_right = if @marks is some(column) {
-    is_headed(header, column, "marks")
-  } else {
-    not needs.marks and every name in header { name.trim().lower_ascii() != "marks" }
-  }
-
-  @count == header.size
-    and is_headed(header, @id, "id")
-    and is_headed(header, @weight, "weight")
-    and is_headed(header, @length, "length")
-    and is_headed(header, @width, "width")
-    and is_headed(header, @height, "height")
-    and is_headed_if(needs.zone, header, @zone, "zone")
-    and is_headed_if(needs.postcode, header, @postcode, "postcode")
-    and has_marks_right
-}
-
-fn find_columns(header: [Text], line: Int, needs: Needs) -> Columns {
-  claim if succeeds { result.are_from(header, needs) }
-
-  names = header.map(name => name.trim().lower_ascii())
-  Columns {
-    count: names.size,
-    id: find_column(names, "id", line),
-    weight: find_column(names, "weight", line),
-    length: find_column(names, "length", line),
-    width: find_column(names, "width", line),
-    height: find_column(names, "height", line),
-    zone: if needs.zone { find_column(names, "zone", line) } else { none },
-    postcode: if needs.postcode { find_column(names, "postcode", line) } else { none },
-    marks: if needs.marks or names.has("marks") { find_column(names, "marks", line) } else { none },
-  }
-}
-
-fn find_column(names: [Text], name: Str, line: Int) -> Size {
-  claim if succeeds {
-    result < names.size and every at in 0..names.size { (names[at] == name) == (at == result) }
-  }
-
-  if names.count(other => other == name) > 1 {
-    fail ParcelFileError { line, message: "the header has more than one \"{name}\" column" }
-  }
-
-  names.find_where(other => other == name)
-    else fail ParcelFileError { line, message: "the header has no \"{name}\" column" }
-}
-
 spec fn cell_at(cells: [[u8]], column: Size?) -> [u8] {
   if column is some(at) and at < cells.size { cells[at] } else { [] }
 }
 
 spec fn is_measure(cell: [u8]) -> Bool { is_decimal(cell) and decimal_value(cell).top > 0 }
 
-spec fn Columns.accept(self, cells: [[u8]]) -> Bool {
-  cells.size == @count
-    and is_measure(cell_at(cells, @weight))
-    and is_measure(cell_at(cells, @length))
-    and is_measure(cell_at(cells, @width))
-    and is_measure(cell_at(cells, @height))
+spec fn hold_a_parcel(cells: [[u8]], columns: Columns) -> Bool {
+  cells.size == columns.count
+    and is_measure(cell_at(cells, columns.weight))
+    and is_measure(cell_at(cells, columns.length))
+    and is_measure(cell_at(cells, columns.width))
+    and is_measure(cell_at(cells, columns.height))
 }
 
 // Whether each part of the parcel is just what's in its own column.
-spec fn Columns.give(self, cells: [[u8]], parcel: Parcel) -> Bool {
-  parcel.weight.is_written(cell_at(cells, @weight))
-    and parcel.sides.first.is_written(cell_at(cells, @length))
-    and parcel.sides.second.is_written(cell_at(cells, @width))
-    and parcel.sides.third.is_written(cell_at(cells, @height))
-    and is_zone_name(parcel.zone, cell_at(cells, @zone))
-    and parcel.postcode == cell_at(cells, @postcode)
-    and are_marks_in(parcel.marks, cell_at(cells, @marks))
+spec fn is_parcel_for(parcel: Parcel, cells: [[u8]], columns: Columns) -> Bool {
+  parcel.weight.is_written(cell_at(cells, columns.weight))
+    and parcel.sides.first.is_written(cell_at(cells, columns.length))
+    and parcel.sides.second.is_written(cell_at(cells, columns.width))
+    and parcel.sides.third.is_written(cell_at(cells, columns.height))
+    and is_zone_name(parcel.zone, cell_at(cells, columns.zone))
+    and parcel.postcode == cell_at(cells, columns.postcode)
+    and are_marks_in(parcel.marks, cell_at(cells, columns.marks))
 }
 
 spec fn are_marks_in(marks: [Text], cell: [u8]) -> Bool {
@@ -326,8 +218,8 @@ spec fn are_marks_in(marks: [Text], cell: [u8]) -> Bool {
 
 fn read_parcel(columns: Columns, cells: [Text]) -> Parcel {
   // A row with a typo is never taken for a parcel, and a row without one always is.
-  claim succeeds == columns.accept(cells)
-  claim if succeeds { columns.give(cells, result) }
+  claim succeeds == hold_a_parcel(cells, columns)
+  claim if succeeds { is_parcel_for(result, cells, columns) }
 
   // A stray or missing comma shifts the cells, so none of them can be believed.
   if cells.size != columns.count {

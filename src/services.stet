@@ -1,6 +1,7 @@
 // Chooses the cheapest of several services for a parcel.
 import ./fraction { Fraction }
-import ./parcel_file { Needs, Row }
+import ./parcel_file { Row }
+import ./parcel_header { Needs }
 import ./rating { Outcome, Parcel, Price, rate }
 import ./tariff { Tariff }
 
