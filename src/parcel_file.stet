@@ -28,16 +28,7 @@ pub fn read_parcels(text: Str, needs: Needs = Needs {}) -> List<Row> {
   }
 }
 
-// All of the text but the byte-order marks at the starts of its lines.
-spec fn counted_text(text: [u8]) -> [u8] {
-  text.parts('\n').map(line => past_boms(line)).join("\n")
-}
-
-spec fn past_boms(line: [u8]) -> [u8] {
-  decreases line.size
-
-  if line.starts_with("\u{feff}") { past_boms(line[3..]) } else { line }
-}
+pub const bom = "\u{feff}"
 
 // Each export in a joined file may bring its own byte-order mark, and an empty one nothing else.
 fn without_boms(text: Str) -> Text {
@@ -59,161 +50,122 @@ fn trim_boms(line: Str) -> Str {
   rest
 }
 
-// The cells of each line, as the CSV library defines them.
-spec fn records_in(text: [u8]) -> [[[u8]]] { csv.table_of(csv.without_bom(text, true), ',') }
-
-spec fn is_row_for(row: Row, cells: [[u8]], columns: Columns) -> Bool {
-  row.id == cell_at(cells, columns.id) and match row.contents {
-    :parcel(parcel) => hold_a_parcel(cells, columns) and is_parcel_for(parcel, cells, columns)
-    :unreadable(_) => not hold_a_parcel(cells, columns)
-  }
-}
-
-// Whether there's a row for each record that isn't empty or a repeat of the header, in order, and
-// no other row, and none of those records looks like a header.
-spec fn are_rows_for(rows: [Row], records: [[[u8]]], header: [[u8]], columns: Columns) -> Bool {
-  record = records.last() else return rows.is_empty()
-  earlier = records[..records.size - 1]
-  if is_empty_record(record) or compared(record) == compared(header) {
-    return are_rows_for(rows, earlier, header, columns)
-  }
-
-  row = rows.last() else return false
-  not has_three_headings(compared(record))
-    and is_row_for(row, trimmed(record), columns)
-    and row.last_line - row.line == line_breaks_in(record)
-    and are_rows_for(rows[..rows.size - 1], earlier, header, columns)
-}
-
-spec fn trimmed(record: [[u8]]) -> [[u8]] { record.map(cell => cell.trim()) }
-
-// CR LF is one line break, like LF.
-spec fn line_breaks_in(record: [[u8]]) -> Int { record.sum(cell => cell.count_occurrences("\n")) }
-
-spec fn is_empty_record(record: [[u8]]) -> Bool {
-  every cell in record { cell.trim().is_empty() }
-}
-
-// Whether the header is the first record that isn't empty, and the rows are those below it.
-spec fn are_read_from(rows: [Row], text: [u8], needs: Needs) -> Bool {
-  records = records_in(text)
-  any header in 0..records.size {
-    (every above in 0..header { is_empty_record(records[above]) }) and any columns: Columns {
-      columns.are_from(records[header], needs)
-        and are_rows_for(rows, records[header + 1..], records[header], columns)
-    }
-  }
-}
-
 fn read_rows(text: Str, needs: Needs) -> List<Row> {
   claim if succeeds { are_read_from(result, text, needs) }
 
-  spec records = records_in(text)
-  spec var header = 0
   var reader = csv.reader(text, ',')
-  loop {
-    invariant reader.separator_byte() == ',' and not reader.is_exact()
-    invariant 0 <= header <= records.size
-    invariant csv.table_of(reader.remaining(), ',') == records[header..]
-    invariant every above in 0..header { is_empty_record(records[above]) }
+  skip_to_header(edit reader)
+  reject_split_heading(reader.row, reader.line)
+  header = Header.read(reader.row, reader.line, needs)
+  read_below(header, edit reader)
+}
 
-    if not reader.next() {
-      fail ParcelFileError { line: 1, message: "there's no header row" }
+fn skip_to_header(edit reader: csv.Reader) {
+  proved require is_plain(reader)
+
+  // It stops at a record that has only empty ones above it.
+  claim if succeeds {
+    records = records_left(old reader)
+    is_plain(reader) and any at in 0..records.size {
+      reader.row == records[at]
+        and records_left(reader) == records[at + 1..]
+        and every above in 0..at { is_empty_record(records[above]) }
     }
-
-    prove reader.row == records[header]
-    if not is_empty_row(reader.row) { break }
-    spec header += 1
   }
 
-  if reader.row.any(heading => heading.find_in(line_breaks) is not none) {
-    fail ParcelFileError { line: reader.line, message: "a heading spans lines. {stray_quote_hint}" }
+  spec records = records_left(reader)
+  spec var skipped = 0
+  while reader.next() {
+    invariant is_plain(reader) and 0 <= skipped <= records.size
+    invariant records_left(reader) == records[skipped..]
+    invariant every above in 0..skipped { is_empty_record(records[above]) }
+
+    prove reader.row == records[skipped]
+    if not is_empty_row(reader.row) { return }
+    spec skipped += 1
   }
 
-  first_header = Header.read(reader.row, reader.line, needs)
-  columns = first_header.columns
+  fail ParcelFileError { line: 1, message: "there's no header row" }
+}
 
-  spec var done = header + 1
+// Reads the rest of the file, from a reader that's at the header.
+fn read_below(header: Header, edit reader: csv.Reader) -> List<Row> {
+  proved require is_plain(reader) and header.has_key_of(reader.row)
+  claim if succeeds {
+    are_rows_for(result, records_left(old reader), (old reader).row, header.columns)
+  }
+
+  spec records = records_left(reader)
+  spec var done = 0
   var rows = List<Row>()
   while reader.next() {
-    invariant reader.separator_byte() == ',' and not reader.is_exact()
-    invariant header < done <= records.size
-    invariant csv.table_of(reader.remaining(), ',') == records[done..]
-    invariant are_rows_for(rows, records[header + 1..done], records[header], columns)
-
-    kind = first_header.kind_of(reader.row)
-    if kind is :different_header {
-      message = "this looks like a different header. Price each export by itself"
-      fail ParcelFileError { line: reader.line, message }
-    }
-
-    if hides_a_row(reader.row, columns.count) {
-      message = "a quoted cell runs on into another row. {stray_quote_hint}"
-      fail ParcelFileError { line: reader.line, message }
-    }
+    invariant is_plain(reader) and 0 <= done <= records.size
+    invariant records_left(reader) == records[done..]
+    invariant are_rows_for(rows, records[..done], (old reader).row, header.columns)
 
     prove reader.row == records[done]
-    prove (kind is :same_header) == (compared(records[done]) == compared(records[header]))
-    cells = reader.row.map(cell => Text(cell.trim()))
-    prove cells == trimmed(records[done])
     spec done += 1
-    if kind is :same_header or is_empty_row(reader.row) { continue }
-    contents = Contents.parcel(read_parcel(columns, cells)) catch bad {
-      Contents.unreadable(bad.reason)
-    }
-
-    // This can't use `cells`, since trimming drops the line breaks at either end of one.
-    last_line = reader.line + reader.row.sum(cell => cell.count("\n"))
-    prove last_line - reader.line == line_breaks_in(records[done - 1])
-    rows.push(Row { line: reader.line, last_line, id: cells.get(columns.id) else "", contents })
+    if read_record(header, reader.row, reader.line) is some(row) { rows.push(row) }
   }
 
   rows
 }
 
+// Returns none for a record that's skipped, and fails at one that casts doubt on the others.
+fn read_record(header: Header, record: [Text], line: Size) -> Row? {
+  claim if succeeds {
+    (result is none) == (is_empty_record(record) or header.has_key_of(record))
+  }
+
+  claim if succeeds and result is some(row) {
+    not has_three_headings(compared(record)) and is_row_for(row, record, header.columns)
+  }
+
+  kind = header.kind_of(record)
+  if kind is :different_header {
+    message = "this looks like a different header. Price each export by itself"
+    fail ParcelFileError { line, message }
+  }
+
+  reject_hidden_row(record, line, header.columns.count)
+  if kind is :same_header or is_empty_row(record) { return none }
+  row_for(header.columns, record, line)
+}
+
 // Spreadsheets save an empty row as commas.
 fn is_empty_row(record: [Text]) -> Bool { record.all(cell => cell.trim().is_empty()) }
-
-pub const bom = "\u{feff}"
 
 const line_breaks = ascii_set("\r\n")
 const stray_quote_hint = "Look for a stray \" mark"
 
+fn reject_split_heading(record: [Text], line: Int) {
+  if record.any(heading => heading.find_in(line_breaks) is not none) {
+    fail ParcelFileError { line, message: "a heading spans lines. {stray_quote_hint}" }
+  }
+}
+
 // A quoted cell may span lines, as an address does. But so does all that's between two stray
 // quotes, such as ditto marks, and then more than one of the lines has a whole row's commas.
-fn hides_a_row(record: [Text], column_count: Size) -> Bool {
+fn reject_hidden_row(record: [Text], line: Int, column_count: Size) {
   text = record.join(",")
-  text.split_in(line_breaks).filter(line => line.count(",") + 1 >= column_count).size > 1
+  if text.split_in(line_breaks).filter(part => part.count(",") + 1 >= column_count).size > 1 {
+    message = "a quoted cell runs on into another row. {stray_quote_hint}"
+    fail ParcelFileError { line, message }
+  }
 }
 
-spec fn cell_at(cells: [[u8]], column: Size?) -> [u8] {
-  if column is some(at) and at < cells.size { cells[at] } else { [] }
-}
+fn row_for(columns: Columns, record: [Text], line: Size) -> Row {
+  claim is_row_for(result, record, columns)
 
-spec fn is_measure(cell: [u8]) -> Bool { is_decimal(cell) and decimal_value(cell).top > 0 }
+  cells = record.map(cell => Text(cell.trim()))
+  prove cells == trimmed(record)
+  contents = Contents.parcel(read_parcel(columns, cells)) catch bad {
+    Contents.unreadable(bad.reason)
+  }
 
-spec fn hold_a_parcel(cells: [[u8]], columns: Columns) -> Bool {
-  cells.size == columns.count
-    and is_measure(cell_at(cells, columns.weight))
-    and is_measure(cell_at(cells, columns.length))
-    and is_measure(cell_at(cells, columns.width))
-    and is_measure(cell_at(cells, columns.height))
-}
-
-// Whether each part of the parcel is just what's in its own column.
-spec fn is_parcel_for(parcel: Parcel, cells: [[u8]], columns: Columns) -> Bool {
-  parcel.weight.is_written(cell_at(cells, columns.weight))
-    and parcel.sides.first.is_written(cell_at(cells, columns.length))
-    and parcel.sides.second.is_written(cell_at(cells, columns.width))
-    and parcel.sides.third.is_written(cell_at(cells, columns.height))
-    and is_zone_name(parcel.zone, cell_at(cells, columns.zone))
-    and parcel.postcode == cell_at(cells, columns.postcode)
-    and are_marks_in(parcel.marks, cell_at(cells, columns.marks))
-}
-
-spec fn are_marks_in(marks: [Text], cell: [u8]) -> Bool {
-  words = cell.word_list()
-  marks.size == words.size and every at in 0..words.size { marks[at] == words[at].lower_ascii() }
+  // This can't use `cells`, since trimming drops the line breaks at either end of one.
+  last_line = line + record.sum(cell => cell.count("\n"))
+  Row { line, last_line, id: cells.get(columns.id) else "", contents }
 }
 
 fn read_parcel(columns: Columns, cells: [Text]) -> Parcel {
@@ -254,4 +206,102 @@ fn read_measure(column: Str, cell: Str) -> Positive {
   number = Fraction.read(cell)
     else fail BadRow { reason: "the {column} \"{cell}\" isn't a number such as 12 or 0.5" }
   Positive.of(number) else fail BadRow { reason: "the {column} has to be more than 0" }
+}
+
+// The rest of this file defines the terms that the claims use.
+
+// All of the text but the byte-order marks at the starts of its lines.
+spec fn counted_text(text: [u8]) -> [u8] {
+  text.parts('\n').map(line => past_boms(line)).join("\n")
+}
+
+spec fn past_boms(line: [u8]) -> [u8] {
+  decreases line.size
+
+  if line.starts_with("\u{feff}") { past_boms(line[3..]) } else { line }
+}
+
+// The cells of each line, as the CSV library defines them.
+spec fn records_in(text: [u8]) -> [[[u8]]] { csv.table_of(csv.without_bom(text, true), ',') }
+
+spec fn records_left(reader: csv.Reader) -> [[[u8]]] { csv.table_of(reader.remaining(), ',') }
+
+// Whether the reader splits at commas and skips blank lines, as `records_left` supposes.
+spec fn is_plain(reader: csv.Reader) -> Bool {
+  reader.separator_byte() == ',' and not reader.is_exact()
+}
+
+// Whether the header is the first record that isn't empty, and the rows are those below it.
+spec fn are_read_from(rows: [Row], text: [u8], needs: Needs) -> Bool {
+  records = records_in(text)
+  any header in 0..records.size {
+    (every above in 0..header { is_empty_record(records[above]) }) and any columns: Columns {
+      columns.are_from(records[header], needs)
+        and are_rows_for(rows, records[header + 1..], records[header], columns)
+    }
+  }
+}
+
+// Whether there's a row for each record that isn't empty or a repeat of the header, in order, and
+// no other row, and none of those records looks like a header.
+spec fn are_rows_for(rows: [Row], records: [[[u8]]], header: [[u8]], columns: Columns) -> Bool {
+  record = records.last() else return rows.is_empty()
+  earlier = records[..records.size - 1]
+  if is_empty_record(record) or compared(record) == compared(header) {
+    return are_rows_for(rows, earlier, header, columns)
+  }
+
+  row = rows.last() else return false
+  not has_three_headings(compared(record))
+    and is_row_for(row, record, columns)
+    and are_rows_for(rows[..rows.size - 1], earlier, header, columns)
+}
+
+spec fn is_empty_record(record: [[u8]]) -> Bool {
+  every cell in record { cell.trim().is_empty() }
+}
+
+spec fn trimmed(record: [[u8]]) -> [[u8]] { record.map(cell => cell.trim()) }
+
+// CR LF is one line break, like LF.
+spec fn line_breaks_in(record: [[u8]]) -> Int { record.sum(cell => cell.count_occurrences("\n")) }
+
+spec fn is_row_for(row: Row, record: [[u8]], columns: Columns) -> Bool {
+  cells = trimmed(record)
+  row.last_line - row.line == line_breaks_in(record)
+    and row.id == cell_at(cells, columns.id)
+    and match row.contents {
+      :parcel(parcel) => hold_a_parcel(cells, columns) and is_parcel_for(parcel, cells, columns)
+      :unreadable(_) => not hold_a_parcel(cells, columns)
+    }
+}
+
+spec fn cell_at(cells: [[u8]], column: Size?) -> [u8] {
+  if column is some(at) and at < cells.size { cells[at] } else { [] }
+}
+
+spec fn is_measure(cell: [u8]) -> Bool { is_decimal(cell) and decimal_value(cell).top > 0 }
+
+spec fn hold_a_parcel(cells: [[u8]], columns: Columns) -> Bool {
+  cells.size == columns.count
+    and is_measure(cell_at(cells, columns.weight))
+    and is_measure(cell_at(cells, columns.length))
+    and is_measure(cell_at(cells, columns.width))
+    and is_measure(cell_at(cells, columns.height))
+}
+
+// Whether each part of the parcel is just what's in its own column.
+spec fn is_parcel_for(parcel: Parcel, cells: [[u8]], columns: Columns) -> Bool {
+  parcel.weight.is_written(cell_at(cells, columns.weight))
+    and parcel.sides.first.is_written(cell_at(cells, columns.length))
+    and parcel.sides.second.is_written(cell_at(cells, columns.width))
+    and parcel.sides.third.is_written(cell_at(cells, columns.height))
+    and is_zone_name(parcel.zone, cell_at(cells, columns.zone))
+    and parcel.postcode == cell_at(cells, columns.postcode)
+    and are_marks_in(parcel.marks, cell_at(cells, columns.marks))
+}
+
+spec fn are_marks_in(marks: [Text], cell: [u8]) -> Bool {
+  words = cell.word_list()
+  marks.size == words.size and every at in 0..words.size { marks[at] == words[at].lower_ascii() }
 }
