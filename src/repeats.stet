@@ -1,4 +1,6 @@
 // Tells when a surcharge repeats an earlier one, which would charge its parcels twice.
+part proofs/repeats
+
 import ./fraction { equals_reduce_alike }
 import ./tariff { Adjustment, Condition, Surcharge }
 
@@ -8,6 +10,53 @@ pub data Identity { name: Text, cases: List<List<Condition>> }
 pub fn identity_of(surcharge: Surcharge) -> Identity {
   Identity { name: surcharge.name, cases: surcharge.cases }
 }
+
+// The surcharges so far. They're looked up by key, since a tariff may have many thousands.
+pub type Seen { pub readonly identities: ProofOnly<List<Identity>>, keys: Set<Key> }
+  claim @keys.size == @identities.size
+    and every at, key in @keys.keys() { key.is_for(@identities[at]) }
+  claim has_no_repeat(@identities)
+
+pub fn Seen.new() -> Seen {
+  claim result.identities.is_empty()
+
+  Seen { identities: proof_only([]), keys: Set() }
+}
+
+// Returns false, and adds nothing, if it's a repeat.
+pub fn Seen.add(edit self, identity: Identity) -> Bool {
+  claim result == every earlier in old @identities { not identity.repeats(earlier) }
+  claim @identities == if result { old @identities + [identity] } else { old @identities }
+
+  key = identity.key()
+  prove every at, other in @keys.keys() { (key == other) == identity.repeats(@identities[at]) } by {
+    keys_match(key, identity, other, @identities[at])
+  }
+
+  if not @keys.put(key) { return false }
+  @identities = proof_only(@identities + [identity])
+  true
+}
+
+// An identity in a form that's equal to another's exactly when it repeats it.
+type Key { words: List<Text>, cases: List<List<Condition>> }
+
+fn Identity.key(self) -> Key {
+  claim result.is_for(self)
+
+  Key {
+    words: @name.lower_ascii().words().map(word => Text(word)),
+    cases: @cases.map(conditions => conditions.map(condition => reduced(condition))),
+  }
+}
+
+fn reduced(condition: Condition) -> Condition {
+  claim is_reduced(result, condition)
+
+  if condition is :over(measure, number) { :over(measure, number.reduced()) } else { condition }
+}
+
+// The rest of this file defines the terms that the claims use.
 
 // Capitals, extra spaces and how a number is written don't count, but the conditions' order does.
 pub spec fn Identity.repeats(self, other: Identity) -> Bool {
@@ -38,105 +87,5 @@ pub spec fn identities_of(adjustments: [Adjustment]) -> [Identity] {
 pub spec fn has_no_repeat(identities: [Identity]) -> Bool {
   every at, later in identities {
     every earlier in identities[..at] { not later.repeats(earlier) }
-  }
-}
-
-// An identity in a form that's equal to another's exactly when it repeats it.
-type Key { words: List<Text>, cases: List<List<Condition>> }
-
-fn Identity.key(self) -> Key {
-  claim result.is_for(self)
-
-  Key {
-    words: @name.lower_ascii().words().map(word => Text(word)),
-    cases: @cases.map(conditions => conditions.map(condition => reduced(condition))),
-  }
-}
-
-fn reduced(condition: Condition) -> Condition {
-  claim is_reduced(result, condition)
-
-  if condition is :over(measure, number) { :over(measure, number.reduced()) } else { condition }
-}
-
-// The surcharges so far. They're looked up by key, since a tariff may have many thousands.
-pub type Seen { pub readonly identities: ProofOnly<List<Identity>>, keys: Set<Key> }
-  claim @keys.size == @identities.size
-    and every at, key in @keys.keys() { key.is_for(@identities[at]) }
-  claim has_no_repeat(@identities)
-
-pub fn Seen.new() -> Seen {
-  claim result.identities.is_empty()
-
-  Seen { identities: proof_only([]), keys: Set() }
-}
-
-// Returns false, and adds nothing, if it's a repeat.
-pub fn Seen.add(edit self, identity: Identity) -> Bool {
-  claim result == every earlier in old @identities { not identity.repeats(earlier) }
-  claim @identities == if result { old @identities + [identity] } else { old @identities }
-
-  key = identity.key()
-  prove every at, other in @keys.keys() { (key == other) == identity.repeats(@identities[at]) } by {
-    keys_match(key, identity, other, @identities[at])
-  }
-
-  if not @keys.put(key) { return false }
-  @identities = proof_only(@identities + [identity])
-  true
-}
-
-spec fn Key.is_for(self, identity: Identity) -> Bool {
-  @words == identity.name.bytes.lower_ascii().word_list()
-    and @cases.size == identity.cases.size
-    and every at in 0..@cases.size { are_reduced(@cases[at], identity.cases[at]) }
-}
-
-spec fn are_reduced(conditions: [Condition], written: [Condition]) -> Bool {
-  conditions.size == written.size
-    and every at in 0..written.size { is_reduced(conditions[at], written[at]) }
-}
-
-spec fn is_reduced(condition: Condition, written: Condition) -> Bool {
-  :over(measure, number) = written else return condition == written
-  condition is :over(same, lowest)
-    and same == measure
-    and lowest.value() == number.value().reduced()
-}
-
-proof fn keys_match(key: Key, one: Identity, other_key: Key, other: Identity) {
-  require key.is_for(one), other_key.is_for(other)
-  claim (key == other_key) == one.repeats(other)
-
-  prove every at in 0..min(one.cases.size, other.cases.size) {
-    (key.cases[at] == other_key.cases[at]) == are_alike(one.cases[at], other.cases[at])
-  } by {
-    cases_match(key.cases[at], one.cases[at], other_key.cases[at], other.cases[at])
-  }
-}
-
-proof fn cases_match(
-  key: [Condition],
-  one: [Condition],
-  other_key: [Condition],
-  other: [Condition],
-) {
-  require are_reduced(key, one), are_reduced(other_key, other)
-  claim (key == other_key) == are_alike(one, other)
-
-  prove every at in 0..min(one.size, other.size) {
-    (key[at] == other_key[at]) == is_alike(one[at], other[at])
-  } by {
-    conditions_match(key[at], one[at], other_key[at], other[at])
-  }
-}
-
-proof fn conditions_match(key: Condition, one: Condition, other_key: Condition, other: Condition) {
-  require is_reduced(key, one), is_reduced(other_key, other)
-  claim (key == other_key) == is_alike(one, other)
-
-  if (one, other, key, other_key)
-      is (:over(_, a), :over(_, b), :over(_, reduced_a), :over(_, reduced_b)) {
-    equals_reduce_alike(a, b, reduced_a, reduced_b)
   }
 }
