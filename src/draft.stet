@@ -4,11 +4,11 @@
 // an error, so that the file never says one order while the prices follow another.
 import ./chart { Chart, Entry }
 import ./fraction { Fraction, Positive }
-import ./repeats { Seen, has_no_repeat, identities_of, identity_of }
+import ./repeats { Identity, SurchargeSet, adjustment_identities, has_no_repeat }
 import ./rules {
   Rule, Subject, are_distinct, fits_below, has_divisor, has_limit, names_only, stage_reached,
   bands_in, charge_lines, agree_on_zone, follows, is_rate_table, reject, sees_sides, steps_for,
-  written_out, zone_names, entries_fit, has_half_a_chart, is_chart_of, identities_in,
+  written_out, zone_names, entries_fit, has_half_a_chart, is_chart_of, rule_identities,
 }
 import ./tariff { Adjustment, Band, Condition, SizeRule, Surcharge, Tariff, WeightRule, Zone }
 
@@ -36,7 +36,7 @@ pub type Draft {
   zones: List<Zone> = [],
   base_rate_steps: List<Positive> = [],
   adjustments: List<Adjustment> = [],
-  seen: Seen = Seen.new(),
+  surcharges: SurchargeSet = SurchargeSet.new(),
   chart: Chart? = none,
 }
 
@@ -53,8 +53,8 @@ pub spec fn Draft.is_faithful(self) -> Bool {
     and is_rate_table(@zones, @rules)
     and @base_rate_steps == steps_for(@rules, :base_rate)
     and written_out(@adjustments) == charge_lines(@rules)
-    and @seen.identities == identities_in(@rules)
-    and @seen.identities == identities_of(@adjustments)
+    and @surcharges.identities == rule_identities(@rules)
+    and @surcharges.identities == adjustment_identities(@adjustments)
     and is_chart_of(@chart, @rules)
     and Int(@current_part) == stage_reached(@rules)
     and (@adjustments.is_empty() or @current_part is :adjustments | :chart)
@@ -200,17 +200,19 @@ fn Draft.add_surcharge(edit self, surcharge: Surcharge) {
       ..old self,
       current_part: :adjustments,
       adjustments: @adjustments,
-      seen: @seen,
+      surcharges: @surcharges,
     })
       and @adjustments == old @adjustments + [Adjustment.surcharge(surcharge)]
-      and @seen.identities == old @seen.identities + [identity_of(surcharge)]
+      and @surcharges.identities == old @surcharges.identities + [Identity.of(surcharge)]
   }
 
   claim succeeds
     == ((old self).allows(:adjustments)
       and names_only(surcharge.cases, @zones.map(zone => zone.name))
       and (every conditions in surcharge.cases { agree_on_zone(conditions) })
-      and every earlier in old @seen.identities { not identity_of(surcharge).repeats(earlier) })
+      and every earlier in old @surcharges.identities {
+        not Identity.of(surcharge).repeats(earlier)
+      })
 
   @enter(:adjustments)
   for conditions in surcharge.cases {
@@ -221,7 +223,7 @@ fn Draft.add_surcharge(edit self, surcharge: Surcharge) {
     reject_two_zones(conditions)
   }
 
-  if not @seen.add(identity_of(surcharge)) {
+  if not @surcharges.add(Identity.of(surcharge)) {
     reject("there's already a surcharge called \"{surcharge.name}\" for the same parcels")
   }
 
@@ -247,7 +249,7 @@ fn reject_two_zones(conditions: [Condition]) {
 
 fn Draft.round_last_surcharge(edit self, step: Positive) {
   claim identical(self, Draft { ..old self, adjustments: @adjustments })
-  claim identities_of(@adjustments) == identities_of(old @adjustments)
+  claim adjustment_identities(@adjustments) == adjustment_identities(old @adjustments)
   claim if succeeds {
     written_out(@adjustments) == written_out(old @adjustments) + [Rule.round(:surcharge, step)]
   }
@@ -301,7 +303,7 @@ fn Draft.enter(edit self, next: Part) {
 pub fn Draft.finish(self) -> Tariff {
   proved require @is_faithful()
   claim if succeeds {
-    follows(result, @rules) and has_no_repeat(identities_of(result.adjustments))
+    follows(result, @rules) and has_no_repeat(adjustment_identities(result.adjustments))
   }
 
   claim succeeds

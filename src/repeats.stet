@@ -7,24 +7,25 @@ import ./tariff { Adjustment, Condition, Surcharge }
 // What tells one surcharge from another. Its fee doesn't.
 pub data Identity { name: Text, cases: List<List<Condition>> }
 
-pub fn identity_of(surcharge: Surcharge) -> Identity {
+pub fn Identity.of(surcharge: Surcharge) -> Identity {
   Identity { name: surcharge.name, cases: surcharge.cases }
 }
 
-// The surcharges so far. They're looked up by key, since a tariff may have many thousands.
-pub type Seen { pub readonly identities: ProofOnly<List<Identity>>, keys: Set<Key> }
+// Surcharges with no repeat among them. They're looked up by key, since a tariff may have many
+// thousands.
+pub type SurchargeSet { pub readonly identities: ProofOnly<List<Identity>>, keys: Set<Key> }
   claim @keys.size == @identities.size
     and every at, key in @keys.keys() { key.is_for(@identities[at]) }
   claim has_no_repeat(@identities)
 
-pub fn Seen.new() -> Seen {
+pub fn SurchargeSet.new() -> SurchargeSet {
   claim result.identities.is_empty()
 
-  Seen { identities: proof_only([]), keys: Set() }
+  SurchargeSet { identities: proof_only([]), keys: Set() }
 }
 
 // Returns false, and adds nothing, if it's a repeat.
-pub fn Seen.add(edit self, identity: Identity) -> Bool {
+pub fn SurchargeSet.add(edit self, identity: Identity) -> Bool {
   claim result == every earlier in old @identities { not identity.repeats(earlier) }
   claim @identities == if result { old @identities + [identity] } else { old @identities }
 
@@ -78,10 +79,11 @@ spec fn is_alike(one: Condition, other: Condition) -> Bool {
   }
 }
 
-pub spec fn identities_of(adjustments: [Adjustment]) -> [Identity] {
+// The identity of each surcharge among the adjustments, in order.
+pub spec fn adjustment_identities(adjustments: [Adjustment]) -> [Identity] {
   last = adjustments.last() else return []
-  earlier = identities_of(adjustments[..adjustments.size - 1])
-  if last is :surcharge(surcharge) { earlier + [identity_of(surcharge)] } else { earlier }
+  earlier = adjustment_identities(adjustments[..adjustments.size - 1])
+  if last is :surcharge(surcharge) { earlier + [Identity.of(surcharge)] } else { earlier }
 }
 
 pub spec fn has_no_repeat(identities: [Identity]) -> Bool {

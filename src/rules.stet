@@ -91,9 +91,9 @@ pub spec fn written_out(adjustments: [Adjustment]) -> [Rule] {
 }
 
 // The name and the condition of each surcharge, from top to bottom.
-pub spec fn identities_in(rules: [Rule]) -> [Identity] {
+pub spec fn rule_identities(rules: [Rule]) -> [Identity] {
   last = rules.last() else return []
-  earlier = identities_in(rules[..rules.size - 1])
+  earlier = rule_identities(rules[..rules.size - 1])
   if last is :surcharge(name, _, cases) { earlier + [Identity { name, cases }] } else { earlier }
 }
 
@@ -227,7 +227,7 @@ pub spec fn fits_below(rule: Rule, above: [Rule]) -> Bool {
       }
     :surcharge(name, _, cases) => names_only(cases, zones)
       and (every conditions in cases { agree_on_zone(conditions) })
-      and every earlier in identities_in(above) { not Identity { name, cases }.repeats(earlier) }
+      and every earlier in rule_identities(above) { not Identity { name, cases }.repeats(earlier) }
     :postcode_digits(_) => lengths_in(above) is none
     :entries(entries) =>
       lengths_in(above) is some(lengths) and entries_fit(entries, zones, lengths, entries_in(above))

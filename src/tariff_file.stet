@@ -3,7 +3,7 @@ import ./chart { Entry, is_digits }
 import ./draft { Draft }
 import ./fraction { Fraction, Positive }
 import ./legible { code_of, reject_illegible, reject_unseen }
-import ./repeats { has_no_repeat, identities_of }
+import ./repeats { adjustment_identities, has_no_repeat }
 import ./rules { Mistake, Rule, Subject, are_in_order, follows, has_half_a_chart, reject }
 import ./tariff { Basis, Condition, Fee, Tariff, zone_name }
 import ./wording {
@@ -31,7 +31,7 @@ pub fn read_tariff(text: Str) -> Tariff {
   }
 
   // No two surcharges have the same name and condition.
-  claim if succeeds { has_no_repeat(identities_of(result.adjustments)) }
+  claim if succeeds { has_no_repeat(adjustment_identities(result.adjustments)) }
 
   var draft = Draft.new()
   lines = text.trim_prefix("\u{feff}").lines()
