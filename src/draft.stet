@@ -12,7 +12,8 @@ import ./rules {
 }
 import ./tariff { Adjustment, Band, Condition, SizeRule, Surcharge, Tariff, WeightRule, Zone }
 
-// The parts of a tariff, in the order that they have to come.
+// The parts of a tariff, in the order that they have to come. The rows have to match `Stage` in
+// rules.stet.
 table Part    | title: Str {
   measuring   | "the sides, the divisor, and the actual and dimensional weights"
   billable    | "rounding the billable weight"
@@ -135,9 +136,10 @@ fn Draft.add_rounding(edit self, subject: Subject, step: Positive) {
   }
 }
 
+// The limit changes no value, so it enters no part, and may be anywhere above the chart.
 fn Draft.set_size_limit(edit self, limit: Positive) {
   if @size is not none { reject("there's already a size limit") }
-  if @chart is not none { reject("this line has to come above {Part.chart.title}") }
+  @reject_if_past(:adjustments)
   @size = SizeRule { side_steps: @side_steps, limit }
 }
 
@@ -296,8 +298,13 @@ fn Draft.add_entries(edit self, entries: [Entry]) {
 spec fn Draft.allows(self, next: Part) -> Bool { Int(@current_part) <= Int(next) }
 
 fn Draft.enter(edit self, next: Part) {
-  if Int(next) < Int(@current_part) { reject("this line has to come above {@current_part.title}") }
+  @reject_if_past(next)
   @current_part = next
+}
+
+// `last` is the last part that the line may be in.
+fn Draft.reject_if_past(self, last: Part) {
+  if Int(@current_part) > Int(last) { reject("this line has to come above {@current_part.title}") }
 }
 
 pub fn Draft.finish(self) -> Tariff {

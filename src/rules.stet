@@ -145,27 +145,32 @@ pub spec fn is_rate_table(zones: [Zone], rules: [Rule]) -> Bool {
     }
 }
 
-// When a line takes effect in pricing a parcel. The size limit changes no value, so it has no
-// stage. The chart ends the file, so it has the last.
-spec fn stage_of(rule: Rule) -> Int? {
+// The stages in which a tariff's lines take effect, in order. The chart ends the file.
+//
+// These have to match the rows of `Part` in draft.stet, one for one, since `Draft.is_faithful`
+// compares their positions. They're written twice so that a slip in either order fails the proof.
+spec type Stage = measuring | billable | rates | base_rate | adjustments | chart
+
+// The size limit changes no value, so it has no stage.
+spec fn stage_of(rule: Rule) -> Stage? {
   match rule {
     :blank | :size_limit(_) => none
-    :round(:sides | :actual_weight | :dimensional_weight, _) | :divisor(_) => 0
-    :round(:billable_weight, _) => 1
-    :zones(_) | :band(_, _) => 2
-    :round(:base_rate, _) => 3
-    :surcharge(_, _, _) | :round(:surcharge | :total, _) => 4
-    :postcode_digits(_) | :entries(_) => 5
+    :round(:sides | :actual_weight | :dimensional_weight, _) | :divisor(_) => :measuring
+    :round(:billable_weight, _) => :billable
+    :zones(_) | :band(_, _) => :rates
+    :round(:base_rate, _) => :base_rate
+    :surcharge(_, _, _) | :round(:surcharge | :total, _) => :adjustments
+    :postcode_digits(_) | :entries(_) => :chart
   }
 }
 
-// The latest stage that any of the lines is in.
+// The position of the latest stage that any of the lines is in.
 pub spec fn stage_reached(rules: [Rule]) -> Int {
-  claim 0 <= result <= 5
-  claim every rule in rules { (stage_of(rule) else 0) <= result }
+  claim Int(Stage.measuring) <= result <= Int(Stage.chart)
+  claim every rule in rules { Int(stage_of(rule) else :measuring) <= result }
 
-  last = rules.last() else return 0
-  max(stage_reached(rules[..rules.size - 1]), stage_of(last) else 0)
+  last = rules.last() else return Int(Stage.measuring)
+  max(stage_reached(rules[..rules.size - 1]), Int(stage_of(last) else :measuring))
 }
 
 pub spec fn has_limit(rules: [Rule]) -> Bool {
@@ -209,7 +214,7 @@ pub spec fn entries_fit(entries: [Entry], zones: [Text], lengths: [Int], above: 
 
 // Whether the line can take effect below those, and contradicts none of them.
 pub spec fn fits_below(rule: Rule, above: [Rule]) -> Bool {
-  if stage_of(rule) is some(stage) and stage < stage_reached(above) { return false }
+  if stage_of(rule) is some(stage) and Int(stage) < stage_reached(above) { return false }
   zones = zone_names(above)
   match rule {
     :round(:sides, _) => not (has_limit(above) and has_divisor(above))
