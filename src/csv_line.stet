@@ -1,5 +1,6 @@
 // Writes a line of CSV. The csv library's writers would also quote a cell that starts with a
-// byte-order mark, as an id from a joined export can, but the list quotes just commas and quotes.
+// byte-order mark, as an id does if it has one just inside its quotes. But the list quotes a cell
+// only for a comma or a quote.
 part proofs/csv_line
 
 import printf { replace_control_chars }
