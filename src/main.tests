@@ -3,26 +3,56 @@ import csv
 import server/scenarios { CommandResult, run_command, start_command, write_file }
 import ./encoding
 
-const ground = """
-  round sides up to 1
-  size limit 108
-  divisor 139
-  round billable weight up to 1
-  zones      2      3
-  up to 10   8.50   11
-  up to 70   30     45.25
+const rates = """
+  zones      2   5
+  up to 5    8  10
+  up to 20  15  19
+  up to 70  40  55
   """
 
+// A tariff that rounds nothing. A rule that's added below it is on line 7.
+const ground = "size limit 108\ndivisor 100\n{rates}"
+
+// The same rates, from a carrier that bills in whole units.
+const whole_units =
+  "round sides up to 1\nsize limit 108\ndivisor 139\nround billable weight up to 1\n{rates}"
+
 const header = "id,weight,length,width,height,zone\n"
-const one_parcel = "{header}A,4.2,12.2,10,8.5,2\n"
+const marks_header = "id,weight,length,width,height,zone,marks\n"
+const list_header = "id,source,service,zone,postage,reason\n"
+
+// By `ground`, this costs 8.00.
+const one_box = "{header}A,3,10,5,4,2\n"
+const uneven_box = "{header}A,4.2,12.2,10,8.5,2\n"
 
 fn with_tool(scene: fn()) {
-  scenarios.run(main, autostart: false, files: [("ground", ground), ("parcels", one_parcel)], scene)
+  files: [(Str, [u8])] = [("parcels.csv", one_box), ("ground.tariff", ground)]
+  scenarios.run(main, autostart: false, files: files, scene)
+}
+
+// These two price the parcels by one service, which is called ground.
+fn run_report(parcels: [u8], tariff: [u8] = ground) -> CommandResult {
+  write_inputs(parcels, tariff)
+  run_command("parcels.csv ground.tariff")
+}
+
+fn run_list(parcels: [u8], tariff: [u8] = ground) -> CommandResult {
+  write_inputs(parcels, tariff)
+  run_command("--csv parcels.csv ground.tariff")
+}
+
+fn write_inputs(parcels: [u8], tariff: [u8]) {
+  write_file("parcels.csv", parcels)
+  write_file("ground.tariff", tariff)
+}
+
+fn stopped(message: Str) -> CommandResult {
+  CommandResult { exit_code: 2, stderr: "postage: {message}\n" }
 }
 
 test "a price is shown with its working" with scenarios {
   with_tool(() => {
-    expect run_command("parcels ground") == CommandResult {
+    expect run_report(uneven_box, whole_units) == CommandResult {
       stdout: """
         A (line 2)
           Sides               12.2 x 10 x 8.5
@@ -30,10 +60,10 @@ test "a price is shown with its working" with scenarios {
           Actual weight       4.2
           Dimensional weight  13 x 10 x 9 / 139 = 8.4172...
           Billable weight     8.4172... -> 9
-          Base rate (zone 2, up to 10)  8.50
-          Total                         8.50
+          Base rate (zone 2, up to 20)  15.00
+          Total                         15.00
 
-        1 priced, 0 refused. Total postage: 8.50
+        1 priced, 0 refused. Total postage: 15.00
 
         """,
     }
@@ -42,21 +72,18 @@ test "a price is shown with its working" with scenarios {
 
 test "the working shows each rounding, and the sides that each line saw" with scenarios {
   with_tool(() => {
-    write_file(
-      "fine",
+    tariff = """
+      round sides up to 0.5
+      size limit 108
+      round sides up to 2
+      divisor 160
+      round actual weight up to 0.25
+      round dimensional weight up to 0.3
+      round billable weight up to 2
+      zones 2
+      up to 10 8.50
       """
-        round sides up to 0.5
-        size limit 108
-        round sides up to 2
-        divisor 160
-        round actual weight up to 0.25
-        round dimensional weight up to 0.3
-        round billable weight up to 2
-        zones 2
-        up to 10 8.50
-        """,
-    )
-    expect run_command("parcels fine").stdout.lines()[1..6] == [
+    expect run_report(uneven_box, tariff).stdout.lines()[1..6] == [
       "  Sides               12.2 x 10 x 8.5",
       "  Length + girth      49.5 (12.5 x 10 x 8.5), limit 108",
       "  Actual weight       4.2 -> 4.25",
@@ -68,11 +95,11 @@ test "the working shows each rounding, and the sides that each line saw" with sc
 
 test "rounded charges are itemized" with scenarios {
   with_tool(() => {
-    write_file("rounding", "{ground}\nround base rate up to 0.4\nround total up to 5")
-    expect run_command("parcels rounding").stdout.lines()[6..] == [
-      "  Base rate (zone 2, up to 10), rounded from 8.50   8.80",
-      "  Rounding up to a multiple of 5.00                 1.20",
-      "  Total                                            10.00",
+    tariff = "{ground}\nround base rate up to 1.1\nround total up to 5"
+    expect run_report(one_box, tariff).stdout.lines()[6..] == [
+      "  Base rate (zone 2, up to 5), rounded from 8.00   8.80",
+      "  Rounding up to a multiple of 5.00                1.20",
+      "  Total                                           10.00",
       "",
       "1 priced, 0 refused. Total postage: 10.00",
     ]
@@ -81,53 +108,46 @@ test "rounded charges are itemized" with scenarios {
 
 test "surcharges are itemized by name" with scenarios {
   with_tool(() => {
-    write_file("fees", "{ground}\nSurcharge Home delivery: 4.15\nsurcharge Fuel: 16.25% OF TOTAL")
-    expect run_command("parcels fees").stdout.lines()[6..10] == [
-      "  Base rate (zone 2, up to 10)   8.50",
-      "  Home delivery                  4.15",
-      "  Fuel (16.25% of 12.65)         2.055625",
-      "  Total                         14.705625",
+    tariff = "{ground}\nSurcharge Home delivery: 4.65\nsurcharge Fuel: 16.25% OF TOTAL"
+    expect run_report(one_box, tariff).stdout.lines()[6..10] == [
+      "  Base rate (zone 2, up to 5)   8.00",
+      "  Home delivery                 4.65",
+      "  Fuel (16.25% of 12.65)        2.055625",
+      "  Total                        14.705625",
     ]
   })
 }
 
 test "a misspelled mark or heading is never priced without its surcharge" with scenarios {
   with_tool(() => {
-    write_file("fees", "{ground}\nsurcharge Home delivery: 4.15 if marked home")
-    write_file("marked", "marks,{header}home,A,1,1,1,1,2\n,B,1,1,1,1,2\nhmoe,C,1,1,1,1,2")
-    expect run_command("marked fees").stdout.ends_with("""
+    tariff = "{ground}\nsurcharge Home delivery: 4.15 if marked home"
+    parcels = "marks,{header}home,A,1,1,1,1,2\n,B,1,1,1,1,2\nhmoe,C,1,1,1,1,2"
+    expect run_report(parcels, tariff).stdout.ends_with("""
       C (line 4)
         REFUSED: the tariff has no surcharge for the mark "hmoe"
 
-      2 priced, 1 refused. Total postage: 21.15
+      2 priced, 1 refused. Total postage: 20.15
 
       """)
 
-    write_file("misheaded", "mark,{header}home,A,1,1,1,1,2")
-    expect run_command("misheaded fees")
-      == stopped(`misheaded, line 1: the header has no "marks" column`)
+    expect run_report("mark,{header}home,A,1,1,1,1,2", tariff)
+      == stopped(`parcels.csv, line 1: the header has no "marks" column`)
   })
 }
 
 test "a surcharge sees a rounding of the sides that the size limit doesn't" with scenarios {
   with_tool(() => {
     // The parcel's length plus girth is 49.2 as typed, and 51 once it's rounded.
-    write_file(
-      "late",
-      "size limit 50\nround sides up to 1\ndivisor 139\nzones 2\nup to 10 8\n"
-        + "surcharge Large: 5 if length plus girth over 50",
-    )
-    expect run_command("parcels late").stdout.ends_with("Total postage: 13.00\n")
+    tariff = "size limit 50\nround sides up to 1\ndivisor 139\nzones 2\nup to 10 8\n"
+      + "surcharge Large: 5 if length plus girth over 50"
+    expect run_report(uneven_box, tariff).stdout.ends_with("Total postage: 13.00\n")
   })
 }
 
 test "each refused parcel gets a reason and no price" with scenarios {
   with_tool(() => {
-    write_file(
-      "parcels",
-      header + "big,1,10,68.01,10,2\nlead,70.5,1,1,1,2\nfar,1,1,1,1,9\n,x,1,1,1,2",
-    )
-    expect run_command("parcels ground") == CommandResult {
+    parcels = header + "big,1,10,68.01,10,2\nlead,70.5,1,1,1,2\nfar,1,1,1,1,9\n,x,1,1,1,2"
+    expect run_report(parcels, whole_units) == CommandResult {
       exit_code: 1,
       stdout: """
         big (line 2)
@@ -151,45 +171,38 @@ test "each refused parcel gets a reason and no price" with scenarios {
 
 test "a cell can't add a line to the report" with scenarios {
   with_tool(() => {
-    write_file("parcels", header + "\"A\n  Total 1\",1,1,1,1,\"9\u{1b}[2J\"")
-    expect run_command("parcels ground").stdout.lines()[..2]
+    parcels = header + "\"A\n  Total 1\",1,1,1,1,\"9\u{1b}[2J\""
+    expect run_report(parcels).stdout.lines()[..2]
       == ["A\u{fffd}  Total 1 (lines 2-3)", "  REFUSED: the tariff has no zone 9\u{fffd}[2J"]
   })
 }
 
-test "a spreadsheet's Latin-1 is read, and its UTF-16 is refused" with scenarios {
+test "a spreadsheet's Windows-1252 is read, and its UTF-16 is refused" with scenarios {
   with_tool(() => {
-    write_file("parcels", concat([header, "Caf", [0xe9], ",1,1,1,1,2"]))
-    expect run_command("parcels ground").stdout.starts_with("Café (line 2)\n")
+    parcels = concat([header, "Caf", [0xe9], ",1,1,1,1,2"])
+    expect run_report(parcels).stdout.starts_with("Café (line 2)\n")
 
     var utf16: List<u8> = [0xff, 0xfe]
-    for byte in one_parcel.bytes { utf16.put_le16(byte) }
-    write_file("parcels", utf16)
-    expect run_command("parcels ground")
-      == stopped("parcels: this isn't plain text. Save it as UTF-8")
+    for byte in one_box.bytes { utf16.put_le16(byte) }
+    expect run_report(utf16) == stopped("parcels.csv: this isn't plain text. Save it as UTF-8")
   })
-}
-
-fn stopped(message: Str) -> CommandResult {
-  CommandResult { exit_code: 2, stderr: "postage: {message}\n" }
 }
 
 test "a file that can't be used stops the run before any price" with scenarios {
   with_tool(() => {
-    write_file("twice", "{ground}\ndivisor 166")
-    write_file("empty", "")
-    expect run_command("parcels twice") == stopped("twice, line 8: there's already a divisor")
-    expect run_command("parcels empty")
-      == stopped(`empty: there's no size limit. Add a line such as "size limit 165"`)
-    expect run_command("ground ground") == stopped(`ground, line 1: the header has no "id" column`)
-    expect run_command("parcels missing") == stopped("missing: no such file or folder")
-    expect run_command("parcels").exit_code == 2
+    expect run_command("parcels.csv missing") == stopped("missing: no such file or folder")
+    expect run_command("parcels.csv").exit_code == 2
+    expect run_report(ground) == stopped(`parcels.csv, line 1: the header has no "id" column`)
+    expect run_report(one_box, "{ground}\ndivisor 166")
+      == stopped("ground.tariff, line 7: there's already a divisor")
+    expect run_report(one_box, "")
+      == stopped(`ground.tariff: there's no size limit. Add a line such as "size limit 165"`)
   })
 }
 
 test "a reader that goes away ends the tool with 141" with scenarios {
   with_tool(() => {
-    process = start_command("{each("", "--csv ")}parcels ground")
+    process = start_command("{each("", "--csv ")}parcels.csv ground.tariff")
     process.close_output()
     expect process.wait_for_exit(1m) == 141
   })
@@ -197,30 +210,27 @@ test "a reader that goes away ends the tool with 141" with scenarios {
 
 test "every mark is checked, and one that's only beside `and` or `or` is known" with scenarios {
   with_tool(() => {
-    write_file("fees", "{ground}\nsurcharge Remote: 6 if marked home and zone 3 or marked island")
-    write_file(
-      "marked",
-      "marks,{header}home,A,1,1,1,1,3\nhome,B,1,1,1,1,2\nisland,C,1,1,1,1,2\nhome isle,D,1,1,1,1,2",
-    )
-    expect run_command("marked fees").stdout.ends_with("""
+    tariff = "{ground}\nsurcharge Remote: 6 if marked home and zone 5 or marked island"
+    parcels =
+      "marks,{header}home,A,1,1,1,1,5\nhome,B,1,1,1,1,2\nisland,C,1,1,1,1,2\nhome isle,D,1,1,1,1,2"
+    expect run_report(parcels, tariff).stdout.ends_with("""
       D (line 5)
         REFUSED: the tariff has no surcharge for the mark "isle"
 
-      3 priced, 1 refused. Total postage: 40.00
+      3 priced, 1 refused. Total postage: 38.00
 
       """)
 
-    expect run_command("marked fees").exit_code == 1
-    expect run_command("parcels fees")
-      == stopped(`parcels, line 1: the header has no "marks" column`)
+    expect run_report(parcels, tariff).exit_code == 1
+    expect run_report(one_box, tariff)
+      == stopped(`parcels.csv, line 1: the header has no "marks" column`)
   })
 }
 
-test "one Latin-1 byte doesn't spoil a spreadsheet's UTF-8" with scenarios {
+test "one Windows-1252 byte doesn't spoil a spreadsheet's UTF-8" with scenarios {
   with_tool(() => {
-    write_file("parcels", concat(["\u{feff}{one_parcel}Caf", [0xe9], ",1,1,1,1,2"]))
-    expect run_command("parcels ground").stdout
-      .ends_with("2 priced, 0 refused. Total postage: 17.00\n")
+    parcels = concat(["\u{feff}{one_box}Caf", [0xe9], ",1,1,1,1,2"])
+    expect run_report(parcels).stdout.ends_with("2 priced, 0 refused. Total postage: 16.00\n")
   })
 }
 
@@ -232,31 +242,10 @@ test "no byte in a comment or an ignored column changes the report" (byte: HighB
     bom = if has_bom { "\u{feff}" } else { "" }
     tariff = "{bom}size limit 108\ndivisor 139\nzones Île\nup to 10 8\nsurcharge Dépôt: 1 # "
     parcels = "{bom}id,weight,length,width,height,zone,note\nZoë 📦,1,1,1,1,Île,"
-    write_file("tariff", tariff)
-    write_file("parcels", parcels)
-    plain = run_command("parcels tariff")
+    plain = run_report(parcels, tariff)
     expect plain.exit_code == 0
-
-    write_file("tariff", concat([tariff, [byte], " more"]))
-    write_file("parcels", concat([parcels, [byte]]))
-    expect run_command("parcels tariff") == plain
+    expect run_report(concat([parcels, [byte]]), concat([tariff, [byte], " more"])) == plain
   })
-}
-
-const flat = """
-  size limit 108
-  divisor 100
-  zones 2 5
-  up to 5 8 10
-  up to 20 15 19
-  up to 70 40 55
-  """
-
-// Prices the parcels by a tariff that rounds nothing.
-fn run_flat(parcels: Str) -> CommandResult {
-  write_file("flat", flat)
-  write_file("parcels", parcels)
-  run_command("parcels flat")
 }
 
 // The report's parts for some parcels by that tariff, below their headings.
@@ -291,8 +280,8 @@ test "a different header stops the run" with scenarios {
   )
 
   with_tool(() => {
-    expect run_flat(parcels) == stopped(
-      "parcels, line {line}: this looks like a different header. Price each export by itself"
+    expect run_report(parcels) == stopped(
+      "parcels.csv, line {line}: this looks like a different header. Price each export by itself"
     )
   })
 }
@@ -300,7 +289,7 @@ test "a different header stops the run" with scenarios {
 test "a repeat of the header is skipped" with scenarios {
   with_tool(() => {
     repeat = "\u{feff}ID, Weight ,length,width,height,ZONE\n"
-    expect run_flat("{header}A,3,10,5,4,2\n{repeat}B,30,4,4,4,2\n{header}") == CommandResult {
+    expect run_report("{header}A,3,10,5,4,2\n{repeat}B,30,4,4,4,2\n{header}") == CommandResult {
       stdout: "A (line 2)\n{small_box}\nB (line 4)\n{heavy_cube}\n"
         + "2 priced, 0 refused. Total postage: 48.00\n",
     }
@@ -309,7 +298,7 @@ test "a repeat of the header is skipped" with scenarios {
 
 test "a row with only two different headings in it is a parcel" with scenarios {
   with_tool(() => {
-    expect run_flat("id,weight,length,width,height,zone,note,dock\nid,3,10,5,4,2,weight,Weight\n")
+    expect run_report("id,weight,length,width,height,zone,note,dock\nid,3,10,5,4,2,weight,Weight\n")
       == CommandResult {
         stdout: "id (line 2)\n{small_box}\n1 priced, 0 refused. Total postage: 8.00\n",
       }
@@ -336,7 +325,7 @@ test "a line between stray quotes shows in its row's heading" with scenarios {
       C,1,2,2,2,5,,
 
       """
-    expect run_flat(parcels) == CommandResult {
+    expect run_report(parcels) == CommandResult {
       stdout: "A (lines 2-3)\n{small_box}\nC (line 4)\n{far_cube}\n"
         + "2 priced, 0 refused. Total postage: 18.00\n",
     }
@@ -347,7 +336,7 @@ test "a row's heading counts the blank lines in its quotes, and CR LF once" with
   with_tool(() => {
     parcels = "id,weight,length,width,height,zone,address\r\n"
       + ",3,10,5,4,9,\"Unit 4\r\n\r\nLeeds\"\r\n\r\nC,1,2,2,2,5,\"Mill Yard\r\nYork\""
-    expect run_flat(parcels) == CommandResult {
+    expect run_report(parcels) == CommandResult {
       exit_code: 1,
       stdout: "(lines 2-4)\n  REFUSED: the tariff has no zone 9\n\nC (lines 6-7)\n{far_cube}\n"
         + "1 priced, 1 refused. Total postage: 10.00\n",
@@ -357,14 +346,14 @@ test "a row's heading counts the blank lines in its quotes, and CR LF once" with
 
 test "a CR alone inside quotes doesn't start a line" with scenarios {
   with_tool(() => {
-    expect run_flat("{header}\"A\r\",3,10,5,4,2\nC,1,2,2,2,5").stdout
+    expect run_report("{header}\"A\r\",3,10,5,4,2\nC,1,2,2,2,5").stdout
       .starts_with("A (line 2)\n{small_box}\nC (line 3)\n")
   })
 }
 
 test "a blank zone is refused" with scenarios {
   with_tool(() => {
-    expect run_flat("{header}A,3,10,5,4, \nB,3,100,5,4,") == CommandResult {
+    expect run_report("{header}A,3,10,5,4, \nB,3,100,5,4,") == CommandResult {
       exit_code: 1,
       stdout: "A (line 2)\n  REFUSED: the zone is blank\n\n"
         + "B (line 3)\n  REFUSED: the zone is blank\n\n0 priced, 2 refused. Total postage: 0.00\n",
@@ -392,14 +381,11 @@ const far_box = """
 
 test "a chart gives each postcode its zone, which surcharges see too" with scenarios {
   with_tool(() => {
-    write_file("ground.tariff", "{flat}\nsurcharge Far: 1.50 if zone 5\n{chart}\n")
-    write_file(
-      "parcels.csv",
-      "id,weight,length,width,height,postcode\nA,3,10,5,4,14999\nB,3,10,5,4,15000\n"
-        + "C,3,10,5,4,60615\nD,3,10,5,4, 60614-1234 \nE,3,10,5,4,02134\nF,3,10,5,4,2134\n"
-        + "G,3,10,5,4,60000\nH,3,10,5,4,\nI,3,50,20,10,SW1A 1AA\n",
-    )
-    expect run_command("parcels.csv ground.tariff") == CommandResult {
+    tariff = "{ground}\nsurcharge Far: 1.50 if zone 5\n{chart}\n"
+    parcels = "id,weight,length,width,height,postcode\nA,3,10,5,4,14999\nB,3,10,5,4,15000\n"
+      + "C,3,10,5,4,60615\nD,3,10,5,4, 60614-1234 \nE,3,10,5,4,02134\nF,3,10,5,4,2134\n"
+      + "G,3,10,5,4,60000\nH,3,10,5,4,\nI,3,50,20,10,SW1A 1AA\n"
+    expect run_report(parcels, tariff) == CommandResult {
       exit_code: 1,
       stdout: """
         A (line 2)
@@ -438,12 +424,9 @@ test "a chart gives each postcode its zone, which surcharges see too" with scena
 
 test "entries that overlap stop the run" with scenarios {
   with_tool(() => {
-    write_file("parcels.csv", "id,weight,length,width,height,postcode\nA,3,10,5,4,14999\n")
-    write_file(
-      "ground.tariff",
-      "{flat}\npostcode digits 5\nzone 2 for 100-149\nzone 5 for 149-599\n",
-    )
-    expect run_command("parcels.csv ground.tariff")
+    parcels = "id,weight,length,width,height,postcode\nA,3,10,5,4,14999\n"
+    tariff = "{ground}\npostcode digits 5\nzone 2 for 100-149\nzone 5 for 149-599\n"
+    expect run_report(parcels, tariff)
       == stopped("ground.tariff, line 9: 149-599 overlaps 100-149, in zone 2")
   })
 }
@@ -455,7 +438,7 @@ test "an entry that's too long for any postcode stops the run" with scenarios {
     write_file("parcels.csv", chicago)
     write_file(
       "ground.tariff",
-      "{flat}\npostcode digits 5\nzone 2 for 606\nzone 5 for 021 606144\n",
+      "{ground}\npostcode digits 5\nzone 2 for 606\nzone 5 for 021 606144\n",
     )
     expect run_command("{each("", "--csv ")}parcels.csv ground.tariff")
       == stopped("ground.tariff, line 9: 606144 is too long for a postcode of 5 digits")
@@ -465,7 +448,7 @@ test "an entry that's too long for any postcode stops the run" with scenarios {
 test "each parcel goes by its cheapest service, and a tie by the first" with scenarios {
   with_tool(() => {
     home = "surcharge Residential: 4.15 if marked residential"
-    write_file("ground.tariff", "{flat}\n{home}\n{chart}")
+    write_file("ground.tariff", "{ground}\n{home}\n{chart}")
     write_file(
       "rates/post.tariff",
       """
@@ -568,7 +551,6 @@ test "each parcel goes by its cheapest service, and a tie by the first" with sce
 test "a parcel that all refuse has a line for each, and a bad row has just one" with scenarios {
   with_tool(() => {
     write_file("air.tariff", "size limit 108\ndivisor 100\nzones 2\nup to 70 12\n")
-    write_file("ground.tariff", flat)
     write_file(
       "parcels.csv",
       "id,weight,length,width,height,zone,note\n"
@@ -607,7 +589,7 @@ test "a parcel that all refuse has a line for each, and a bad row has just one" 
 test "a blank zone or an unknown mark only puts a service out of the running" with scenarios {
   with_tool(() => {
     write_file("bike.txt", "size limit 60\ndivisor 100\nzones city\nup to 10 6\n")
-    write_file("ground.tariff", "{flat}\nsurcharge Signature: 3 if marked signed\n{chart}")
+    write_file("ground.tariff", "{ground}\nsurcharge Signature: 3 if marked signed\n{chart}")
     write_file(
       "parcels.csv",
       """
@@ -683,7 +665,6 @@ test "totals are compared to a fraction of a cent" with scenarios {
     write_file("a.tariff", "{start} 8\nsurcharge Fuel: 10.01% of total\nround total up to 0.05\n")
     write_file("b.tariff", "{start} 8\nsurcharge Fuel: 10.05% of total\n")
     write_file("c.tariff", "{start} 8.80\nsurcharge Fuel: 0.01% of total\n")
-    write_file("parcels.csv", "{header}A,3,10,5,4,2\n")
     expect run_command("parcels.csv a.tariff b.tariff c.tariff") == CommandResult {
       stdout: """
         A (line 2)
@@ -711,16 +692,15 @@ test "totals are compared to a fraction of a cent" with scenarios {
 
 test "a name that's repeated, a mistake or a missing column in any stops the run" with scenarios {
   with_tool(() => {
-    write_file("parcels.csv", "{header}A,3,10,5,4,2\n")
-    for path in ["plain.tariff", "ground.tariff", "old/ground.tariff"] { write_file(path, flat) }
+    for path in ["plain.tariff", "old/ground.tariff"] { write_file(path, ground) }
     expect run_command("parcels.csv ground.tariff old/ground.tariff")
       == stopped(`old/ground.tariff: there's already a service called "ground"`)
 
-    write_file("ground.tariff", "{flat}\n{chart}")
+    write_file("ground.tariff", "{ground}\n{chart}")
     expect run_command("parcels.csv plain.tariff ground.tariff")
       == stopped(`parcels.csv, line 1: the header has no "postcode" column`)
 
-    write_file("ground.tariff", "{flat}\ndivisor 166")
+    write_file("ground.tariff", "{ground}\ndivisor 166")
     expect run_command("parcels.csv plain.tariff ground.tariff")
       == stopped("ground.tariff, line 7: there's already a divisor")
   })
@@ -728,20 +708,11 @@ test "a name that's repeated, a mistake or a missing column in any stops the run
 
 test "a service's name can't put a control character in the report" with scenarios {
   with_tool(() => {
-    for name in ["a\u{1b}", "b\u{1b}"] { write_file(name, flat) }
-    write_file("parcels", "{header}A,3,10,5,4,2\nB,3,10,5,4,9\n")
-    report = run_command("parcels a\u{1b} b\u{1b}").stdout
+    for name in ["a\u{1b}", "b\u{1b}"] { write_file(name, ground) }
+    write_file("parcels.csv", "{header}A,3,10,5,4,2\nB,3,10,5,4,9\n")
+    report = run_command("parcels.csv a\u{1b} b\u{1b}").stdout
     expect report.count("\u{fffd}") == 6 and not report.contains("\u{1b}")
   })
-}
-
-const list_header = "id,source,service,zone,postage,reason\n"
-
-// Lists the parcels by one service, which is called ground.
-fn run_list(parcels: Str, tariff: Str = flat) -> CommandResult {
-  write_file("ground.tariff", tariff)
-  write_file("parcels.csv", parcels)
-  run_command("--csv parcels.csv ground.tariff")
 }
 
 test "the list has a line for each parcel, with its price or its reason" with scenarios {
@@ -766,7 +737,7 @@ test "the list has a line for each parcel, with its price or its reason" with sc
 
 test "the list has the cheapest service and its zone, or each service's reason" with scenarios {
   with_tool(() => {
-    write_file("rates/ground.tariff", flat)
+    write_file("rates/ground.tariff", ground)
     write_file(
       "air.tariff",
       """
@@ -840,7 +811,7 @@ test "the list's ids and sources are as in the report's headings" with scenarios
 test "the list's postage is the total, with two decimals" with scenarios {
   with_tool(() => {
     tariff = """
-      {flat}
+      {ground}
       surcharge Home: 4.15 if marked home
       surcharge Charter: 945 if marked island
       surcharge Fuel: 16.25% of total
@@ -858,14 +829,17 @@ test "the list's postage is the total, with two decimals" with scenarios {
 
 test "the list doesn't round a fraction of a cent that the tariff leaves" with scenarios {
   with_tool(() => {
-    expect run_list("{header}A,3,10,5,4,2\n", "{flat}\nsurcharge Fuel: 10.05% of total")
+    expect run_list(one_box, "{ground}\nsurcharge Fuel: 10.05% of total")
       == CommandResult { stdout: "{list_header}A,line 2,ground,2,8.804,\n" }
   })
 }
 
 test "an entry as long as the longest postcode gives the list its zone" with scenarios {
   with_tool(() => {
-    expect run_list(chicago, "{flat}\npostcode digits 9 5\nzone 2 for 606\nzone 5 for 606141234\n")
+    expect run_list(
+      chicago,
+      "{ground}\npostcode digits 9 5\nzone 2 for 606\nzone 5 for 606141234\n",
+    )
       == CommandResult {
         stdout: "{list_header}A,line 2,ground,2,8.00,\nB,line 3,ground,5,10.00,\n",
       }
@@ -878,7 +852,7 @@ test "a run that stops prints no list, not even the header" with scenarios {
       == stopped(
         "parcels.csv, line 3: this looks like a different header. Price each export by itself"
       )
-    expect run_command("--csv parcels missing") == stopped("missing: no such file or folder")
+    expect run_command("--csv parcels.csv missing") == stopped("missing: no such file or folder")
   })
 }
 
@@ -931,11 +905,10 @@ test "the list agrees with the report, whatever is in an id or a reason" (rows: 
       }
     }
 
-    write_file("parcels", parcels)
-    write_file("flat", flat)
+    write_file("parcels.csv", parcels)
     write_file("air,\u{1b}", "size limit 108\ndivisor 100\nzones 2\nup to 70 7")
-    report = run_command("parcels flat air,\u{1b}")
-    list = run_command("--csv parcels flat air,\u{1b}")
+    report = run_command("parcels.csv ground.tariff air,\u{1b}")
+    list = run_command("--csv parcels.csv ground.tariff air,\u{1b}")
     expect (list.exit_code, list.stderr) == (report.exit_code, "")
 
     records = csv.rows(list.stdout, ',')
@@ -946,10 +919,6 @@ test "the list agrees with the report, whatever is in an id or a reason" (rows: 
   })
 }
 
-// The next rule is on line 6.
-const two_bands = "size limit 108\ndivisor 100\nzones 2 5\nup to 5 8 10\nup to 50 40 50\n"
-const marks_header = "id,weight,length,width,height,zone,marks\n"
-
 test "a stray character in a tariff's mark stops the run, and drops no surcharge" with scenarios {
   (ending, message) = each(
     ("\u{a0}", "a mark has U+00A0 in it, which can't be seen. Type the line again"),
@@ -958,17 +927,17 @@ test "a stray character in a tariff's mark stops the run, and drops no surcharge
   )
 
   with_tool(() => {
-    tariff = "{two_bands}surcharge Residential: 4 if marked residential\n"
+    tariff = "{ground}\nsurcharge Residential: 4 if marked residential\n"
       + "surcharge Peak: 6 if marked residential{ending}\n"
     list = run_list("{marks_header}A,3,10,5,4,2,residential\n", tariff)
-    expect list == stopped("ground.tariff, line 7: {message}")
+    expect list == stopped("ground.tariff, line 8: {message}")
     expect run_command("parcels.csv ground.tariff") == list
   })
 }
 
 test "a comma between a tariff's zones stops the run" with scenarios {
   with_tool(() => {
-    expect run_list("{header}A,3,10,5,4,2\n", two_bands.replace("zones 2 5", "zones 2, 5"))
+    expect run_list(one_box, ground.replace("2   5", "2, 5"))
       == stopped(`ground.tariff, line 3: the zone "2," can't have a comma in it`)
   })
 }
@@ -976,13 +945,14 @@ test "a comma between a tariff's zones stops the run" with scenarios {
 test "a surcharge that's written twice stops the run, and isn't charged twice" with scenarios {
   with_tool(() => {
     tariff = """
-      {two_bands}surcharge Fuel: 10% of total
+      {ground}
+      surcharge Fuel: 10% of total
       round surcharge up to 0.01
       surcharge Pickup: 1
       surcharge  FUEL : 12% of total
       """
-    expect run_list("{header}A,3,10,5,4,2\n", tariff) == stopped(
-      `ground.tariff, line 9: there's already a surcharge called "FUEL" for the same parcels`
+    expect run_list(one_box, tariff) == stopped(
+      `ground.tariff, line 10: there's already a surcharge called "FUEL" for the same parcels`
     )
   })
 }
@@ -990,7 +960,8 @@ test "a surcharge that's written twice stops the run, and isn't charged twice" w
 test "one name may have two conditions, and a name or a comment any commas" with scenarios {
   with_tool(() => {
     tariff = """
-      {two_bands}# pasted,\u{a0}from the carrier's page
+      {ground}
+      # pasted,\u{a0}from the carrier's page
       surcharge Remote,\u{a0}by sea: 6 if marked île
       surcharge Handling: 2 if zone 5
       surcharge Handling: 3 if actual weight over 4
@@ -1007,14 +978,14 @@ test "a time in a surcharge's name isn't taken for its fee" with scenarios {
   with_tool(() => {
     parcels = "{marks_header}A,3,10,5,4,2,early\n"
     for slip in ["By 10:30 if marked early", "Zone 5:4"] {
-      expect run_list(parcels, "{two_bands}surcharge {slip}\n") == stopped(
-        "ground.tariff, line 6: expected a colon after the surcharge's name. "
+      expect run_list(parcels, "{ground}\nsurcharge {slip}\n") == stopped(
+        "ground.tariff, line 7: expected a colon after the surcharge's name. "
           + "One between two digits is part of the name"
       )
     }
 
-    write_file("timed", "{two_bands}surcharge By 10:30: 5 if marked early\nsurcharge Fuel:5\n")
-    expect run_command("parcels.csv timed") == CommandResult {
+    tariff = "{ground}\nsurcharge By 10:30: 5 if marked early\nsurcharge Fuel:5\n"
+    expect run_report(parcels, tariff) == CommandResult {
       stdout: """
         A (line 2)
           Sides               10 x 5 x 4
@@ -1037,9 +1008,11 @@ test "a time in a surcharge's name isn't taken for its fee" with scenarios {
 test "joined exports may start with a byte-order mark and an empty row" with scenarios {
   export = "\u{feff}{each("", ",,,,,", `"","","","","",""`)}\r\n{header}A,3,10,5,4,2\r\n"
   with_tool(() => {
-    expect run_flat(export + export).stdout.ends_with("2 priced, 0 refused. Total postage: 16.00\n")
+    expect run_report(export + export).stdout
+      .ends_with("2 priced, 0 refused. Total postage: 16.00\n")
     for first in ["\u{feff}", "\u{feff}\r\n"] {
-      expect run_flat(first + export).stdout.ends_with("1 priced, 0 refused. Total postage: 8.00\n")
+      expect run_report(first + export).stdout
+        .ends_with("1 priced, 0 refused. Total postage: 8.00\n")
     }
   })
 }
@@ -1058,7 +1031,7 @@ test "byte-order marks at the starts of lines leave the line numbers alone" with
       \u{feff}"Lee, C",3,10,5,4,5
 
       """
-    expect run_list(parcels.replace("\n", "\r\n"), two_bands) == CommandResult {
+    expect run_list(parcels.replace("\n", "\r\n")) == CommandResult {
       stdout: list_header
         + "A,line 4,ground,2,8.00,\nB,line 7,ground,2,40.00,\n\"Lee, C\",line 9,ground,5,10.00,\n",
     }
@@ -1095,28 +1068,28 @@ test "byte-order marks at the starts of lines change nothing that's printed" (
   for at, line in plain.split('\n').list() { marked.push("\u{feff}".repeat(counts[at % 5]) + line) }
 
   with_tool(() => {
-    expect run_flat(marked.join("\n")) == run_flat(plain)
+    expect run_report(marked.join("\n")) == run_report(plain)
     expect run_list(marked.join("\n")) == run_list(plain)
   })
 }
 
 test "an id that Excel saved on Windows is printed as it was typed" with scenarios {
   with_tool(() => {
-    write_file("parcels", concat([header, "O", [0x92], "Neil ", [0x80], ",3,10,5,4,2\r\n"]))
-    expect run_command("parcels ground").stdout.starts_with("O\u{2019}Neil € (line 2)\n")
-    expect run_command("--csv parcels ground")
-      == CommandResult { stdout: "{list_header}O\u{2019}Neil €,line 2,ground,2,8.50,\n" }
+    parcels = concat([header, "O", [0x92], "Neil ", [0x80], ",3,10,5,4,2\r\n"])
+    expect run_report(parcels).stdout.starts_with("O\u{2019}Neil € (line 2)\n")
+    expect run_list(parcels)
+      == CommandResult { stdout: "{list_header}O\u{2019}Neil €,line 2,ground,2,8.00,\n" }
   })
 }
 
 test "a comment may hold a Windows ellipsis, but can't hide a rule behind U+0085" with scenarios {
   with_tool(() => {
-    write_file("dots", concat([two_bands, "# fuel", [0x85], " see below\nsurcharge Fuel: 5"]))
-    expect run_command("parcels dots").stdout.ends_with("Total postage: 45.00\n")
+    dots = concat([ground, "\n# fuel", [0x85], " see below\nsurcharge Fuel: 5"])
+    expect run_report(one_box, dots).stdout.ends_with("Total postage: 13.00\n")
 
-    write_file("hidden", "{two_bands}# fuel\u{85}surcharge Fuel: 5")
-    expect run_command("parcels hidden") == stopped(
-      "hidden, line 6: there's a soft line break or a page break in this line. "
+    hidden = "{ground}\n# fuel\u{85}surcharge Fuel: 5"
+    expect run_report(one_box, hidden) == stopped(
+      "ground.tariff, line 7: there's a soft line break or a page break in this line. "
         + "Use a plain line break in place of U+0085"
     )
   })
@@ -1135,9 +1108,8 @@ test "each byte that isn't UTF-8 is its Windows-1252 character, in either file" 
     expect encoding.decode(saved) == typed
 
     reports = [saved, copy typed.bytes].map(text => {
-      write_file("parcels", concat([header, text, ",3,10,5,4,2"]))
-      write_file("named", concat([two_bands, "surcharge ", text, ": 1"]))
-      run_command("parcels named")
+      tariff = concat([ground, "\nsurcharge ", text, ": 1"])
+      run_report(concat([header, text, ",3,10,5,4,2"]), tariff)
     })
 
     expect reports[0] == reports[1] and reports[0].exit_code == 0
@@ -1146,28 +1118,25 @@ test "each byte that isn't UTF-8 is its Windows-1252 character, in either file" 
 
 test "each kind of rounding is shown in its place" with scenarios {
   with_tool(() => {
-    write_file(
-      "fine",
+    tariff = """
+      round sides up to 0.5
+      size limit 108
+      round sides up to 2
+      divisor 160
+      round actual weight up to 0.25
+      round dimensional weight up to 0.3
+      round billable weight up to 2
+      zones 2
+      up to 10 8.52
+      round base rate up to 0.05
+      surcharge Pickup: 2
+      round surcharge up to 0.5
+      surcharge Peak: 7.5% of base rate
+      round surcharge up to 0.01
+      round total up to 0.25
+      surcharge Fuel: 8% of total
       """
-        round sides up to 0.5
-        size limit 108
-        round sides up to 2
-        divisor 160
-        round actual weight up to 0.25
-        round dimensional weight up to 0.3
-        round billable weight up to 2
-        zones 2
-        up to 10 8.52
-        round base rate up to 0.05
-        surcharge Pickup: 2
-        round surcharge up to 0.5
-        surcharge Peak: 7.5% of base rate
-        round surcharge up to 0.01
-        round total up to 0.25
-        surcharge Fuel: 8% of total
-        """,
-    )
-    expect run_command("parcels fine") == CommandResult {
+    expect run_report(uneven_box, tariff) == CommandResult {
       stdout: """
         A (line 2)
           Sides               12.2 x 10 x 8.5
@@ -1192,7 +1161,7 @@ test "each kind of rounding is shown in its place" with scenarios {
 test "a parcel that's on the size limit is priced, whichever side is typed first" with scenarios {
   with_tool(() => {
     parcels = "{header}A,3,100,2,2,2\nB,3,2,100,2,2\nC,3,2,2,100,2\nD,3,2,100.01,2,2\n"
-    expect run_list(parcels, two_bands) == CommandResult {
+    expect run_list(parcels) == CommandResult {
       exit_code: 1,
       stdout: """
         id,source,service,zone,postage,reason
@@ -1209,7 +1178,8 @@ test "a parcel that's on the size limit is priced, whichever side is typed first
 test "`and` binds more tightly than `or`, and a surcharge is charged just once" with scenarios {
   with_tool(() => {
     tariff = """
-      {two_bands}surcharge Remote: 6 if marked home and zone 5 or marked island
+      {ground}
+      surcharge Remote: 6 if marked home and zone 5 or marked island
       surcharge Handling: 3 if length over 10 or billable weight over 3
       """
     parcels = """
@@ -1247,7 +1217,7 @@ test "a parcel with several faults is refused for the first of them" with scenar
       E,99,10,5,4,02,
       F,99,10,5,4,2,
       """
-    expect run_list(parcels, two_bands) == CommandResult {
+    expect run_list(parcels) == CommandResult {
       exit_code: 1,
       stdout: """
         id,source,service,zone,postage,reason
@@ -1265,8 +1235,8 @@ test "a parcel with several faults is refused for the first of them" with scenar
 
 test "a name that's pasted with an unseen space doesn't repeat the typed one" with scenarios {
   with_tool(() => {
-    tariff = "{two_bands}surcharge Fuel: 1\nsurcharge Fuel{each("\u{a0}", "\u{200b}")}: 2\n"
-    expect run_list("{header}A,3,10,5,4,2\n", tariff)
+    tariff = "{ground}\nsurcharge Fuel: 1\nsurcharge Fuel{each("\u{a0}", "\u{200b}")}: 2\n"
+    expect run_list(one_box, tariff)
       == CommandResult { stdout: "{list_header}A,line 2,ground,2,11.00,\n" }
   })
 }
@@ -1274,21 +1244,20 @@ test "a name that's pasted with an unseen space doesn't repeat the typed one" wi
 test "only a later header may have a byte-order mark inside its first quote" with scenarios {
   with_tool(() => {
     marked = "\"\u{feff}id\",weight,length,width,height,zone\n"
-    expect run_list("{header}A,3,10,5,4,2\n{marked}B,30,4,4,4,5\n", two_bands) == CommandResult {
-      stdout: "{list_header}A,line 2,ground,2,8.00,\nB,line 4,ground,5,50.00,\n",
+    expect run_list("{header}A,3,10,5,4,2\n{marked}B,30,4,4,4,5\n") == CommandResult {
+      stdout: "{list_header}A,line 2,ground,2,8.00,\nB,line 4,ground,5,55.00,\n",
     }
 
-    expect run_list("{marked}A,3,10,5,4,2\n", two_bands)
+    expect run_list("{marked}A,3,10,5,4,2\n")
       == stopped(`parcels.csv, line 1: the header has no "id" column`)
   })
 }
 
 test "a size limit below the chart stops the run" with scenarios {
   with_tool(() => {
-    unlimited = two_bands.trim_prefix("size limit 108\n")
-    write_file("parcels.csv", chicago)
-    write_file("ground.tariff", "{unlimited}postcode digits 5\nzone 2 for 606\nsize limit 108\n")
-    expect run_command("parcels.csv ground.tariff")
-      == stopped("ground.tariff, line 7: this line has to come above the postcode chart")
+    unlimited = ground.trim_prefix("size limit 108\n")
+    tariff = "{unlimited}\npostcode digits 5\nzone 2 for 606\nsize limit 108\n"
+    expect run_report(chicago, tariff)
+      == stopped("ground.tariff, line 8: this line has to come above the postcode chart")
   })
 }
