@@ -25,6 +25,25 @@ const list_header = "id,source,service,zone,postage,reason\n"
 const one_box = "{header}A,3,10,5,4,2\n"
 const uneven_box = "{header}A,4.2,12.2,10,8.5,2\n"
 
+// The report's working for a box of 10 x 5 x 4 that's billed by its actual weight.
+fn box_working(limit: Int = 108, divisor: Int = 100, weight: Int = 3) -> Text {
+  """
+      Sides               10 x 5 x 4
+      Length + girth      28 (10 x 5 x 4), limit {limit}
+      Actual weight       {weight}
+      Dimensional weight  10 x 5 x 4 / {divisor} = {200 / divisor}
+      Billable weight     {weight}
+    """
+}
+
+// The report on `one_box` by `ground`, below its heading.
+const near_box = """
+  {box_working()}
+    Base rate (zone 2, up to 5)  8.00
+    Total                        8.00
+
+  """
+
 fn with_tool(scene: fn()) {
   files: [(Str, [u8])] = [("parcels.csv", one_box), ("ground.tariff", ground)]
   scenarios.run(main, autostart: false, files: files, scene)
@@ -248,18 +267,6 @@ test "no byte in a comment or an ignored column changes the report" (byte: HighB
   })
 }
 
-// The report's parts for some parcels by that tariff, below their headings.
-const small_box = """
-    Sides               10 x 5 x 4
-    Length + girth      28 (10 x 5 x 4), limit 108
-    Actual weight       3
-    Dimensional weight  10 x 5 x 4 / 100 = 2
-    Billable weight     3
-    Base rate (zone 2, up to 5)  8.00
-    Total                        8.00
-
-  """
-
 const heavy_cube = """
     Sides               4 x 4 x 4
     Length + girth      20 (4 x 4 x 4), limit 108
@@ -290,7 +297,7 @@ test "a repeat of the header is skipped" with scenarios {
   with_tool(() => {
     repeat = "\u{feff}ID, Weight ,length,width,height,ZONE\n"
     expect run_report("{header}A,3,10,5,4,2\n{repeat}B,30,4,4,4,2\n{header}") == CommandResult {
-      stdout: "A (line 2)\n{small_box}\nB (line 4)\n{heavy_cube}\n"
+      stdout: "A (line 2)\n{near_box}\nB (line 4)\n{heavy_cube}\n"
         + "2 priced, 0 refused. Total postage: 48.00\n",
     }
   })
@@ -300,7 +307,7 @@ test "a row with only two different headings in it is a parcel" with scenarios {
   with_tool(() => {
     expect run_report("id,weight,length,width,height,zone,note,dock\nid,3,10,5,4,2,weight,Weight\n")
       == CommandResult {
-        stdout: "id (line 2)\n{small_box}\n1 priced, 0 refused. Total postage: 8.00\n",
+        stdout: "id (line 2)\n{near_box}\n1 priced, 0 refused. Total postage: 8.00\n",
       }
   })
 }
@@ -326,7 +333,7 @@ test "a line between stray quotes shows in its row's heading" with scenarios {
 
       """
     expect run_report(parcels) == CommandResult {
-      stdout: "A (lines 2-3)\n{small_box}\nC (line 4)\n{far_cube}\n"
+      stdout: "A (lines 2-3)\n{near_box}\nC (line 4)\n{far_cube}\n"
         + "2 priced, 0 refused. Total postage: 18.00\n",
     }
   })
@@ -347,7 +354,7 @@ test "a row's heading counts the blank lines in its quotes, and CR LF once" with
 test "a CR alone inside quotes doesn't start a line" with scenarios {
   with_tool(() => {
     expect run_report("{header}\"A\r\",3,10,5,4,2\nC,1,2,2,2,5").stdout
-      .starts_with("A (line 2)\n{small_box}\nC (line 3)\n")
+      .starts_with("A (line 2)\n{near_box}\nC (line 3)\n")
   })
 }
 
@@ -368,11 +375,7 @@ const chart = """
   """
 
 const far_box = """
-    Sides               10 x 5 x 4
-    Length + girth      28 (10 x 5 x 4), limit 108
-    Actual weight       3
-    Dimensional weight  10 x 5 x 4 / 100 = 2
-    Billable weight     3
+  {box_working()}
     Base rate (zone 5, up to 5)  10.00
     Far                           1.50
     Total                        11.50
@@ -390,13 +393,13 @@ test "a chart gives each postcode its zone, which surcharges see too" with scena
       stdout: """
         A (line 2)
           Postcode            14999, zone 2
-        {small_box}
+        {near_box}
         B (line 3)
           Postcode            15000, zone 5
         {far_box}
         C (line 4)
           Postcode            60615, zone 2
-        {small_box}
+        {near_box}
         D (line 5)
           Postcode            60614-1234, zone 5
         {far_box}
@@ -481,11 +484,7 @@ test "each parcel goes by its cheapest service, and a tie by the first" with sce
         A (line 2)
           Service             ground
           Postcode            10001, zone 2
-          Sides               10 x 5 x 4
-          Length + girth      28 (10 x 5 x 4), limit 108
-          Actual weight       3
-          Dimensional weight  10 x 5 x 4 / 100 = 2
-          Billable weight     3
+        {box_working()}
           Base rate (zone 2, up to 5)  8.00
           Total                        8.00
           Or post: 8.00
@@ -493,11 +492,7 @@ test "each parcel goes by its cheapest service, and a tie by the first" with sce
         B (line 3)
           Service             post
           Postcode            10001, zone 1
-          Sides               10 x 5 x 4
-          Length + girth      28 (10 x 5 x 4), limit 84
-          Actual weight       3
-          Dimensional weight  10 x 5 x 4 / 200 = 1
-          Billable weight     3
+        {box_working(limit: 84, divisor: 200)}
           Base rate (zone 1, up to 5)  8.00
           Residential                  0.00
           Total                        8.00
@@ -518,11 +513,7 @@ test "each parcel goes by its cheapest service, and a tie by the first" with sce
         D (line 5)
           Service             ground
           Postcode            30301, zone 5
-          Sides               10 x 5 x 4
-          Length + girth      28 (10 x 5 x 4), limit 108
-          Actual weight       12
-          Dimensional weight  10 x 5 x 4 / 100 = 2
-          Billable weight     12
+        {box_working(weight: 12)}
           Base rate (zone 5, up to 20)  19.00
           Total                         19.00
           Or post: 24.00
@@ -561,11 +552,7 @@ test "a parcel that all refuse has a line for each, and a bad row has just one" 
       stdout: """
         A (line 2)
           Service             ground
-          Sides               10 x 5 x 4
-          Length + girth      28 (10 x 5 x 4), limit 108
-          Actual weight       3
-          Dimensional weight  10 x 5 x 4 / 100 = 2
-          Billable weight     3
+        {box_working()}
           Base rate (zone 2, up to 5)  8.00
           Total                        8.00
           Or air: 12.00
@@ -605,22 +592,14 @@ test "a blank zone or an unknown mark only puts a service out of the running" wi
         A (line 2)
           Service             ground
           Postcode            10001, zone 2
-          Sides               10 x 5 x 4
-          Length + girth      28 (10 x 5 x 4), limit 108
-          Actual weight       3
-          Dimensional weight  10 x 5 x 4 / 100 = 2
-          Billable weight     3
+        {box_working()}
           Base rate (zone 2, up to 5)  8.00
           Total                        8.00
           Not by bike.txt: the zone is blank
 
         B (line 3)
           Service             bike.txt
-          Sides               10 x 5 x 4
-          Length + girth      28 (10 x 5 x 4), limit 60
-          Actual weight       3
-          Dimensional weight  10 x 5 x 4 / 100 = 2
-          Billable weight     3
+        {box_working(limit: 60)}
           Base rate (zone CITY, up to 10)  6.00
           Total                            6.00
           Not by ground: the tariff has no zone for the postcode ""
@@ -628,11 +607,7 @@ test "a blank zone or an unknown mark only puts a service out of the running" wi
         C (line 4)
           Service             ground
           Postcode            10001, zone 2
-          Sides               10 x 5 x 4
-          Length + girth      28 (10 x 5 x 4), limit 108
-          Actual weight       3
-          Dimensional weight  10 x 5 x 4 / 100 = 2
-          Billable weight     3
+        {box_working()}
           Base rate (zone 2, up to 5)   8.00
           Signature                     3.00
           Total                        11.00
@@ -641,11 +616,7 @@ test "a blank zone or an unknown mark only puts a service out of the running" wi
         D (line 5)
           Service             ground
           Postcode            10001, zone 2
-          Sides               10 x 5 x 4
-          Length + girth      28 (10 x 5 x 4), limit 108
-          Actual weight       3
-          Dimensional weight  10 x 5 x 4 / 100 = 2
-          Billable weight     3
+        {box_working()}
           Base rate (zone 2, up to 5)  8.00
           Total                        8.00
           Not by bike.txt: the tariff has no zone 5
@@ -669,11 +640,7 @@ test "totals are compared to a fraction of a cent" with scenarios {
       stdout: """
         A (line 2)
           Service             c
-          Sides               10 x 5 x 4
-          Length + girth      28 (10 x 5 x 4), limit 108
-          Actual weight       3
-          Dimensional weight  10 x 5 x 4 / 100 = 2
-          Billable weight     3
+        {box_working()}
           Base rate (zone 2, up to 5)  8.80
           Fuel (0.01% of 8.80)         0.00088
           Total                        8.80088
@@ -988,11 +955,7 @@ test "a time in a surcharge's name isn't taken for its fee" with scenarios {
     expect run_report(parcels, tariff) == CommandResult {
       stdout: """
         A (line 2)
-          Sides               10 x 5 x 4
-          Length + girth      28 (10 x 5 x 4), limit 108
-          Actual weight       3
-          Dimensional weight  10 x 5 x 4 / 100 = 2
-          Billable weight     3
+        {box_working()}
           Base rate (zone 2, up to 5)   8.00
           By 10:30                      5.00
           Fuel                          5.00
