@@ -2,6 +2,7 @@
 import csv
 import server/scenarios { CommandResult, run_command, start_command, write_file }
 import ./encoding
+import ./helpers { Piece, cell_of }
 
 const rates = """
   zones      2   5
@@ -823,24 +824,10 @@ test "a run that stops prints no list, not even the header" with scenarios {
   })
 }
 
-table Piece | text: Str {
-  letter    | "é"
-  space     | " "
-  comma     | ","
-  quote     | "\""
-  semicolon | "; "
-  lf        | "\n"
-  cr        | "\r"
-  escape    | "\u{1b}"
-  bom       | "\u{feff}"
-}
-
 // With so few commas, no line of a row can pass for a whole one, which would stop the run.
 type Awkward = List<Piece> where it.size <= 4
 
-fn quoted(pieces: Awkward) -> Text {
-  "\"{pieces.map(piece => piece.text).join("").replace(`"`, `""`)}\""
-}
+fn quoted(pieces: Awkward) -> Text { "\"{cell_of(pieces).replace(`"`, `""`)}\"" }
 
 type AwkwardRow = near | far | weighing(Awkward) | zoned(Awkward) | short
 type AwkwardRows = List<(Awkward, AwkwardRow)> where it.size <= 6
