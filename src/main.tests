@@ -1,7 +1,7 @@
-// These tests run the real main on a simulated machine.
+// Runs the real main on a simulated machine. The tests in end_to_end/, which has a file for each
+// topic, share these fixtures.
 import csv
 import server/scenarios { CommandResult, run_command, start_command, write_file }
-import ./encoding
 import ./helpers { Piece, cell_of }
 
 const rates = """
@@ -12,18 +12,20 @@ const rates = """
   """
 
 // A tariff that rounds nothing. A rule that's added below it is on line 7.
-const ground = "size limit 108\ndivisor 100\n{rates}"
+pub const ground = "size limit 108\ndivisor 100\n{rates}"
 
-// The same rates, from a carrier that bills in whole units.
-const whole_units =
-  "round sides up to 1\nsize limit 108\ndivisor 139\nround billable weight up to 1\n{rates}"
+const chart = """
+  postcode digits 5 9
+  zone 2 for 100-149 606
+  zone 5 for 021 150-599 60614
+  """
 
-const header = "id,weight,length,width,height,zone\n"
+pub const header = "id,weight,length,width,height,zone\n"
 const marks_header = "id,weight,length,width,height,zone,marks\n"
-const list_header = "id,source,service,zone,postage,reason\n"
+pub const list_header = "id,source,service,zone,postage,reason\n"
 
 // By `ground`, this costs 8.00.
-const one_box = "{header}A,3,10,5,4,2\n"
+pub const one_box = "{header}A,3,10,5,4,2\n"
 const uneven_box = "{header}A,4.2,12.2,10,8.5,2\n"
 
 // The report's working for a box of 10 x 5 x 4 that's billed by its actual weight.
@@ -45,18 +47,18 @@ const near_box = """
 
   """
 
-fn with_tool(scene: fn()) {
+pub fn with_tool(scene: fn()) {
   files: [(Str, [u8])] = [("parcels.csv", one_box), ("ground.tariff", ground)]
   scenarios.run(main, autostart: false, files: files, scene)
 }
 
 // These two price the parcels by one service, which is called ground.
-fn run_report(parcels: [u8], tariff: [u8] = ground) -> CommandResult {
+pub fn run_report(parcels: [u8], tariff: [u8] = ground) -> CommandResult {
   write_inputs(parcels, tariff)
   run_command("parcels.csv ground.tariff")
 }
 
-fn run_list(parcels: [u8], tariff: [u8] = ground) -> CommandResult {
+pub fn run_list(parcels: [u8], tariff: [u8] = ground) -> CommandResult {
   write_inputs(parcels, tariff)
   run_command("--csv parcels.csv ground.tariff")
 }
@@ -66,9 +68,13 @@ fn write_inputs(parcels: [u8], tariff: [u8]) {
   write_file("ground.tariff", tariff)
 }
 
-fn stopped(message: Str) -> CommandResult {
+pub fn stopped(message: Str) -> CommandResult {
   CommandResult { exit_code: 2, stderr: "postage: {message}\n" }
 }
+
+// The same rates, from a carrier that bills in whole units.
+const whole_units =
+  "round sides up to 1\nsize limit 108\ndivisor 139\nround billable weight up to 1\n{rates}"
 
 test "a price is shown with its working" with scenarios {
   with_tool(() => {
@@ -197,17 +203,6 @@ test "a cell can't add a line to the report" with scenarios {
   })
 }
 
-test "a spreadsheet's Windows-1252 is read, and its UTF-16 is refused" with scenarios {
-  with_tool(() => {
-    parcels = concat([header, "Caf", [0xe9], ",1,1,1,1,2"])
-    expect run_report(parcels).stdout.starts_with("Café (line 2)\n")
-
-    var utf16: List<u8> = [0xff, 0xfe]
-    for byte in one_box.bytes { utf16.put_le16(byte) }
-    expect run_report(utf16) == stopped("parcels.csv: this isn't plain text. Save it as UTF-8")
-  })
-}
-
 test "a file that can't be used stops the run before any price" with scenarios {
   with_tool(() => {
     expect run_command("parcels.csv missing") == stopped("missing: no such file or folder")
@@ -244,27 +239,6 @@ test "every mark is checked, and one that's only beside `and` or `or` is known" 
     expect run_report(parcels, tariff).exit_code == 1
     expect run_report(one_box, tariff)
       == stopped(`parcels.csv, line 1: the header has no "marks" column`)
-  })
-}
-
-test "one Windows-1252 byte doesn't spoil a spreadsheet's UTF-8" with scenarios {
-  with_tool(() => {
-    parcels = concat(["\u{feff}{one_box}Caf", [0xe9], ",1,1,1,1,2"])
-    expect run_report(parcels).stdout.ends_with("2 priced, 0 refused. Total postage: 16.00\n")
-  })
-}
-
-type HighByte = u8 where it >= 0x80
-
-test "no byte in a comment or an ignored column changes the report" (byte: HighByte, has_bom: Bool)
-    with scenarios {
-  with_tool(() => {
-    bom = if has_bom { "\u{feff}" } else { "" }
-    tariff = "{bom}size limit 108\ndivisor 139\nzones Île\nup to 10 8\nsurcharge Dépôt: 1 # "
-    parcels = "{bom}id,weight,length,width,height,zone,note\nZoë 📦,1,1,1,1,Île,"
-    plain = run_report(parcels, tariff)
-    expect plain.exit_code == 0
-    expect run_report(concat([parcels, [byte]]), concat([tariff, [byte], " more"])) == plain
   })
 }
 
@@ -368,12 +342,6 @@ test "a blank zone is refused" with scenarios {
     }
   })
 }
-
-const chart = """
-  postcode digits 5 9
-  zone 2 for 100-149 606
-  zone 5 for 021 150-599 60614
-  """
 
 const far_box = """
   {box_working()}
@@ -1020,49 +988,6 @@ test "byte-order marks at the starts of lines change nothing that's printed" (
   with_tool(() => {
     expect run_report(marked.join("\n")) == run_report(plain)
     expect run_list(marked.join("\n")) == run_list(plain)
-  })
-}
-
-test "an id that Excel saved on Windows is printed as it was typed" with scenarios {
-  with_tool(() => {
-    parcels = concat([header, "O", [0x92], "Neil ", [0x80], ",3,10,5,4,2\r\n"])
-    expect run_report(parcels).stdout.starts_with("O\u{2019}Neil € (line 2)\n")
-    expect run_list(parcels)
-      == CommandResult { stdout: "{list_header}O\u{2019}Neil €,line 2,ground,2,8.00,\n" }
-  })
-}
-
-test "a comment may hold a Windows ellipsis, but can't hide a rule behind U+0085" with scenarios {
-  with_tool(() => {
-    dots = concat([ground, "\n# fuel", [0x85], " see below\nsurcharge Fuel: 5"])
-    expect run_report(one_box, dots).stdout.ends_with("Total postage: 13.00\n")
-
-    hidden = "{ground}\n# fuel\u{85}surcharge Fuel: 5"
-    expect run_report(one_box, hidden) == stopped(
-      "ground.tariff, line 7: there's a soft line break or a page break in this line. "
-        + "Use a plain line break in place of U+0085"
-    )
-  })
-}
-
-// The bytes from 0x80 to 0x9F, as Python's cp1252 reads them. The five that it lacks are as they
-// are in Latin-1.
-const windows_signs = "€\u{81}‚ƒ„…†‡ˆ‰Š‹Œ\u{8d}Ž\u{8f}" + "\u{90}‘’“”•–—˜™š›œ\u{9d}žŸ"
-
-test "each byte that isn't UTF-8 is its Windows-1252 character, in either file" with scenarios {
-  with_tool(() => {
-    bytes = List.filled_by(0x80, at => u8(0x80 + at))
-    chars = windows_signs.char_list() + bytes[0x20..].map(byte => Char(byte))
-    saved = bytes.flat_map(byte => concat(["<", [byte], ">"]))
-    typed = chars.map(char => "<{char}>").join("")
-    expect encoding.decode(saved) == typed
-
-    reports = [saved, copy typed.bytes].map(text => {
-      tariff = concat([ground, "\nsurcharge ", text, ": 1"])
-      run_report(concat([header, text, ",3,10,5,4,2"]), tariff)
-    })
-
-    expect reports[0] == reports[1] and reports[0].exit_code == 0
   })
 }
 
