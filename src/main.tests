@@ -4,7 +4,7 @@ import csv
 import server/scenarios { CommandResult, run_command, start_command, write_file }
 import ./helpers { Piece, cell_of }
 
-const rates = """
+pub const rates = """
   zones      2   5
   up to 5    8  10
   up to 20  15  19
@@ -26,7 +26,7 @@ pub const list_header = "id,source,service,zone,postage,reason\n"
 
 // By `ground`, this costs 8.00.
 pub const one_box = "{header}A,3,10,5,4,2\n"
-const uneven_box = "{header}A,4.2,12.2,10,8.5,2\n"
+pub const uneven_box = "{header}A,4.2,12.2,10,8.5,2\n"
 
 // The report's working for a box of 10 x 5 x 4 that's billed by its actual weight.
 fn box_working(limit: Int = 108, divisor: Int = 100, weight: Int = 3) -> Text {
@@ -72,66 +72,6 @@ pub fn stopped(message: Str) -> CommandResult {
   CommandResult { exit_code: 2, stderr: "postage: {message}\n" }
 }
 
-// The same rates, from a carrier that bills in whole units.
-const whole_units =
-  "round sides up to 1\nsize limit 108\ndivisor 139\nround billable weight up to 1\n{rates}"
-
-test "a price is shown with its working" with scenarios {
-  with_tool(() => {
-    expect run_report(uneven_box, whole_units) == CommandResult {
-      stdout: """
-        A (line 2)
-          Sides               12.2 x 10 x 8.5
-          Length + girth      51 (13 x 10 x 9), limit 108
-          Actual weight       4.2
-          Dimensional weight  13 x 10 x 9 / 139 = 8.4172...
-          Billable weight     8.4172... -> 9
-          Base rate (zone 2, up to 20)  15.00
-          Total                         15.00
-
-        1 priced, 0 refused. Total postage: 15.00
-
-        """,
-    }
-  })
-}
-
-test "the working shows each rounding, and the sides that each line saw" with scenarios {
-  with_tool(() => {
-    tariff = """
-      round sides up to 0.5
-      size limit 108
-      round sides up to 2
-      divisor 160
-      round actual weight up to 0.25
-      round dimensional weight up to 0.3
-      round billable weight up to 2
-      zones 2
-      up to 10 8.50
-      """
-    expect run_report(uneven_box, tariff).stdout.lines()[1..6] == [
-      "  Sides               12.2 x 10 x 8.5",
-      "  Length + girth      49.5 (12.5 x 10 x 8.5), limit 108",
-      "  Actual weight       4.2 -> 4.25",
-      "  Dimensional weight  14 x 10 x 10 / 160 = 8.75 -> 9",
-      "  Billable weight     9 -> 10",
-    ]
-  })
-}
-
-test "rounded charges are itemized" with scenarios {
-  with_tool(() => {
-    tariff = "{ground}\nround base rate up to 1.1\nround total up to 5"
-    expect run_report(one_box, tariff).stdout.lines()[6..] == [
-      "  Base rate (zone 2, up to 5), rounded from 8.00   8.80",
-      "  Rounding up to a multiple of 5.00                1.20",
-      "  Total                                           10.00",
-      "",
-      "1 priced, 0 refused. Total postage: 10.00",
-    ]
-  })
-}
-
 test "surcharges are itemized by name" with scenarios {
   with_tool(() => {
     tariff = "{ground}\nSurcharge Home delivery: 4.65\nsurcharge Fuel: 16.25% OF TOTAL"
@@ -167,31 +107,6 @@ test "a surcharge sees a rounding of the sides that the size limit doesn't" with
     tariff = "size limit 50\nround sides up to 1\ndivisor 139\nzones 2\nup to 10 8\n"
       + "surcharge Large: 5 if length plus girth over 50"
     expect run_report(uneven_box, tariff).stdout.ends_with("Total postage: 13.00\n")
-  })
-}
-
-test "each refused parcel gets a reason and no price" with scenarios {
-  with_tool(() => {
-    parcels = header + "big,1,10,68.01,10,2\nlead,70.5,1,1,1,2\nfar,1,1,1,1,9\n,x,1,1,1,2"
-    expect run_report(parcels, whole_units) == CommandResult {
-      exit_code: 1,
-      stdout: """
-        big (line 2)
-          REFUSED: too big: length + girth is 109 (10 x 69 x 10), over the limit of 108
-
-        lead (line 3)
-          REFUSED: too heavy: the tariff has no rate for a billable weight of 71
-
-        far (line 4)
-          REFUSED: the tariff has no zone 9
-
-        (line 5)
-          REFUSED: the weight "x" isn't a number such as 12 or 0.5
-
-        0 priced, 4 refused. Total postage: 0.00
-
-        """,
-    }
   })
 }
 
@@ -330,16 +245,6 @@ test "a CR alone inside quotes doesn't start a line" with scenarios {
   with_tool(() => {
     expect run_report("{header}\"A\r\",3,10,5,4,2\nC,1,2,2,2,5").stdout
       .starts_with("A (line 2)\n{near_box}\nC (line 3)\n")
-  })
-}
-
-test "a blank zone is refused" with scenarios {
-  with_tool(() => {
-    expect run_report("{header}A,3,10,5,4, \nB,3,100,5,4,") == CommandResult {
-      exit_code: 1,
-      stdout: "A (line 2)\n  REFUSED: the zone is blank\n\n"
-        + "B (line 3)\n  REFUSED: the zone is blank\n\n0 priced, 2 refused. Total postage: 0.00\n",
-    }
   })
 }
 
@@ -991,65 +896,6 @@ test "byte-order marks at the starts of lines change nothing that's printed" (
   })
 }
 
-test "each kind of rounding is shown in its place" with scenarios {
-  with_tool(() => {
-    tariff = """
-      round sides up to 0.5
-      size limit 108
-      round sides up to 2
-      divisor 160
-      round actual weight up to 0.25
-      round dimensional weight up to 0.3
-      round billable weight up to 2
-      zones 2
-      up to 10 8.52
-      round base rate up to 0.05
-      surcharge Pickup: 2
-      round surcharge up to 0.5
-      surcharge Peak: 7.5% of base rate
-      round surcharge up to 0.01
-      round total up to 0.25
-      surcharge Fuel: 8% of total
-      """
-    expect run_report(uneven_box, tariff) == CommandResult {
-      stdout: """
-        A (line 2)
-          Sides               12.2 x 10 x 8.5
-          Length + girth      49.5 (12.5 x 10 x 8.5), limit 108
-          Actual weight       4.2 -> 4.25
-          Dimensional weight  14 x 10 x 10 / 160 = 8.75 -> 9
-          Billable weight     9 -> 10
-          Base rate (zone 2, up to 10), rounded from 8.52   8.55
-          Pickup                                            2.00
-          Peak (7.5% of 8.55), rounded from 0.64125         0.65
-          Rounding up to a multiple of 0.25                 0.05
-          Fuel (8% of 11.25)                                0.90
-          Total                                            12.15
-
-        1 priced, 0 refused. Total postage: 12.15
-
-        """,
-    }
-  })
-}
-
-test "a parcel that's on the size limit is priced, whichever side is typed first" with scenarios {
-  with_tool(() => {
-    parcels = "{header}A,3,100,2,2,2\nB,3,2,100,2,2\nC,3,2,2,100,2\nD,3,2,100.01,2,2\n"
-    expect run_list(parcels) == CommandResult {
-      exit_code: 1,
-      stdout: """
-        id,source,service,zone,postage,reason
-        A,line 2,ground,2,8.00,
-        B,line 3,ground,2,8.00,
-        C,line 4,ground,2,8.00,
-        D,line 5,,,,"too big: length + girth is 108.01 (2 x 100.01 x 2), over the limit of 108"
-
-        """,
-    }
-  })
-}
-
 test "`and` binds more tightly than `or`, and a surcharge is charged just once" with scenarios {
   with_tool(() => {
     tariff = """
@@ -1075,33 +921,6 @@ test "`and` binds more tightly than `or`, and a surcharge is charged just once" 
         D,line 5,ground,5,16.00,
         E,line 6,ground,2,11.00,
         F,line 7,ground,2,11.00,
-
-        """,
-    }
-  })
-}
-
-test "a parcel with several faults is refused for the first of them" with scenarios {
-  with_tool(() => {
-    parcels = """
-      id,weight,length,width,height,zone,marks
-      A,0,50,50,50,,odd
-      B,99,50,50,50,,odd
-      C,99,50,50,50,02,odd
-      D,99,10,5,4,02,odd
-      E,99,10,5,4,02,
-      F,99,10,5,4,2,
-      """
-    expect run_list(parcels) == CommandResult {
-      exit_code: 1,
-      stdout: """
-        id,source,service,zone,postage,reason
-        A,line 2,,,,the weight has to be more than 0
-        B,line 3,,,,the zone is blank
-        C,line 4,,,,"too big: length + girth is 250 (50 x 50 x 50), over the limit of 108"
-        D,line 5,,,,"the tariff has no surcharge for the mark ""odd""\"
-        E,line 6,,,,the tariff has no zone 02
-        F,line 7,,,,too heavy: the tariff has no rate for a billable weight of 99
 
         """,
     }
