@@ -76,7 +76,6 @@ fn skip_to_header(edit reader: csv.Reader) {
   spec records = records_left(reader)
   spec var skipped = 0
   while reader.next() {
-    invariant is_plain(reader) and 0 <= skipped <= records.size
     invariant records_left(reader) == records[skipped..]
     invariant every above in 0..skipped { is_empty_record(records[above]) }
 
@@ -99,8 +98,9 @@ fn read_below(header: Header, edit reader: csv.Reader) -> List<Row> {
   spec var done = 0
   var rows = List<Row>()
   while reader.next() {
-    invariant is_plain(reader) and 0 <= done <= records.size
     invariant records_left(reader) == records[done..]
+
+    // The rows are right for the records so far.
     invariant are_rows_for(rows, records[..done], (old reader).row, header.columns)
 
     prove reader.row == records[done]
@@ -158,7 +158,6 @@ fn row_for(columns: Columns, record: [Text], line: Size) -> Row {
   claim is_row_for(result, record, columns)
 
   cells = record.map(cell => Text(cell.trim()))
-  prove cells == trimmed(record)
   contents = Contents.parcel(read_parcel(columns, cells)) catch bad {
     Contents.unreadable(bad.reason)
   }

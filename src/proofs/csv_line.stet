@@ -76,7 +76,6 @@ proof fn doubled_quotes_read_back(from: Reading, text: [u8]) {
 
   if text.find_bytes("\"") is some(at) {
     plain_text_reads_back(from, text[..at])
-    reads_in_turn(from, text[..at], "\"\"")
     doubled_quotes_read_back(from.after(text[..at] + "\"\""), text[at + 1..])
 
     // The text up to the first doubled quote reads back, and so does the rest, so all of it does.

@@ -38,6 +38,7 @@ pub proof fn tallies_one_more(
   require is_choice_for(choice, services, rows[rows.size - 1]), after.adds_to(before, choice)
   claim after.tallies(services, rows)
 
+  // The last line's tally takes in the new row.
   covers_one_more(before.all, after.all, services, rows, :any_service)
 
   // Each service's tally stays right for the same reason as the last line's.
