@@ -1,11 +1,15 @@
 # postage
 
-Prices a file of parcels by a carrier's tariff, or by the cheapest of several, and prints an
-itemized price for each, or the reason why it has none. All arithmetic is exact, and nothing is
-rounded unless the tariff says so.
+This command works out what a day's parcels will cost to send, so that a shipping clerk knows the
+carrier's bill before the pickup. You give it a file of parcels and a tariff, which holds the
+carrier's pricing rules. It prints an itemized price for each parcel, or the reason why it has none.
+Given several tariffs, it picks the cheapest for each parcel. All arithmetic is exact, and nothing
+is rounded unless the tariff says so.
 
-Build it with `stet build`, and give it the parcels and then one or more tariffs:
+## Pricing a file of parcels
+From the top of this project, build the program, and then give it the parcels and a tariff:
 
+    stet build
     tmp/main examples/parcels.csv examples/ground.tariff
 
 ```text
@@ -27,17 +31,19 @@ A-101 (line 3)
 1 priced, 1 refused. Total postage: 26.25
 ```
 
-`->` shows a rounding, and `...` marks decimals that never end. For one line for each parcel in
-place of this report, add [`--csv`](#the-list).
+Length is the longest side, and girth is twice the sum of the other two. A parcel is billed for the
+greater of its actual weight and its dimensional weight, which is its volume over the tariff's
+divisor. An arrow, `->`, shows a rounding, and `...` marks decimals that never end. To get one line
+for each parcel in place of this report, add [`--csv`](#the-list).
 
-It exits with 0 if every parcel was priced, 1 if any was refused, 2 if the arguments or a file can't
-be used (then nothing is priced), and 3 if the report couldn't be written. A closed pipe, as with
-`| head`, gives 141.
+The command exits with 0 if every parcel was priced, 1 if any was refused, 2 if the arguments or a
+file can't be used (then nothing is priced), and 3 if the report couldn't be written. A closed pipe,
+as with `| head`, gives 141.
 
 Files are read as UTF-8, and any byte that isn't UTF-8 as Windows-1252, which Excel often saves.
 
 ## The parcels
-A CSV file with these columns, in any order. Other columns are ignored.
+The parcels go in a CSV file with these columns, in any order. Other columns are ignored.
 
 ```text
 id,weight,length,width,height,zone,marks
@@ -64,10 +70,11 @@ A-100,4.2,12.2,10,8.5,5,residential
   below it are read by the first header's columns.
 
 ## The tariff
-A text file with one rule on each line, such as [examples/ground.tariff](examples/ground.tariff).
-`#` starts a comment. **The rules take effect from top to bottom.** A `round` line is optional, and
-can be repeated with another step. A line that's placed where it couldn't take effect is an error,
-and so is rounding the sides below both the size limit and the divisor.
+A tariff is a text file with one rule on each line, such as
+[examples/ground.tariff](examples/ground.tariff). A `#` starts a comment. **The rules take effect
+from top to bottom.** A `round` line is optional, and can be repeated with another step. A line
+that's placed where it couldn't take effect is an error, and so is rounding the sides below both the
+size limit and the divisor.
 
 | Line | What it does |
 |-|-|
@@ -151,36 +158,35 @@ warning:**
   `Fuel`.
 
 ## Several services
-    tmp/main parcels.csv air.tariff ground.tariff rates/post.tariff
-
 Each tariff is a service, named by its file without folders or a final `.tariff`. Two of the same
 name, or a mistake in any, stop the run. Each parcel goes by the service with the lowest total.
 Totals are compared exactly, and a tie goes to the one given first. A service that refuses a parcel
-is just out of the running.
+is just out of the running, and gives its reason in a `Not by` line below the price.
+
+    tmp/main examples/parcels.csv examples/air.tariff examples/ground.tariff
 
 ```text
-A (line 2)
+A-100 (line 2)
   Service             ground
-  Postcode            60614-1234, zone 5
-  Sides               10 x 5 x 4
-  Length + girth      28 (10 x 5 x 4), limit 108
-  Actual weight       3
-  Dimensional weight  10 x 5 x 4 / 100 = 2
-  Billable weight     3
-  Base rate (zone 5, up to 5)  10.00
-  Total                        10.00
-  Or air: 12.00
-  Not by post: the tariff has no zone 8
+  Sides               12.2 x 10 x 8.5
+  Length + girth      51 (13 x 10 x 9), limit 165
+  Actual weight       4.2
+  Dimensional weight  13 x 10 x 9 / 139 = 8.4172...
+  Billable weight     8.4172... -> 9
+  Base rate (zone 5, up to 10)                   18.40
+  Residential                                     4.15
+  Fuel (16.25% of 22.55), rounded from 3.664375   3.67
+  Rounding up to a multiple of 0.05               0.03
+  Total                                          26.25
+  Or air: 27.50
 
-B (line 3)
-  REFUSED by air: the tariff has no zone for the postcode "2134"
-  REFUSED by ground: the tariff has no zone for the postcode "2134"
-  REFUSED by post: the zone is blank
+A-101 (line 3)
+  REFUSED by air: too big: length + girth is 168.5 (30 x 80.5 x 14), over the limit of 130
+  REFUSED by ground: too big: length + girth is 169 (30 x 81 x 14), over the limit of 165
 
 air: 0 priced, postage 0.00
-ground: 1 priced, postage 10.00
-post: 0 priced, postage 0.00
-1 priced, 1 refused. Total postage: 10.00
+ground: 1 priced, postage 26.25
+1 priced, 1 refused. Total postage: 26.25
 ```
 
 A row with the wrong number of cells, or a bad weight or side, has just one `REFUSED:` line. The
@@ -190,15 +196,16 @@ last line and the exit code count each parcel once.
 cost, keep it in the running with `surcharge Residential: 0 if marked residential`.
 
 ## The list
-    tmp/main --csv parcels.csv air.tariff ground.tariff
+With `--csv`, the command prints a header, and then one line of CSV for each parcel, in the file's
+order, with no summary. The exit codes and the messages are the same, and a run that stops prints no
+list at all.
 
-This prints a header, and then one line of CSV for each parcel, in the file's order, with no
-summary. The exit codes and the messages are the same, and a run that stops prints no list at all.
+    tmp/main --csv examples/parcels.csv examples/ground.tariff
 
 ```text
 id,source,service,zone,postage,reason
-"Lee, A",line 2,ground,2,8.00,
-B,lines 3-4,,,,air: the tariff has no zone 8; ground: the tariff has no zone 8
+A-100,line 2,ground,5,26.25,
+A-101,line 3,,,,"too big: length + girth is 169 (30 x 81 x 14), over the limit of 165"
 ```
 
 - `id` and `source` are as in the report's heading. As there, a line break or another control
@@ -214,102 +221,45 @@ B,lines 3-4,,,,air: the tariff has no zone 8; ground: the tariff has no zone 8
   `=` as a formula. Import that column as text.
 
 ## What's proved, and what's only tested
-**Reading.** Proved, for the text of any file that's accepted:
-- A number is read with its exact value, and only a plain decimal is taken for one.
-- Each tariff line is read as what its words say, and lands in its place, in the order written. The
-  size limit and the divisor see just the roundings of the sides that are above them, and each zone
-  gets its own column of rates.
-- No mark or zone in a tariff has a comma or one of the unseen characters in it.
-- Once a tariff line's words have been understood, it's a mistake exactly when it:
-  - is out of order, or doesn't fit the rate table
-  - repeats the limit, the divisor, a zone or the line of postcode digits
-  - repeats the name and the condition of an earlier surcharge
-  - asks for two zones at once (but an `over N` that no parcel can reach is accepted)
-  - has an entry that's longer than every allowed postcode, or overlaps an equally long one.
-- No two surcharges in a tariff have the same name and condition.
-- A chart has just the lengths and the entries that were written. Half a chart, or a backwards or
-  malformed entry, is never accepted.
-- In the parcels, the first row that isn't empty is the header. Each later one is kept, in order,
-  unless it repeats the header. It becomes a parcel with just what's in its columns, unless it has
-  the wrong number of cells, or a weight or a side that isn't a number above 0.
-- The postcode column is required if some tariff has a chart, the zone column if some tariff has
-  none, and the marks column if a surcharge asks about a mark.
-- A row's last line is as far below its first as there are line breaks in its cells.
-- No parcel is read from below a different header that has three or more of the eight headings.
-- Every line of the parcels loses all of its leading byte-order marks before it's read, and that's
-  the only change to the text.
+A rule that's proved has been checked by machine for every possible input. One that's only tested
+has been tried on many examples.
 
-**Pricing.** Proved, for any tariff and parcel:
-- Rounding lands on a step, never goes down, and adds less than one step. A value that's already on
-  a step stays there. Several steps are taken in their order.
-- Length plus girth is a longest side plus twice the sum of the other two, whichever was typed
-  first. A parcel is refused as too big exactly when that's over the limit, after the roundings that
-  are written above the limit, unless it's refused first for a blank zone. No rounding lets through
-  a parcel that's over it as typed.
-- The billable weight is the greater of the actual and the dimensional weight, with each rounding in
-  its place, and is never below what the parcel weighs. Each size and weight on the way to it is
-  worked out correctly, before and after its roundings.
-- A chart gives a zone exactly when the postcode, without its spaces and hyphens, is digits of an
-  allowed length and matches an entry. It's the zone of the longest entry that matches.
-- A parcel that's priced from its postcode costs just what it would with the chart's zone typed in.
-  A postcode that the chart doesn't cover gets no price from that tariff.
-- A tariff with a chart ignores the typed zone, and one without ignores the postcode.
-- The base rate is from the first band in the parcel's zone that's heavy enough.
-- A parcel has no price if any of its marks is one that no surcharge asks about.
-- A parcel that isn't too big is refused only for such a mark, a blank zone when there's no chart, a
-  postcode that the chart doesn't cover, or a zone or a weight that the table lacks.
-- A surcharge is charged, once, exactly when its condition is met by the parcel's marks, zone, and
-  rounded sides and weights.
-- The total is the base rate with the surcharges and roundings taken in order. Each has an item with
-  its own name and amount. The items add up to the total, which is never below the table's rate.
+**These are proved:**
+- **What you typed is what's used.** In a file that's accepted, every number keeps its exact value,
+  and every line of a tariff takes effect in the order written. No tariff is accepted with a line
+  out of order, or with two surcharges of the same name and condition.
+- **No parcel is dropped.** Every row below the header is counted once, as priced or as refused,
+  unless it's empty or repeats the header. None is read from below a different header that has three
+  or more of the eight headings.
+- **Rounding follows the tariff.** A value goes up to the next step, or stays if it's already on
+  one.
+- **A parcel that's too big gets no price,** whichever way you typed its sides. Any other is refused
+  only for a mistake in its row, or for a mark, postcode, zone or weight that the tariff lacks.
+- **The price is the tariff's.** It starts from the zone's rate for the greater of the two weights.
+  Each surcharge is added once, exactly when its condition is met, and the items add up to the
+  total.
+- **A postcode gets the zone of its longest matching entry,** and costs what that zone would if you
+  typed it.
+- **The cheapest service wins,** or the first of them in a tie, and the report and the list pick the
+  same one.
+- **The totals add up.** The total postage is the sum of the prices, and each service's is the sum
+  for its own parcels.
 
-**Choosing.** Proved, for any services and parcel:
-- Each service gives just the price or the reason that it would give alone.
-- The parcel goes by the lowest of those prices, and by the first if there's a tie. It's refused
-  only if there's none.
+**These are only tested:**
+- **What's printed.** The proofs cover working out the answers, but not that every parcel, figure,
+  line number and reason then appears in the right place and words, nor the exit code that your
+  shell sees. Tests compare the report and the list, word for word, with a separate calculation.
+- **Opening the files,** reading their characters, and accepting every file that's laid out
+  properly, including joined exports.
+- **Catching hidden slips,** such as stray quotes that would join two full rows, an odd line break
+  that would hide a rule in a comment, and just which characters count as unseen.
 
-**Reporting.** Proved:
-- Each row is counted once, as priced or as refused, and the grand total is the sum of the prices.
-  The choice between exit codes 0 and 1 goes by whether any row was refused.
-- Each service's count and postage are those of just the parcels that go by it, and they add up to
-  the last line's.
-- The routine that writes numbers gives the exact value, or else ends it with `...`. That the report
-  and the list pass each figure to it unchanged is only tested.
+The proofs rely on Stet's libraries for numbers, text and CSV. They don't rule out a crash, such as
+from running out of memory. A million parcels take about 10 seconds and 660 MB, or 6 seconds with
+`--csv`.
 
-**Listing.** Proved, for any services and rows:
-- A list that's printed in full is the header, and then one line for each row, in order. That line
-  reads back as just six cells, whatever is in them, with control characters replaced.
-- The list and the report count the same parcels as priced, so they choose alike between exit codes
-  0 and 1.
-- For a priced parcel, the list picks the same service as the report, with its zone and total.
-- For a refused one, it picks the row's own mistake, or else the reason that each service would give
-  alone, in order. The report picks the same reason for each service.
-
-**Where the proofs stop.** They're about runs that finish, and don't rule out a crash, such as from
-running out of memory. They rely on the claims of Stet's libraries for big numbers, text and CSV,
-which decide where a row ends. These are only tested:
-- **What the report and the list show.** The proofs cover how prices, services and reasons are
-  worked out, but not that each id, line number, price and reason is then printed unchanged, beside
-  the right label or in the right column. Nor do they cover the list's headings, its two decimals,
-  that the report prints every parcel, or that `...` is only for decimals that never end.
-- Opening and decoding the files, and that a well-formed tariff line, header or CSV is accepted.
-- That the unseen characters are just those listed above.
-- That each service is given its own file's name and text.
-- That a repeat of the header, or a row with only one or two headings, doesn't stop the run.
-- That stray quotes can't join two full rows into one, and that an odd line break can't hide a rule
-  in a comment.
-- The line on which a row starts, and so that each line of the file is a header, an empty row, or in
-  just one row's heading.
-- The wording of reasons and messages, the numbers in them, and the exit codes that the shell sees.
-
-One test generates up to three tariffs, with and without a chart, and a file of up to six rows, and
-compares every word of the report and the list with a separate model. It has each kind of rounding,
-fee and condition, `and` and `or`, and parcels that are too big or too heavy, or have a blank weight
-or zone, or an unknown zone, postcode or mark. Its files have notes that span lines, and repeats of
-the header. Its chart is always the same, so another test compares generated charts with a list of
-every prefix. A third puts commas, quotes and line breaks in ids and reasons, and compares the list
-with the report.
-
-A million parcels by one tariff took about 10 seconds and 660 MB, or 6 seconds with `--csv`. 100,000
-by three tariffs, each with 20,000 entries, as in test/services.sh, took about 1.5 seconds and
-85 MB.
+## Changing the program
+The command starts in src/main.stet, and each module's tests are beside it. The tests in
+src/end_to_end run the whole command, the scripts in test/ run the built program, and src/proofs
+holds the longer lemmas. [NOTES.md](NOTES.md) has the rules that a change has to keep. To check a
+change, run `stet prove --thorough`, and then `stet test --thorough --scripts`.
