@@ -24,6 +24,8 @@ pub const list_header = "id,source,service,zone,postage,reason\n"
 
 // By `ground`, this costs 8.00.
 pub const one_box = "{header}A,3,10,5,4,2\n"
+
+// Its weight and two of its sides are fractions, so that roundings show.
 pub const uneven_box = "{header}A,4.2,12.2,10,8.5,2\n"
 
 // The report's working for a box of 10 x 5 x 4 that's billed by its actual weight.

@@ -59,13 +59,10 @@ test "a chart gives each postcode its zone, which surcharges see too" with scena
 
 test "an entry as long as the longest postcode gives the list its zone" with scenarios {
   with_tool(() => {
-    expect run_list(
-      chicago,
-      "{ground}\npostcode digits 9 5\nzone 2 for 606\nzone 5 for 606141234\n",
-    )
-      == CommandResult {
-        stdout: "{list_header}A,line 2,ground,2,8.00,\nB,line 3,ground,5,10.00,\n",
-      }
+    tariff = "{ground}\npostcode digits 9 5\nzone 2 for 606\nzone 5 for 606141234\n"
+    expect run_list(chicago, tariff) == CommandResult {
+      stdout: "{list_header}A,line 2,ground,2,8.00,\nB,line 3,ground,5,10.00,\n",
+    }
   })
 }
 
