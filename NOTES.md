@@ -57,6 +57,9 @@
 ### In a tariff
 - Only the first mistake in the tariffs is reported, in the order given. On one line, a typo comes
   before being out of place.
+- A second size limit, divisor, line of zones or line of postcode digits is a mistake. So is a zone
+  that's listed twice, a row without just one rate for each zone, and a condition on a zone that the
+  table lacks. An `over N` that no parcel can reach is accepted.
 - A surcharge is charged once, however many of its conditions are met. "Over" excludes the number.
 - When surcharges' names are compared, a run of plain spaces and tabs is one space, so `Fuel levy`
   and `Fuellevy` differ.

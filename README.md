@@ -211,7 +211,8 @@ A-101,line 3,,,,"too big: length + girth is 169 (30 x 81 x 14), over the limit o
 - `id` and `source` are as in the report's heading. As there, a line break or another control
   character in any cell is shown as `�`.
 - A priced parcel has the service that it goes by, even if there's only one, and that service's zone
-  and total. A refused one has its reason instead, or each service's in order.
+  and total. A refused one has its reason instead, or each service's in order, as in
+  `air: the tariff has no zone 8; ground: the tariff has no zone 8`.
 - `postage` has two decimals, **unless the tariff leaves a fraction of a cent.** That's shown in
   full, as `8.804`, since only the tariff may round. To rule it out, put `round total up to 0.01`
   below the tariff's last surcharge.
@@ -228,13 +229,13 @@ has been tried on many examples.
 - **What you typed is what's used.** In a file that's accepted, every number keeps its exact value,
   and every line of a tariff takes effect in the order written. No tariff is accepted with a line
   out of order, or with two surcharges of the same name and condition.
-- **No parcel is dropped.** Every row below the header is counted once, as priced or as refused,
-  unless it's empty or repeats the header. None is read from below a different header that has three
-  or more of the eight headings.
+- **Every row is counted once,** as priced or as refused, unless it's empty, the header or a repeat
+  of it. None is read from below a different header that has three or more of the eight headings.
 - **Rounding follows the tariff.** A value goes up to the next step, or stays if it's already on
   one.
 - **A parcel that's too big gets no price,** whichever way you typed its sides. Any other is refused
-  only for a mistake in its row, or for a mark, postcode, zone or weight that the tariff lacks.
+  only for a mistake in its row, a blank zone, or a mark, postcode, zone or weight that the tariff
+  lacks.
 - **The price is the tariff's.** It starts from the zone's rate for the greater of the two weights.
   Each surcharge is added once, exactly when its condition is met, and the items add up to the
   total.
